@@ -1,0 +1,46 @@
+// What a team declares about its controller. Every time here is in nanoseconds.
+import ./heap { StepCosts }
+import ./layout { Budget, Layout }
+
+pub const nanos_per_micro = 1000
+
+// No period, window, cycle or run is longer than a year, so sums of times fit in 64 bits.
+pub const max_nanos = 365 * 24 * 3600 * 1_000_000_000
+pub type Nanos = Int where 1 <= it <= max_nanos
+pub type NanosOrZero = Int where 0 <= it <= max_nanos
+
+// A task releases a job once in each period, and that job has to end within the period.
+pub data Task {
+  name: Text,
+  period: Nanos,
+  running_time: Nanos,
+  allocation: Budget,  // This is for each job.
+  live: Budget,        // This is the most that the task can reach at any instant.
+}
+
+pub data Collector {
+  steps: StepCosts,
+  switch_time: NanosOrZero,  // Each slot spends this on entering and leaving the collector.
+  longest_slot: Nanos,
+}
+
+// The collector has to leave `reserved` of every stretch of time that has this length.
+pub data Window { length: Nanos, reserved: NanosOrZero }
+
+pub data Controller {
+  layout: Layout,
+  collector: Collector,
+  tasks: List<Task>,  // The highest priority comes first.
+  windows: List<Window>,
+}
+
+// A task reaches all of its live data from this many roots.
+pub const roots_per_task = 2
+
+pub fn Controller.root_count(self) -> Int { @tasks.size * roots_per_task }
+
+// The longest period or window.
+pub fn Controller.longest_span(self) -> Nanos {
+  spans = @tasks.map(task => task.period) + @windows.map(window => window.length)
+  spans.max() else panic("a controller has a task")
+}

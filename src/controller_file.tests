@@ -1,0 +1,50 @@
+const turbine: Str = embed "../examples/turbine.json"
+
+test "tasks are put in order of priority, with their times in nanoseconds" {
+  parsed = parse(turbine)
+  expect parsed.layout.chunk_bytes() == 64
+  expect parsed.collector == Collector {
+    steps: StepCosts { mark: 400, sweep: 60 },
+    switch_time: 5000,
+    longest_slot: 500_000,
+  }
+
+  expect parsed.tasks.map(task => task.name).join(" ") == "torque pitch vibration yaw telemetry"
+  expect parsed.tasks[1] == Task {
+    name: "pitch",
+    period: 10_000_000,
+    running_time: 2_500_000,
+    allocation: Budget { bytes: 2048, arrays: 12 },
+    live: Budget { bytes: 16_384, arrays: 64 },
+  }
+}
+
+test "of two tasks with one period, the first listed has priority" {
+  parsed = parse(turbine.replace(`"period_us": 4000`, `"period_us": 10000`))
+  expect parsed.tasks[0].name == "pitch" and parsed.tasks[1].name == "torque"
+}
+
+test "each length of window appears once, with its strictest demand" {
+  more = `"windows": [{ "length_us": 10000, "leave_us": 10 }, { "length_us": 1 }, `
+  windows = parse(turbine.replace(`"windows": [`, more)).windows
+  expect windows.map(window => (window.length / 1000, window.reserved / 1000))
+    == [(1, 0), (4000, 0), (10_000, 8000), (50_000, 0), (200_000, 0), (1_000_000, 0)]
+}
+
+// The message for the example with one piece of it replaced.
+fn error_with(piece: Str, replacement: Str) -> Text {
+  _ = parse(turbine.replace(piece, replacement)) catch e { return "{e.path}: {e.reason}" }
+  "none"
+}
+
+test error_with {
+  `"chunk_bytes": 64`, `"chunk_bytes": 66` => "chunk_bytes: must be a multiple of 4 from 16 to 65536"
+  `"period_us": 4000`, `"period_us": 0`    => "tasks[1].period_us: must be 1 to 31536000000000"
+  `"bytes": 512`, `"bytes": -1`            => "tasks[1].allocates.bytes: must be 0 to 4294967295"
+  `"arrays": 6 `, `"arrays": 0`            => "tasks[1].allocates: has bytes, so it needs at least one array"
+  `"leave_us": 8000`, `"leave_us": 10001`  => "windows[0]: can't leave more than its length"
+  `"leave_us"`, `"leaves_us"`              => "windows[0].leaves_us: line 4: leaves_us isn't allowed here. Did you mean leave_us?"
+  `"run_us": 600,`, ""                     => "tasks[1].run_us: is needed"
+  `"yaw"`, `"pitch"`                       => ": two tasks have the same name"
+  `"yaw"`, `"y\naw"`                       => "tasks[3].name: must be a line of text that isn't blank"
+}
