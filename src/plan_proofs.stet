@@ -1,0 +1,83 @@
+// Shows that an accepted heap is large enough, in terms of the actual jobs and arrays of any
+// workload, and not of the formulas that sized it.
+part of plan
+
+pub spec data Job { release: Int, arrays: List<ArrayBytes> }
+
+// What one task has live when a cycle begins, and its jobs that allocate in that cycle or the next.
+pub spec data Usage { live: List<ArrayBytes>, jobs: List<Job> }
+
+pub spec fn chunks_of(layout: Layout, arrays: [ArrayBytes]) -> Int {
+  arrays.sum(size => layout.array_chunks(size))
+}
+
+pub spec fn Usage.chunks(self, layout: Layout) -> Int {
+  chunks_of(layout, @live) + @jobs.sum(job => chunks_of(layout, job.arrays))
+}
+
+// The task keeps to its declared limits, and each job can be running between `from` and `to`.
+pub spec fn Usage.is_allowed(self, task: Task, from: Int, to: Int) -> Bool {
+  @live.size <= task.live.arrays
+    and @live.sum() <= task.live.bytes
+    and (every job in @jobs {
+      job.arrays.size <= task.allocation.arrays and job.arrays.sum() <= task.allocation.bytes
+    })
+    and (every job in @jobs { job.release + task.period >= from and job.release < to })
+    and every at in 1..@jobs.size { @jobs[at].release >= @jobs[at - 1].release + task.period }
+}
+
+// However the tasks are phased and whatever sizes they choose, an accepted heap holds all that's
+// live when a cycle begins, and all that's allocated until the next one ends.
+pub proof fn accepted_heap_holds_two_cycles(plan: Plan, from: Int, usages: [Usage]) {
+  require plan.refusals().is_empty()
+  require usages.size == plan.controller.tasks.size
+  require every at, usage in usages {
+    usage.is_allowed(plan.controller.tasks[at], from, from + 2 * plan.cycle)
+  }
+
+  claim usages.sum(usage => usage.chunks(plan.controller.layout)) <= plan.heap_chunks
+
+  tasks_are_covered(plan.controller.layout, plan.controller.tasks, usages, from, 2 * plan.cycle)
+}
+
+proof fn tasks_are_covered(layout: Layout, tasks: [Task], usages: [Usage], from: Int, span: Size) {
+  require usages.size == tasks.size
+  require every at, usage in usages { usage.is_allowed(tasks[at], from, from + span) }
+
+  claim usages.sum(usage => usage.chunks(layout)) <= most_in_use(layout, tasks, span)
+
+  if tasks.is_empty() { return }
+  last = tasks.size - 1
+  tasks_are_covered(layout, tasks[..last], usages[..last], from, span)
+  task_is_covered(layout, tasks[last], usages[last], from, span)
+}
+
+proof fn task_is_covered(layout: Layout, task: Task, usage: Usage, from: Int, span: Size) {
+  require usage.is_allowed(task, from, from + span)
+
+  claim usage.chunks(layout)
+    <= layout.budget_chunks(task.live)
+      + most_jobs(task, span) * layout.budget_chunks(task.allocation)
+
+  budget_covers_any_arrays(layout, task.live, usage.live)
+  per_job = layout.budget_chunks(task.allocation)
+  prove every job in usage.jobs { chunks_of(layout, job.arrays) <= per_job } by {
+    budget_covers_any_arrays(layout, task.allocation, job.arrays)
+  }
+
+  prove usage.jobs.sum(job => chunks_of(layout, job.arrays)) <= usage.jobs.size * per_job
+  if not usage.jobs.is_empty() {
+    releases_are_spread(usage.jobs, task.period, usage.jobs.size - 1)
+  }
+
+  prove usage.jobs.size <= most_jobs(task, span)
+}
+
+proof fn releases_are_spread(jobs: [Job], period: Int, last: Int) {
+  require 0 <= last < jobs.size
+  require every at in 1..jobs.size { jobs[at].release >= jobs[at - 1].release + period }
+
+  claim jobs[last].release >= jobs[0].release + last * period
+
+  if last > 0 { releases_are_spread(jobs, period, last - 1) }
+}
