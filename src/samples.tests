@@ -1,0 +1,43 @@
+// Controllers for other modules' tests.
+import random
+import ./controller { Collector, Controller, Task, Window }
+import ./controller_file
+import ./heap { StepCosts }
+import ./layout { Budget, Layout }
+
+const turbine_json: Str = embed "../examples/turbine.json"
+
+pub fn turbine() -> Controller { controller_file.parse(turbine_json) }
+
+fn random_budget(edit rng: random.Rng, most_arrays: Int) -> Budget {
+  arrays = rng.below(most_arrays + 1)
+  Budget { bytes: rng.below(arrays * 60 + 1), arrays }
+}
+
+// A controller with short periods and little data, so that it's quick to plan and to run.
+pub fn small_controller(seed: Int) -> Controller {
+  var rng = random.new(seed), tasks = List<Task>()
+  count = 1 + rng.below(3)
+  for number in 0..count {
+    micros = 8 + rng.below(50)
+    tasks.push(Task {
+      name: "task {number}",
+      period: micros * 1000,
+      running_time: (1 + rng.below(micros * 3 / 4 / count)) * 1000,
+      allocation: random_budget(edit rng, 3),
+      live: random_budget(edit rng, 10),
+    })
+  }
+
+  window = 5 + rng.below(50)
+  Controller {
+    layout: Layout { chunk_words: 4 + rng.below(5) },
+    collector: Collector {
+      steps: StepCosts { mark: 1 + rng.below(400), sweep: 1 + rng.below(100) },
+      switch_time: rng.below(1500),
+      longest_slot: (1 + rng.below(8)) * 1000,
+    },
+    tasks: tasks.sorted_by(task => task.period),
+    windows: [Window { length: window * 1000, reserved: rng.below(window * 3 / 4) * 1000 }],
+  }
+}
