@@ -32,9 +32,18 @@ pub fn find_plan(controller: Controller, heap_chunks: ChunkCount?) -> Plan {
   fail NoPlan.unsuitable_heap(smallest)
 }
 
+// Completes a plan whose slots were chosen by hand. It may have refusals.
+pub fn plan_with_slots(controller: Controller, slots: Slots, heap_chunks: ChunkCount?) -> Plan {
+  if heap_chunks is some(size) { return Plan(controller, slots, size) }
+
+  // If no cycle can finish even with nothing to sweep, that's the failure to report.
+  _ = plan.shortest_cycle(controller, slots, 0)
+  Plan(controller, slots, smallest_heap(controller, slots) else fail NoPlan.cannot_keep_up)
+}
+
 // A larger heap takes longer to sweep, and so has to hold more allocation. If that never settles,
 // the collector can't keep up.
-pub fn smallest_heap(controller: Controller, slots: Slots) -> ChunkCount? {
+fn smallest_heap(controller: Controller, slots: Slots) -> ChunkCount? {
   size = try fixed_point.find(max_chunks, size => {
     needed_with(controller, slots, size) else i128(max_chunks) + 1
   })

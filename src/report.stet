@@ -1,0 +1,139 @@
+// The text that the commands print.
+import unicode
+import ./controller { Controller, nanos_per_micro }
+import ./heap { max_chunks, tag_bytes }
+import ./plan { Plan, Refusal, Unworkable }
+import ./search { NoPlan }
+
+pub fn describe_plan(shown: Plan) -> Text {
+  refusals = shown.refusals().map(refusal => refused(explain(shown, refusal)))
+  verdict = if refusals.is_empty() { "Plan accepted.\n" } else { refusals.join("") }
+  [verdict, summary(shown), task_bounds(shown), window_bounds(shown)].join("\n")
+}
+
+pub fn describe_unworkable(controller: Controller, reason: Unworkable) -> Text {
+  steps = controller.collector.steps
+  least = controller.collector.switch_time + max(steps.mark, steps.sweep)
+  refused(match reason {
+    :slot_too_short => "a slot needs {micros(least)} to switch and take one step"
+    :cycle_too_long => "a cycle would take more than a year"
+  })
+}
+
+pub fn describe_no_plan(controller: Controller, reason: NoPlan) -> Text {
+  refused(match reason {
+    :no_time_for_slots => "the deadlines, the windows and the longest slot leave no room for a slot"
+    :cannot_keep_up => "the collector can't keep up with any heap of up to "
+      + "{commas(max_chunks)} chunks and a cycle of up to a year"
+    :unsuitable_heap(smallest) => "no slots were found for a heap of that size. "
+      + "The smallest that has a plan is {heap_size(controller, smallest)}"
+  })
+}
+
+fn refused(reason: Str) -> Text { "Plan refused: {reason}.\n" }
+
+fn explain(shown: Plan, refusal: Refusal) -> Text {
+  match refusal {
+    :slot_too_long =>
+      "a slot can't be longer than {micros(shown.controller.collector.longest_slot)}"
+    :heap_too_small => "the heap doesn't cover the live data and two cycles of allocation"
+    :late_task(task) => "{task.name} may miss its deadline"
+    :starved_window(window) =>
+      "a window of {micros(window.length)} may have less than {micros(window.reserved)} left"
+  }
+}
+
+fn summary(shown: Plan) -> Text {
+  slots = shown.slots
+  share = percent(slots.length, slots.period)
+  live = plan.live_chunks(shown.controller)
+  allocated = plan.most_allocated(shown.controller, 2 * shown.cycle)
+  labeled([
+    ("Slots", "{micros(slots.length)} in every {micros(slots.period)} ({share} of the processor)"),
+    ("Cycle", "{micros(shown.cycle)} ({count(shown.cycle / slots.period, "slot")})"),
+    ("Heap", heap_size(shown.controller, shown.heap_chunks)),
+    (
+      "Needed",
+      "{commas(live + allocated)} chunks "
+        + "({commas(live)} live, and {commas(allocated)} allocated in two cycles)",
+    ),
+    ("Tags", "{commas(shown.heap_chunks * tag_bytes)} bytes, which the collector keeps beside it"),
+  ])
+}
+
+fn task_bounds(shown: Plan) -> Text {
+  layout = shown.controller.layout
+  var rows: List<List<Text>> = [["Task", "Period", "Live chunks", "Chunks per job", "Ends within"]]
+  for priority, task in shown.controller.tasks {
+    rows.push([
+      task.name,
+      micros(task.period),
+      commas(layout.budget_chunks(task.live)),
+      commas(layout.budget_chunks(task.allocation)),
+      shown.response_time(priority).map(time => micros(time)) else "may be late",
+    ])
+  }
+
+  unicode.format_table(rows, [:left, :right, :right, :right, :right])
+}
+
+fn window_bounds(shown: Plan) -> Text {
+  var rows: List<List<Text>> = [["Window", "Must leave", "Leaves at least"]]
+  for window in shown.controller.windows {
+    rows.push([
+      micros(window.length),
+      if window.reserved > 0 { micros(window.reserved) } else { "-" },
+      time_left(shown.slots.least_left(window.length), window.length),
+    ])
+  }
+
+  unicode.format_table(rows, [:right, :right, :right])
+}
+
+fn labeled(lines: [(Text, Text)]) -> Text {
+  unicode.format_table(lines.map(((label, text)) => [label, text]), [])
+}
+
+fn heap_size(controller: Controller, chunks: Int) -> Text {
+  "{commas(chunks * controller.layout.chunk_bytes())} bytes ({count(chunks, "chunk")})"
+}
+
+fn time_left(left: Size, window: Size) -> Text { "{micros(left)} ({percent(left, window)})" }
+
+fn count(number: Int, noun: Str) -> Text {
+  "{commas(number)} {noun}{if number == 1 { "" } else { "s" }}"
+}
+
+// A refused plan can need more chunks than an Int holds.
+fn commas(number: i128) -> Text {
+  if number < 1000 {
+    "{number}"
+  } else {
+    "{commas(number / 1000)},{Int(number % 1000).zero_pad(3)}"
+  }
+}
+
+// Times are never rounded.
+fn micros(nanos: Size) -> Text {
+  whole = commas(nanos / nanos_per_micro)
+  fraction = nanos % nanos_per_micro
+  if fraction == 0 { "{whole} us" } else { "{whole}.{fraction.zero_pad(3)} us" }
+}
+
+// This rounds down, so that time or memory that's left is never overstated.
+fn percent(part: Size, whole: Size) -> Text {
+  tenths = i128(part) * 1000 / whole
+  "{tenths / 10}.{tenths % 10}%"
+}
+
+test micros {
+  0         => "0 us"
+  5         => "0.005 us"
+  1_234_560 => "1,234.560 us"
+}
+
+test percent {
+  0, 3 => "0.0%"
+  2, 3 => "66.6%"
+  3, 3 => "100.0%"
+}
