@@ -1,0 +1,199 @@
+// Stands in for a task's code: it allocates real arrays, and stays within the task's limits.
+//
+// Its live data is a queue, made of two linked lists on the heap. Moving arrays from one to the
+// other keeps changing references behind the collector's back.
+import random
+import ./controller { NanosOrZero, Task, roots_per_task }
+import ./heap { Chunk, ChunkHeap, no_chunk }
+import ./layout { ArrayBytes, Budget }
+import ./split_array
+
+pub type Style =
+  | heavy   // every limit is reached, in bursts, with the sizes that waste most of their chunks
+  | steady  // every job takes all that it may, in equal arrays at an even pace
+  | varied  // phases, running times, sizes and bursts are random
+
+// When in its running time a job allocates.
+type Timing = at_start | at_end | evenly
+
+type Job {
+  running_time: NanosOrZero = 0,
+  elapsed: NanosOrZero = 0,
+  timing: Timing = :evenly,
+  arrays: Size = 0,
+  unspent: Budget = Budget { bytes: 0, arrays: 0 },
+}
+
+// What a live array should hold. It's kept outside the heap, to catch any damage by the collector.
+data Receipt { size: ArrayBytes, stamp: u8 }
+
+pub type Workload {
+  pub readonly task: Task,
+  style: Style,
+  rng: random.Rng,
+  newest_root: Size,
+  oldest_root: Size,
+  receipts: Deque<Receipt> = Deque(),
+  live_bytes: Size = 0,
+  last_stamp: u8 = 0,
+  job: Job = Job {},
+}
+
+pub fn Workload.new(task: Task, priority: Size, style: Style, seed: Int) -> Workload {
+  Workload {
+    task,
+    style,
+    rng: random.stream(seed, priority),
+    newest_root: priority * roots_per_task,
+    oldest_root: priority * roots_per_task + 1,
+  }
+}
+
+// Builds the task's greatest live data, and returns the time of its first release.
+pub fn Workload.start(edit self, edit heap: ChunkHeap) -> NanosOrZero {
+  var unspent = copy @task.live
+  while unspent.arrays > 0 {
+    size = spend(edit unspent, @style, edit @rng, heap.layout.chunk_bytes())
+    @keep(edit heap, split_array.allocate(edit heap, size))
+  }
+
+  if @style == :varied { @rng.below(@task.period) } else { 0 }
+}
+
+pub fn Workload.time_owed(self) -> Size { @job.running_time - @job.elapsed }
+
+pub fn Workload.begin_job(edit self) {
+  require @time_owed() == 0
+
+  var running_time = @task.running_time, budget = @task.allocation
+  if @style == :varied and @rng.chance(0.5) {
+    running_time = 1 + @rng.below(running_time)
+    budget = Budget { bytes: @rng.below(budget.bytes + 1), arrays: @rng.below(budget.arrays + 1) }
+  }
+
+  timing: Timing = match @style {
+    // This brings two jobs' allocations as close together as they can be.
+    :heavy => if @job.timing == :at_end { :at_start } else { :at_end }
+    :steady => :evenly
+    :varied => Timing.all[@rng.below(Timing.all.size)]
+  }
+
+  @job = Job { running_time, timing, arrays: budget.arrays, unspent: budget }
+}
+
+// Runs the current job for a while, and makes the allocations that fall in that time.
+pub fn Workload.run_for(edit self, edit heap: ChunkHeap, nanos: Size) {
+  require 0 < nanos <= @time_owed()
+
+  @job.elapsed += nanos
+  still_to_come = @job.arrays - @job.arrays_due()
+  while @job.unspent.arrays > still_to_come {
+    size = spend(edit @job.unspent, @style, edit @rng, heap.layout.chunk_bytes())
+    @put_to_use(edit heap, split_array.allocate(edit heap, size))
+  }
+}
+
+// Panics unless every live array is as the task left it.
+pub fn Workload.check_live_data(edit self, edit heap: ChunkHeap) {
+  for _ in 0..@receipts.size { @requeue_oldest(edit heap) }
+}
+
+fn Job.arrays_due(self) -> Int {
+  match @timing {
+    :at_start => @arrays
+    :at_end => if @elapsed == @running_time { @arrays } else { 0 }
+    :evenly => Int(i128(@arrays) * @elapsed / @running_time)
+  }
+}
+
+// Takes one array from a budget, and returns its size. The last gets all the bytes that are left.
+fn spend(
+  edit unspent: Budget,
+  style: Style,
+  edit rng: random.Rng,
+  chunk_bytes: Size,
+) -> ArrayBytes {
+  require unspent.arrays > 0
+  claim unspent.arrays == old unspent.arrays - 1 and unspent.bytes == old unspent.bytes - result
+
+  average = unspent.bytes / unspent.arrays
+  size = if unspent.arrays == 1 {
+    unspent.bytes
+  } else {
+    match style {
+      :heavy => min(chunk_bytes + 1, unspent.bytes)
+      :steady => average
+      :varied => rng.below(2 * average + 1)
+    }
+  }
+
+  unspent = Budget { bytes: unspent.bytes - size, arrays: unspent.arrays - 1 }
+  size
+}
+
+// A new array pushes out the oldest ones. But a heavy workload drops it, to keep its live data at
+// the limit, and so does any task that could never keep it.
+fn Workload.put_to_use(edit self, edit heap: ChunkHeap, array: Chunk) {
+  size = split_array.size(heap, array)
+  if @task.live.arrays == 0 { return }
+  if @style == :heavy or size > @task.live.bytes { return @requeue_oldest(edit heap) }
+
+  while @receipts.size == @task.live.arrays or @live_bytes + size > @task.live.bytes {
+    _ = @dequeue(edit heap)
+  }
+
+  @keep(edit heap, array)
+}
+
+fn stamped_bytes(size: ArrayBytes) -> [Int; 3] { [0, size / 2, size - 1] }
+
+fn Workload.keep(edit self, edit heap: ChunkHeap, array: Chunk) {
+  @last_stamp = @last_stamp % 255 + 1  // It's never 0, which is what a reused chunk would hold.
+  size = split_array.size(heap, array)
+  if size > 0 {
+    for index in stamped_bytes(size) { split_array.set_byte(edit heap, array, index, @last_stamp) }
+  }
+
+  @enqueue(edit heap, array, Receipt { size, stamp: @last_stamp })
+}
+
+fn Workload.requeue_oldest(edit self, edit heap: ChunkHeap) {
+  (array, receipt) = @dequeue(edit heap)
+  @enqueue(edit heap, array, receipt)
+}
+
+fn Workload.enqueue(edit self, edit heap: ChunkHeap, array: Chunk, receipt: Receipt) {
+  push(edit heap, @newest_root, array)
+  @receipts.push_back(receipt)
+  @live_bytes += receipt.size
+}
+
+fn Workload.dequeue(edit self, edit heap: ChunkHeap) -> (Chunk, Receipt) {
+  receipt = @receipts.pop_front() else panic("the queue has an array")
+  @live_bytes -= receipt.size
+  if heap.root(@oldest_root) == no_chunk {
+    while heap.root(@newest_root) != no_chunk {
+      push(edit heap, @oldest_root, pop(edit heap, @newest_root))
+    }
+  }
+
+  array = pop(edit heap, @oldest_root)
+  if not receipt.matches(heap, array) { panic("the collector damaged a live array") }
+  (array, receipt)
+}
+
+fn Receipt.matches(self, heap: ChunkHeap, array: Chunk) -> Bool {
+  if split_array.size(heap, array) != @size { return false }
+  @size == 0 or stamped_bytes(@size).all(index => split_array.byte(heap, array, index) == @stamp)
+}
+
+fn push(edit heap: ChunkHeap, root: Size, array: Chunk) {
+  split_array.set_link(edit heap, array, heap.root(root))
+  heap.set_root(root, array)
+}
+
+fn pop(edit heap: ChunkHeap, root: Size) -> Chunk {
+  array = heap.root(root)
+  heap.set_root(root, split_array.link(heap, array))
+  array
+}

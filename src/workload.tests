@@ -1,0 +1,79 @@
+import ./layout { Layout }
+
+type Bytes = Int where 0 <= it <= 300
+type Arrays = Int where 0 <= it <= 6
+
+const small = Layout { chunk_words: 4 }
+
+fn task_with(allocation: Budget, live: Budget) -> Task {
+  Task { name: "task", period: 100, running_time: 20, allocation, live }
+}
+
+// The size of each array that the first task can reach.
+fn reachable_sizes(heap: ChunkHeap) -> List<Int> {
+  var sizes = List<Int>()
+  for root in 0..roots_per_task {
+    var array = heap.root(root)
+    while array != no_chunk {
+      sizes.push(split_array.size(heap, array))
+      array = split_array.link(heap, array)
+    }
+  }
+
+  sizes
+}
+
+test "a workload keeps to its task's limits" (
+  style: Style,
+  seed: u8,
+  allocation: (Bytes, Arrays),
+  live: (Bytes, Arrays),
+) {
+  task = task_with(
+    Budget { bytes: allocation.0, arrays: allocation.1 },
+    Budget { bytes: live.0, arrays: live.1 },
+  )
+
+  var heap = ChunkHeap.new(small, 1000, roots_per_task), workload = Workload(task, 0, style, seed)
+  expect workload.start(edit heap) < task.period
+  for _ in 0..10 {
+    free_before = heap.free_chunks
+    workload.begin_job()
+    expect 0 < workload.time_owed() <= task.running_time
+    while workload.time_owed() > 0 {
+      workload.run_for(edit heap, min(workload.time_owed(), 7))
+      sizes = reachable_sizes(heap)
+      expect sizes.size <= task.live.arrays and sizes.sum() <= task.live.bytes
+    }
+
+    expect free_before - heap.free_chunks <= small.budget_chunks(task.allocation)
+  }
+
+  workload.check_live_data(edit heap)
+}
+
+test "a heavy workload picks wasteful sizes, and allocates in back-to-back bursts" {
+  task = task_with(Budget { bytes: 3 * 17, arrays: 3 }, Budget { bytes: 9 * 17, arrays: 9 })
+  var heap = ChunkHeap.new(small, 1000, roots_per_task)
+  var workload = Workload(task, 0, :heavy, 0), used = List<Int>()
+  _ = workload.start(edit heap)
+  for _ in 0..2 {
+    workload.begin_job()
+    for nanos in [1, 18, 1] {
+      workload.run_for(edit heap, nanos)
+      used.push(heap.capacity - heap.free_chunks)
+    }
+  }
+
+  expect used == [27, 27, 36, 45, 45, 45]
+  expect reachable_sizes(heap) == List.filled(9, 17)
+}
+
+test "a changed byte doesn't match its receipt" {
+  task = task_with(Budget { bytes: 0, arrays: 0 }, Budget { bytes: 100, arrays: 1 })
+  var heap = ChunkHeap.new(small, 100, roots_per_task), workload = Workload(task, 0, :steady, 0)
+  _ = workload.start(edit heap)
+  expect workload.receipts[0].matches(heap, heap.root(0))
+  split_array.set_byte(edit heap, heap.root(0), 99, 0)
+  expect not workload.receipts[0].matches(heap, heap.root(0))
+}
