@@ -1,0 +1,104 @@
+import ./controller { Collector, Controller, Task, Window }
+import ./heap { StepCosts }
+import ./layout { Budget, Layout }
+import ./samples
+import ./schedule { Slots }
+import ./search
+
+// A cycle marks 2 roots and 4 chunks, in 60 ns, and sweeps each chunk in 5.
+const tiny = Controller {
+  layout: Layout { chunk_words: 4 },
+  collector: Collector {
+    steps: StepCosts { mark: 10, sweep: 5 },
+    switch_time: 3,
+    longest_slot: 50,
+  },
+  tasks: [
+    Task {
+      name: "pitch",
+      period: 200,
+      running_time: 100,
+      allocation: Budget { bytes: 0, arrays: 2 },
+      live: Budget { bytes: 0, arrays: 4 },
+    },
+  ],
+  windows: [Window { length: 150, reserved: 0 }],
+}
+
+fn run_tiny(slot_period: Nanos, heap_chunks: ChunkCount, duration: Nanos) -> Outcome {
+  chosen = Plan(tiny, Slots { length: 50, period: slot_period }, heap_chunks)
+  run(chosen, Settings { duration, style: :heavy, seed: 0 })
+}
+
+test "a run that's worked out by hand" {
+  chosen = Plan(tiny, Slots { length: 50, period: 100 }, 14)
+  expect chosen.cycle == 400 and chosen.refusals() == []
+
+  var pauses = List<(Int, Int)>()
+  outcome = run_watching(chosen, Settings { duration: 420, style: :heavy, seed: 0 }, pause => {
+    pauses.push((pause.start, pause.end))
+  })
+
+  // 4 marks, then 2 marks and 5 sweeps, then 9 sweeps, an idle slot, and one that's cut short.
+  expect pauses == [(0, 43), (100, 148), (200, 248), (400, 420)]
+  expect outcome.failure is none and outcome.duration == 420 and outcome.cycles == 1
+  expect outcome.tasks == [TaskRecord { jobs: 2, longest_response: 191 }]
+  expect outcome.fewest_free == 14 - 4 - 2 * 2
+  expect outcome.windows[0].least_left() == 150 - 2 * 48
+}
+
+test "a refused plan can run out of chunks, or make a task late" {
+  expect run_tiny(100, 3, 1000).failure == :exhausted("pitch")
+  expect run_tiny(100, 3, 1000).duration == 0
+  expect run_tiny(100, 7, 1000).failure == :exhausted("pitch")
+  expect run_tiny(60, 14, 1000).failure == :missed_deadline("pitch")
+}
+
+test "a heap that covers only one cycle of allocation isn't enough" {
+  var controller = samples.turbine()
+  controller.tasks.truncate(2)
+  slots = Slots { length: 50_000, period: 20_000_000 }
+  safe = search.plan_with_slots(controller, slots, none)
+  one_cycle = plan.live_chunks(controller) + plan.most_allocated(controller, safe.cycle)
+  settings = Settings { duration: default_duration(safe), style: :heavy, seed: 0 }
+  expect run(safe, settings).failure is none
+  expect run(Plan(controller, slots, Int(one_cycle)), settings).failure is :exhausted(_)
+}
+
+fn paused_in_window(pauses: [Pause], start: Int, length: Int) -> Int {
+  pauses.sum(pause => max(min(pause.end, start + length) - max(pause.start, start), 0))
+}
+
+test "an accepted plan keeps every promise, and its worst windows are exact" (
+  seed: u32,
+  style: Style,
+  is_roomy: Bool,
+) {
+  controller = samples.small_controller(seed)
+  tight = search.find_plan(controller, none) catch _ { return }
+  chosen = if is_roomy {
+    search.find_plan(controller, 2 * tight.heap_chunks) catch _ { tight }
+  } else {
+    tight
+  }
+
+  var pauses = List<Pause>()
+  duration = max(min(default_duration(chosen), 3_000_000), 60_000)
+  outcome = run_watching(chosen, Settings { duration, style, seed }, pause => pauses.push(pause))
+  expect outcome.failure is none and outcome.duration == duration
+  expect outcome.cycles >= duration / chosen.cycle
+  for priority, record in outcome.tasks {
+    expect record.jobs >= duration / controller.tasks[priority].period - 1
+    expect chosen.response_time(priority) is some(bound) and record.longest_response <= bound
+  }
+
+  for pause in pauses {
+    expect pause.start % chosen.slots.period == 0 and pause.end - pause.start <= chosen.slots.length
+  }
+
+  // The meter tries windows that end with a pause. This tries those that begin with one.
+  length = controller.windows[0].length
+  worst = pauses.map(pause => paused_in_window(pauses, min(pause.start, duration - length), length))
+  expect outcome.windows[0].most_paused == worst.max()
+  expect outcome.windows[0].least_left() >= chosen.slots.least_left(length)
+}
