@@ -1,6 +1,7 @@
 // slotplan plan FILE
+// slotplan run FILE
 //
-// Sizes a clock-driven collector's slots and heap for the tasks in a file.
+// Sizes a clock-driven collector's slots and heap for the tasks in a file, and runs that plan.
 import cli
 import io
 import system
@@ -11,6 +12,8 @@ import ./plan { Plan, Unworkable }
 import ./report
 import ./schedule { Slots }
 import ./search { NoPlan }
+import ./simulation { Settings }
+import ./workload { Style }
 
 // Sizes a clock-driven collector's time slots and heap for periodic tasks.
 data Options {
@@ -24,6 +27,14 @@ data Options {
 
 type Command =
   | plan(file: cli.File)  // work out the slots and the heap, or check the ones that are given
+  | run(file: cli.File, RunOptions)  // do the same, and then run the tasks and the collector
+
+data RunOptions {
+  duration: Span?,  // run for this much simulated time, and not the usual ten cycles or more
+  workload: Style = :heavy,  // how the tasks behave
+  seed: Int = 1,  // the random seed of the varied workload
+  force: Bool,  // run the plan even if it's refused
+}
 
 type Span = Duration
   where 1 <= it.micros() <= max_nanos / nanos_per_micro, "must be from 1us to a year"
@@ -34,12 +45,14 @@ Options is cli.Cli {
   command as "COMMAND", slot as "--slot TIME", slot_period as "--every TIME", heap as "--heap BYTES"
 }
 
-const exit_refused: u8 = 1
+RunOptions is cli.Cli { duration as "--for TIME", workload as "--workload" }
+
+const exit_unsafe: u8 = 1
 const exit_bad_input: u8 = 2
 const exit_output_lost: u8 = 3
 
 data BadInput { message: Text }
-data Output { text: Text, is_accepted: Bool }
+data Output { text: Text, is_safe: Bool }
 
 fn read_controller(file: cli.File) -> Controller {
   source = io.read(file.path()) catch e { fail BadInput { message: "{e}" } }
@@ -63,9 +76,19 @@ fn make_plan(controller: Controller, options: Options) -> Plan {
   }
 }
 
+fn settings_for(chosen: Plan, options: RunOptions) -> Settings {
+  Settings {
+    duration: options.duration.map(span => to_nanos(span)) else simulation.default_duration(chosen),
+    style: options.workload,
+    seed: options.seed,
+  }
+}
+
 fn execute(options: Options) -> Output {
-  :plan(file) = options.command
-  controller = read_controller(file)
+  controller = match options.command {
+    :plan(file) | :run(file, _) => read_controller(file)
+  }
+
   chosen = make_plan(controller, options) catch failure {
     text = match failure {
       Unworkable(reason) => report.describe_unworkable(controller, reason)
@@ -73,10 +96,18 @@ fn execute(options: Options) -> Output {
       BadInput(problem) => fail problem
     }
 
-    return Output { text, is_accepted: false }
+    return Output { text, is_safe: false }
   }
 
-  Output { text: report.describe_plan(chosen), is_accepted: chosen.refusals().is_empty() }
+  var output = Output { text: report.describe_plan(chosen), is_safe: chosen.refusals().is_empty() }
+  if options.command is :run(_, run_options) and (output.is_safe or run_options.force) {
+    settings = settings_for(chosen, run_options)
+    outcome = simulation.run(chosen, settings)
+    output.text.add("\n{report.describe_run(chosen, settings, outcome)}")
+    if outcome.failure is not none { output.is_safe = false }
+  }
+
+  output
 }
 
 fn main() -> u8 {
@@ -89,5 +120,5 @@ fn main() -> u8 {
     return io.report(exit_output_lost, "slotplan: output was lost: {e}")
   }
 
-  if output.is_accepted { 0 } else { exit_refused }
+  if output.is_safe { 0 } else { exit_unsafe }
 }

@@ -44,6 +44,64 @@ test "it plans the example, and accepts the same plan when that's given by hand"
   })
 }
 
+const turbine_run = """
+  Run passed: the heap never ran out, and no deadline was missed.
+
+  Workload  heavy
+  Ran for   100,000 us (2 whole cycles)
+  Peak use  1,302,336 bytes (20,349 chunks)
+  Headroom  257,664 bytes (4,026 chunks), 16.5% of the heap
+
+  Task       Jobs done    Slowest job
+  torque            25       1,100 us
+  pitch             10       4,700 us
+  vibration          2  26,197.800 us
+  yaw                1  46,043.100 us
+  telemetry          0              -
+
+        Window        Least time left  Beginning at
+      4,000 us       3,000 us (75.0%)     34,000 us
+     10,000 us   8,000.200 us (80.0%)     30,500 us
+     50,000 us  40,156.700 us (80.3%)     33,000 us
+    200,000 us    longer than the run             -
+  1,000,000 us    longer than the run             -
+
+  """
+
+test "a run reports its headroom and its worst windows after the plan" with scenarios {
+  with_tool(() => {
+    expect run_command("run turbine.json --for 100ms")
+      == CommandResult { stdout: "{turbine_plan}\n{turbine_run}" }
+  })
+}
+
+test "a seed repeats a varied run" with scenarios {
+  with_tool(() => {
+    command = "run turbine.json --for 20ms --workload varied --seed"
+    first = run_command("{command} 7")
+    expect first.exit_code == 0 and first.stdout.contains("Workload  varied, seed 7\n")
+    expect run_command("{command} 7") == first
+    expect run_command("{command} 8").stdout.replace("seed 8", "seed 7") != first.stdout
+  })
+}
+
+test "a refused plan is run only by force, and still exits with 1" with scenarios {
+  with_tool(() => {
+    options = "turbine.json --slot 500us --every 2500us --heap"
+    expect run_command("run {options} 0") == run_command("plan {options} 0")
+
+    starved = run_command("run {options} 0 --force")
+    expect starved.exit_code == 1
+    expect starved.stdout.contains("Run failed: the heap had no room for an array of torque.\n")
+
+    lucky = run_command("run {options} 1500000 --force --for 10ms")
+    expect lucky.exit_code == 1 and lucky.stdout.contains("Run passed")
+
+    late = run_command("run turbine.json --slot 5ms --every 5ms --force")
+    expect late.exit_code == 1 and late.stdout.contains("Run failed: torque missed its deadline.\n")
+  })
+}
+
 fn refusals_with(options: Str) -> List<Text> {
   outcome = run_command("plan turbine.json {options}")
   expect outcome.exit_code == 1 and outcome.stderr == "" and not outcome.stdout.contains("accepted")

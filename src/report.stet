@@ -4,11 +4,12 @@ import ./controller { Controller, nanos_per_micro }
 import ./heap { max_chunks, tag_bytes }
 import ./plan { Plan, Refusal, Unworkable }
 import ./search { NoPlan }
+import ./simulation { Outcome, Settings }
 
 pub fn describe_plan(shown: Plan) -> Text {
   refusals = shown.refusals().map(refusal => refused(explain(shown, refusal)))
   verdict = if refusals.is_empty() { "Plan accepted.\n" } else { refusals.join("") }
-  [verdict, summary(shown), task_bounds(shown), window_bounds(shown)].join("\n")
+  [verdict, plan_summary(shown), task_bounds(shown), window_bounds(shown)].join("\n")
 }
 
 pub fn describe_unworkable(controller: Controller, reason: Unworkable) -> Text {
@@ -30,6 +31,17 @@ pub fn describe_no_plan(controller: Controller, reason: NoPlan) -> Text {
   })
 }
 
+pub fn describe_run(shown: Plan, settings: Settings, outcome: Outcome) -> Text {
+  verdict = match outcome.failure {
+    none => "Run passed: the heap never ran out, and no deadline was missed.\n"
+    some(:exhausted(name)) => "Run failed: the heap had no room for an array of {name}.\n"
+    some(:missed_deadline(name)) => "Run failed: {name} missed its deadline.\n"
+  }
+
+  summary = run_summary(shown, settings, outcome)
+  [verdict, summary, task_records(shown, outcome), worst_windows(outcome)].join("\n")
+}
+
 fn refused(reason: Str) -> Text { "Plan refused: {reason}.\n" }
 
 fn explain(shown: Plan, refusal: Refusal) -> Text {
@@ -43,7 +55,7 @@ fn explain(shown: Plan, refusal: Refusal) -> Text {
   }
 }
 
-fn summary(shown: Plan) -> Text {
+fn plan_summary(shown: Plan) -> Text {
   slots = shown.slots
   share = percent(slots.length, slots.period)
   live = plan.live_chunks(shown.controller)
@@ -85,6 +97,46 @@ fn window_bounds(shown: Plan) -> Text {
       if window.reserved > 0 { micros(window.reserved) } else { "-" },
       time_left(shown.slots.least_left(window.length), window.length),
     ])
+  }
+
+  unicode.format_table(rows, [:right, :right, :right])
+}
+
+fn run_summary(shown: Plan, settings: Settings, outcome: Outcome) -> Text {
+  seed = if settings.style == :varied { ", seed {settings.seed}" } else { "" }
+  free_share = if shown.heap_chunks > 0 {
+    ", {percent(outcome.fewest_free, shown.heap_chunks)} of the heap"
+  } else {
+    ""
+  }
+
+  labeled([
+    ("Workload", "{settings.style.name}{seed}"),
+    ("Ran for", "{micros(outcome.duration)} ({count(outcome.cycles, "whole cycle")})"),
+    ("Peak use", heap_size(shown.controller, shown.heap_chunks - outcome.fewest_free)),
+    ("Headroom", "{heap_size(shown.controller, outcome.fewest_free)}{free_share}"),
+  ])
+}
+
+fn task_records(shown: Plan, outcome: Outcome) -> Text {
+  var rows: List<List<Text>> = [["Task", "Jobs done", "Slowest job"]]
+  for priority, record in outcome.tasks {
+    slowest = if record.jobs > 0 { micros(record.longest_response) } else { "-" }
+    rows.push([shown.controller.tasks[priority].name, commas(record.jobs), slowest])
+  }
+
+  unicode.format_table(rows, [:left, :right, :right])
+}
+
+fn worst_windows(outcome: Outcome) -> Text {
+  var rows: List<List<Text>> = [["Window", "Least time left", "Beginning at"]]
+  for meter in outcome.windows {
+    if meter.length > outcome.duration {
+      rows.push([micros(meter.length), "longer than the run", "-"])
+    } else {
+      left = time_left(meter.least_left(), meter.length)
+      rows.push([micros(meter.length), left, micros(meter.worst_start)])
+    }
   }
 
   unicode.format_table(rows, [:right, :right, :right])
