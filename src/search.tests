@@ -1,3 +1,5 @@
+import ./controller { max_nanos }
+import ./layout { Budget }
 import ./samples
 
 fn is_accepted(controller: Controller, slots: Slots, heap_chunks: ChunkCount) -> Bool {
@@ -60,4 +62,13 @@ test "it says why there's no plan" {
   var wasteful = samples.turbine()
   wasteful.tasks[0].allocation.bytes = 1_000_000
   expect find_plan(wasteful, none) fails :cannot_keep_up
+}
+
+test "if nothing is allocated, slots spread out until a cycle would be too long" {
+  var idle = samples.turbine()
+  for edit task in idle.tasks { task.allocation = Budget { bytes: 0, arrays: 0 } }
+  idle.tasks[4].period = max_nanos
+  found = find_plan(idle, none)
+  expect found.heap_chunks == plan.live_chunks(idle)
+  expect max_nanos / 2 < found.cycle <= max_nanos
 }

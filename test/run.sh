@@ -26,6 +26,15 @@ expect_text out 'Plan accepted.'
 expect_exit 1 "$PROGRAM" plan "$turbine" --heap 1000000
 expect_text out 'Plan refused'
 
+expect_exit 0 "$PROGRAM" run "$turbine"
+expect_text out 'Run passed'
+
+expect_exit 1 "$PROGRAM" run "$turbine" --slot 100us --every 2ms --heap 1400000 --force
+expect_text out 'Run failed: the heap had no room'
+
+expect_exit 3 sh -c '"$PROGRAM" plan "$1" > /dev/full' sh "$turbine"
+expect_text err 'output was lost'
+
 expect_exit 2 "$PROGRAM" plan missing
 expect_text err 'no such file or folder'
 

@@ -1,0 +1,35 @@
+#!/bin/sh
+# Runs the built program on a long run, a large array and many tasks. It exits with 0 only if the
+# plan is accepted and the run passes.
+set -eu
+
+"$PROGRAM" run "$(dirname "$0")/../examples/turbine.json" --for 10m --workload varied > out
+grep -qF '(13,333 whole cycles)' out
+
+# The smallest chunks give the deepest index.
+cat > array.json <<'END'
+{
+  "chunk_bytes": 16,
+  "collector": { "mark_ns": 10, "sweep_ns": 2, "switch_ns": 1000, "longest_slot_us": 500 },
+  "tasks": [{
+    "name": "waveform", "period_us": 10000, "run_us": 5000,
+    "allocates": { "bytes": 100000, "arrays": 4 }, "live": { "bytes": 100000000, "arrays": 1 }
+  }]
+}
+END
+"$PROGRAM" run array.json > out
+grep -qF '(10 whole cycles)' out
+
+{
+  echo '{ "chunk_bytes": 64, "collector": { "mark_ns": 100, "sweep_ns": 10, "switch_ns": 1000 },'
+  separator='"tasks": ['
+  for number in $(seq 300); do
+    period=$((10000 + number * 997))
+    echo "$separator { \"name\": \"task $number\", \"period_us\": $period, \"run_us\": $((period / 600)),"
+    echo '"allocates": { "bytes": 1000, "arrays": 4 }, "live": { "bytes": 20000, "arrays": 30 } }'
+    separator=,
+  done
+  echo ']}'
+} > tasks.json
+"$PROGRAM" run tasks.json --workload steady > out
+test "$(grep -c '^task ' out)" = 600
