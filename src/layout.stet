@@ -62,13 +62,9 @@ pub proof fn budget_covers_any_arrays(layout: Layout, budget: Budget, sizes: [Ar
   claim sizes.sum(size => layout.array_chunks(size)) <= layout.budget_chunks(budget)
 
   totals_are_bounded(layout, sizes)
-  split = split_count(layout, sizes)
   most_split = min(budget.arrays, budget.bytes / (layout.inline_bytes() + 1))
-  prove split <= most_split
-  prove split * (layout.chunk_bytes() - 1) <= most_split * (layout.chunk_bytes() - 1)
   most_data = (budget.bytes + most_split * (layout.chunk_bytes() - 1)) / layout.chunk_bytes()
   prove data_total(layout, sizes) <= most_data
-  prove index_total(layout, sizes) <= most_data / (layout.chunk_words - 1)
 }
 
 spec fn split_count(layout: Layout, sizes: [ArrayBytes]) -> Int {

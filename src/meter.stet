@@ -64,7 +64,7 @@ pub fn WindowMeter.record(edit self, pause: Pause) {
   // The oldest pause may have begun before the window did.
   paused = @recent_total - max(start - @recent[0].start, 0)
   proof only_recent_pauses_count(@history, @history.size - @recent.size, start, start + @length)
-  prove paused == paused_in(@history, start, @length)
+  prove paused == paused_in(@history, start, @length)  // So the latest window is measured exactly.
   prove every other: Int {
     if other >= 0 {
       paused_in(earlier, other, @length) <= paused_in(@history, other, @length)

@@ -25,11 +25,7 @@ proof fn only_recent_pauses_count(pauses: [Pause], first: Int, start: Int, end: 
     == total_length(pauses[first..]) - max(start - pauses[first].start, 0)
 
   before_last = pauses[..pauses.size - 1]
-  if first < before_last.size {
-    only_recent_pauses_count(before_last, first, start, end)
-  } else {
-    prove paused_before(before_last, end) == paused_before(before_last, start)
-  }
+  if first < before_last.size { only_recent_pauses_count(before_last, first, start, end) }
 }
 
 // Pauses don't overlap, so they can't take more time than passes.

@@ -37,7 +37,6 @@ proof fn first_window_is_worst(slots: Slots, start: Int, window: Int) {
   period = slots.period
   carry = if start % period + window % period >= period { 1 } else { 0 }
   prove (start + window) / period == start / period + window / period + carry
-  prove (start + window) % period == start % period + window % period - carry * period
 }
 
 // The longest that a job can take from its release to its end, or none if it may miss its deadline.
