@@ -18,3 +18,26 @@
 4. An array can be allocated whenever enough chunks are free, wherever they are.
 5. The collector never frees or changes data that a task can still reach.
 6. The reported worst window is exact for the run, wherever that window begins.
+
+## Other rules
+- Of two tasks with the same period, the one that's listed first has priority.
+- The smallest heap usually gives the collector all the time that the deadlines and `windows` allow.
+  Of the slots that suit a heap, the search takes those with the least share, and then the shortest.
+- The search tries slots in whole microseconds, and above 128 us only lengths 1 part in 64 apart. It
+  never spaces them further than the longest period or window. So it can miss a slightly better plan,
+  which `--slot` and `--every` will still check.
+- If a response time or a heap size hasn't settled in 1,000 rounds, it's estimated from above. That
+  can refuse a plan that only just works, but can't accept one that doesn't.
+- In a run, a slot that the collector didn't need counts as time left, and so does the end of one
+  that it couldn't use.
+- Only windows that lie wholly within the run count. One that's longer than the run has no result.
+- A run lasts ten cycles or twice the longest period or window, whichever is longer, unless `--for`
+  is given. It begins with each task's greatest live data already built, and stops at its first
+  failure.
+- In a run, an array is allocated at one instant, and whole or not at all.
+- A refused plan exits with 1 even if a forced run of it passes.
+- The heap's size leaves out the collector's 8 bytes for each chunk, which are reported as "Tags".
+- Times are at most a year, and a step or a switch at most a second. A budget has fewer than 2^32
+  bytes and arrays, and a heap fewer than 2^32 chunks, since sizes and references are 32-bit words.
+- Percentages are rounded down, and times aren't rounded.
+- The file can't have unknown fields, or two tasks with one name.
