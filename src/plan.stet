@@ -30,11 +30,16 @@ pub type Refusal = slot_too_long | heap_too_small | late_task(Task) | starved_wi
 
 // The work that a slot is sure to do. It ends early if the next step wouldn't fit.
 pub fn work_per_slot(collector: Collector, slot_length: Nanos) -> Int {
+  // Until that much is done, there's time for the switch and for another step of either kind.
+  claim (result - 1) + collector.switch_time + collector.steps.mark <= slot_length
+  claim (result - 1) + collector.switch_time + collector.steps.sweep <= slot_length
+
   slot_length - collector.switch_time - (max(collector.steps.mark, collector.steps.sweep) - 1)
 }
 
 pub fn live_chunks(controller: Controller) -> i128 {
   claim result >= 0
+  claim result == controller.tasks.sum(task => controller.layout.budget_chunks(task.live))
 
   controller.tasks.sum(task => i128(controller.layout.budget_chunks(task.live)))
 }
