@@ -17,11 +17,11 @@ test "a cycle frees a ring that nothing refers to, and keeps one that has a root
   heap.set_reference(second, 0, first)
   heap.set_root(0, first)
   expect heap.run_whole_cycle() == 3 * 3 + 2 * 2
-  expect heap.free_chunks == 0
+  expect heap.free_chunks() == 0
 
   heap.set_root(0, no_chunk)
   expect heap.run_whole_cycle() == 1 * 3 + 2 * 2
-  expect heap.free_chunks == 2 and heap.fewest_free == 0
+  expect heap.free_chunks() == 2 and heap.fewest_free() == 0
 }
 
 test "a chunk that's moved behind the collector survives" {
@@ -45,7 +45,7 @@ test "data that looks like a reference keeps nothing alive" {
   heap.set_root(0, holder)
   heap.set_data(holder, 1, heap.allocate(0))
   _ = heap.run_whole_cycle()
-  expect heap.free_chunks == 1
+  expect heap.free_chunks() == 1
 }
 
 type Capacity = Int where 0 <= it <= 80
@@ -106,8 +106,8 @@ fn Trial.store(edit self, target: Chunk) {
 fn Trial.allocate(edit self) {
   width = @heap.layout.chunk_words
   reference_words = @rng.below(width + 1)
-  free = all_chunks(@heap.capacity).filter(chunk => not @heap.is_allocated(chunk))
-  expect @heap.free_chunks == free.size
+  free = all_chunks(@heap.capacity()).filter(chunk => not @heap.is_allocated(chunk))
+  expect @heap.free_chunks() == free.size
   if free.is_empty() {
     expect @heap.allocate(reference_words) fails Exhausted {}
     return
@@ -121,7 +121,7 @@ fn Trial.allocate(edit self) {
   var words = List.filled(width, u32(0))
   expect words_of(@heap, chunk) == words
   for at in reference_words..width {
-    words[at] = u32(@rng.below(@heap.capacity + 2))
+    words[at] = u32(@rng.below(@heap.capacity() + 2))
     @heap.set_data(chunk, at, words[at])
   }
 
@@ -148,7 +148,7 @@ fn Trial.check_kept_chunks(self) {
 }
 
 fn Trial.check_cycle(edit self, step_costs: StepCosts, longest_slice: Size) {
-  @mutate(@heap.capacity)
+  @mutate(@heap.capacity())
   live = @reachable()
   @kept = Set.of(live)
   @heap.begin_cycle()
@@ -161,11 +161,11 @@ fn Trial.check_cycle(edit self, step_costs: StepCosts, longest_slice: Size) {
     @check_kept_chunks()
   }
 
-  capacity = @heap.capacity
+  capacity = @heap.capacity()
   expect spent == (@roots.size + live.size) * step_costs.mark + capacity * step_costs.sweep
   expect all_chunks(capacity).all(chunk => @heap.is_allocated(chunk) == @kept.has(chunk))
-  expect @heap.free_chunks == capacity - @kept.size
-  expect @heap.fewest_free == @fewest_free
+  expect @heap.free_chunks() == capacity - @kept.size
+  expect @heap.fewest_free() == @fewest_free
 }
 
 fn all_chunks(capacity: Size) -> List<Chunk> { List.filled_by(capacity, at => u32(at + 1)) }

@@ -7,12 +7,12 @@ import io
 import system
 import ./controller { Controller, Nanos, max_nanos, nanos_per_micro }
 import ./controller_file
-import ./heap { ChunkCount }
 import ./plan { Plan, Unworkable }
 import ./report
 import ./schedule { Slots }
 import ./search { NoPlan }
 import ./simulation { Settings }
+import ./tags { ChunkCount }
 import ./workload { Style }
 
 // Sizes a clock-driven collector's time slots and heap for periodic tasks.

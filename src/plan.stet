@@ -6,9 +6,9 @@
 part plan_proofs
 
 import ./controller { Collector, Controller, Nanos, Task, Window, max_nanos }
-import ./heap { ChunkCount }
 import ./layout { ArrayBytes, Layout, budget_covers_any_arrays }
 import ./schedule { Slots }
+import ./tags { ChunkCount }
 
 // Slots and a heap for a controller. It can be run, but is safe only if it has no `refusals`.
 pub type Plan {

@@ -1,10 +1,10 @@
 // The text that the commands print.
 import unicode
 import ./controller { Controller, nanos_per_micro }
-import ./heap { max_chunks, tag_bytes }
 import ./plan { Plan, Refusal, Unworkable }
 import ./search { NoPlan }
 import ./simulation { Outcome, Settings }
+import ./tags { max_chunks, tag_bytes }
 
 pub fn describe_plan(shown: Plan) -> Text {
   refusals = shown.refusals().map(refusal => refused(explain(shown, refusal)))

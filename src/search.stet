@@ -1,9 +1,9 @@
 // Chooses slots and a heap. This only proposes plans, and `Plan.refusals` decides.
 import ./controller { Controller, Nanos, nanos_per_micro }
 import ./fixed_point
-import ./heap { ChunkCount, max_chunks }
 import ./plan { Plan }
 import ./schedule { Slots }
+import ./tags { ChunkCount, max_chunks }
 
 pub type NoPlan = no_time_for_slots | cannot_keep_up | unsuitable_heap(smallest: ChunkCount)
 

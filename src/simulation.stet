@@ -1,8 +1,9 @@
 // Runs a plan: real allocation and collection, on a simulated clock and processor.
 import ./controller { Nanos, NanosOrZero, max_nanos }
-import ./heap { ChunkCount, ChunkHeap, Exhausted }
+import ./heap { ChunkHeap, Exhausted }
 import ./meter { Pause, WindowMeter }
 import ./plan { Plan }
+import ./tags { ChunkCount }
 import ./workload { Style, Workload }
 
 pub data Settings { duration: Nanos, style: Style, seed: Int }
@@ -57,7 +58,7 @@ fn run_watching(plan: Plan, settings: Settings, on_pause: fn(Pause)) -> Outcome 
     duration: machine.now,
     failure,
     cycles: machine.cycles,
-    fewest_free: machine.heap.fewest_free,
+    fewest_free: machine.heap.fewest_free(),
     tasks: machine.tasks.map(task => task.record),
     windows,
   }

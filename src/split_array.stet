@@ -3,8 +3,9 @@
 // A head's first word links to another array, and its last is the size. The words between hold the
 // bytes if they fit, and otherwise the top of a tree. The tree's nodes are numbered breadth first,
 // index chunks before data chunks, so the path to any byte follows from its position.
-import ./heap { Chunk, ChunkHeap, Exhausted }
+import ./heap { ChunkHeap, Exhausted }
 import ./layout { ArrayBytes, word_bytes }
+import ./tags { Chunk }
 
 const link_word = 0
 const first_head_word = 1
@@ -12,12 +13,12 @@ const first_head_word = 1
 // Returns a zeroed array that links to nothing.
 pub fn allocate(edit heap: ChunkHeap, size: ArrayBytes) -> Chunk {
   // Only the number of free chunks matters, and not where they are.
-  claim fails == (old heap.free_chunks < old heap.layout.array_chunks(size))
-  claim heap.free_chunks
-    == old heap.free_chunks - if fails { 0 } else { old heap.layout.array_chunks(size) }
+  claim fails == (old heap.free_chunks() < old heap.layout.array_chunks(size))
+  claim heap.free_chunks()
+    == old heap.free_chunks() - if fails { 0 } else { old heap.layout.array_chunks(size) }
 
   layout = heap.layout
-  if heap.free_chunks < layout.array_chunks(size) { fail Exhausted {} }
+  if heap.free_chunks() < layout.array_chunks(size) { fail Exhausted {} }
 
   data_chunks = layout.data_chunks(size)
   index_chunks = layout.index_chunks(data_chunks)

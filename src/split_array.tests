@@ -1,5 +1,6 @@
-import ./heap { StepCosts, no_chunk }
+import ./heap { StepCosts }
 import ./layout { Layout }
+import ./tags { no_chunk }
 
 fn run_whole_cycle(edit heap: ChunkHeap) {
   heap.begin_cycle()
@@ -20,13 +21,13 @@ test "an array of any size fills its own chunks, and keeps its bytes through a c
     }
 
     run_whole_cycle(edit heap)
-    expect heap.free_chunks == 0
+    expect heap.free_chunks() == 0
     expect size(heap, array) == bytes and link(heap, array) == no_chunk
     for index in 0..bytes { expect byte(heap, array, index) == pattern(index) }
 
     heap.set_root(0, no_chunk)
     run_whole_cycle(edit heap)
-    expect heap.free_chunks == heap.capacity
+    expect heap.free_chunks() == heap.capacity()
   }
 }
 
@@ -45,6 +46,6 @@ test "a large array fits in a heap where no two free chunks are adjacent" {
   for chunk in 1..=2 * needed { expect heap.is_allocated(u32(chunk)) == (chunk % 2 == 1) }
   expect allocate(edit heap, 1009) fails Exhausted {}
   array = allocate(edit heap, 1000)
-  expect heap.free_chunks == 0
+  expect heap.free_chunks() == 0
   for index in 0..1000 { expect byte(heap, array, index) == 0 }
 }

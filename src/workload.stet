@@ -4,9 +4,10 @@
 // other keeps changing references behind the collector's back.
 import random
 import ./controller { NanosOrZero, Task, roots_per_task }
-import ./heap { Chunk, ChunkHeap, no_chunk }
+import ./heap { ChunkHeap }
 import ./layout { ArrayBytes, Budget }
 import ./split_array
+import ./tags { Chunk, no_chunk }
 
 pub type Style =
   | heavy   // every limit is reached, in bursts, with the sizes that waste most of their chunks

@@ -37,7 +37,7 @@ test "a workload keeps to its task's limits" (
   var heap = ChunkHeap.new(small, 1000, roots_per_task), workload = Workload(task, 0, style, seed)
   expect workload.start(edit heap) < task.period
   for _ in 0..10 {
-    free_before = heap.free_chunks
+    free_before = heap.free_chunks()
     workload.begin_job()
     expect 0 < workload.time_owed() <= task.running_time
     while workload.time_owed() > 0 {
@@ -46,7 +46,7 @@ test "a workload keeps to its task's limits" (
       expect sizes.size <= task.live.arrays and sizes.sum() <= task.live.bytes
     }
 
-    expect free_before - heap.free_chunks <= small.budget_chunks(task.allocation)
+    expect free_before - heap.free_chunks() <= small.budget_chunks(task.allocation)
   }
 
   workload.check_live_data(edit heap)
@@ -61,7 +61,7 @@ test "a heavy workload picks wasteful sizes, and allocates in back-to-back burst
     workload.begin_job()
     for nanos in [1, 18, 1] {
       workload.run_for(edit heap, nanos)
-      used.push(heap.capacity - heap.free_chunks)
+      used.push(heap.capacity() - heap.free_chunks())
     }
   }
 
