@@ -4,6 +4,7 @@
 // the rest. So its work is fixed when it begins, whatever the tasks do between its steps: one step
 // to mark each root and each reachable chunk, and one to sweep each chunk of the heap.
 import ./layout { Layout }
+import ./memory { Memory }
 import ./tags { Chunk, ChunkCount, TagTable, no_chunk }
 
 pub type StepNanos = Int where 1 <= it <= 1_000_000_000
@@ -15,7 +16,7 @@ type Phase = idle | marking | sweeping
 
 pub type ChunkHeap {
   pub readonly layout: Layout,
-  words: List<u32>,
+  memory: Memory,
   tags: TagTable,
   roots: List<Chunk>,
   phase: Phase = :idle,
@@ -28,7 +29,7 @@ pub data Exhausted {}
 pub fn ChunkHeap.new(layout: Layout, capacity: ChunkCount, root_count: Size) -> ChunkHeap {
   ChunkHeap {
     layout,
-    words: List.filled((capacity + 1) * layout.chunk_words, u32(0)),
+    memory: Memory(layout.chunk_words, capacity),
     tags: TagTable(capacity),
     roots: List.filled(root_count, no_chunk),
   }
@@ -48,25 +49,22 @@ pub fn ChunkHeap.allocate(edit self, reference_words: Size) -> Chunk {
 
   if @free_chunks() == 0 { fail Exhausted {} }
   chunk = @tags.take_free(u16(reference_words))
-  start = @first_word(chunk)
-  @words[start..start + @layout.chunk_words].fill(0)
+  @memory.clear(chunk)
   chunk
 }
 
 pub fn ChunkHeap.is_allocated(self, chunk: Chunk) -> Bool { @tags.is_allocated(chunk) }
 
-fn ChunkHeap.first_word(self, chunk: Chunk) -> Int { Int(chunk) * @layout.chunk_words }
-
 pub fn ChunkHeap.word(self, chunk: Chunk, at: Int) -> u32 {
   require @is_allocated(chunk), 0 <= at < @layout.chunk_words
 
-  @words[@first_word(chunk) + at]
+  @memory.word(chunk, at)
 }
 
 pub fn ChunkHeap.set_data(edit self, chunk: Chunk, at: Int, value: u32) {
   require @is_allocated(chunk), @tags.reference_words(chunk) <= at < @layout.chunk_words
 
-  @words[@first_word(chunk) + at] = value
+  @memory.set_word(chunk, at, value)
 }
 
 // The write barrier marks the reference that's overwritten, so that a task can't hide a chunk by
@@ -74,8 +72,8 @@ pub fn ChunkHeap.set_data(edit self, chunk: Chunk, at: Int, value: u32) {
 pub fn ChunkHeap.set_reference(edit self, chunk: Chunk, at: Int, target: Chunk) {
   require @is_allocated(chunk), 0 <= at < @tags.reference_words(chunk)
 
-  overwritten = replace(edit @words[@first_word(chunk) + at], target)
-  @tags.mark(overwritten)
+  @tags.mark(@memory.word(chunk, at))
+  @memory.set_word(chunk, at, target)
 }
 
 pub fn ChunkHeap.root(self, index: Int) -> Chunk { @roots[index] }
@@ -138,8 +136,7 @@ fn ChunkHeap.scan_next_root(edit self) {
 
 fn ChunkHeap.scan_next_chunk(edit self) {
   chunk = @tags.take_unscanned()
-  start = @first_word(chunk)
-  for at in start..start + @tags.reference_words(chunk) { @tags.mark(@words[at]) }
+  for at in 0..@tags.reference_words(chunk) { @tags.mark(@memory.word(chunk, at)) }
 }
 
 // Returns the number of steps taken.
