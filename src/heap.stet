@@ -3,9 +3,12 @@
 // A cycle keeps what was reachable when it began, and what's allocated while it runs, and frees all
 // the rest. So its work is fixed when it begins, whatever the tasks do between its steps: one step
 // to mark each root and each reachable chunk, and one to sweep each chunk of the heap.
+part heap_proofs
+
+import ./graph { Graph, reachable_chunks_are_within, references_stay_reachable }
 import ./layout { Layout }
-import ./memory { Memory }
-import ./tags { Chunk, ChunkCount, TagTable, no_chunk }
+import ./memory { Memory, zeros }
+import ./tags { Chunk, ChunkCount, Status, TagTable, no_chunk }
 
 pub type StepNanos = Int where 1 <= it <= 1_000_000_000
 
@@ -21,17 +24,74 @@ pub type ChunkHeap {
   roots: List<Chunk>,
   phase: Phase = :idle,
   roots_scanned: Size = 0,
-  chunks_swept: Size = 0,
+  chunks_swept: Size,
+  pub readonly snapshot: ProofOnly<Graph>,  // This is the heap as the latest cycle found it.
+}
+  claim @memory.chunk_words == @layout.chunk_words and @memory.rows.size == @tags.statuses.size
+  claim every count in @tags.reference_counts { count <= @layout.chunk_words }
+  claim @roots_scanned <= @roots.size and @chunks_swept <= @tags.capacity
+  claim @snapshot.roots.size == @roots.size
+
+  // Nothing that's kept refers to a chunk that has been freed, or is about to be.
+  claim refers_only_to_kept(graph_of(@roots, @memory, @tags), @snapshot, @tags.statuses)
+
+  // Only what was reachable is marked, none of it is freed, and the rest of it can still be found.
+  claim marks_follow(@snapshot, @tags.statuses)
+  claim unmarked_can_be_found(
+    graph_of(@roots, @memory, @tags),
+    @snapshot,
+    @tags.statuses,
+    @roots_scanned,
+  )
+  claim if @phase == :marking {
+    @chunks_swept == 0
+  } else {
+    marking_is_over(@snapshot, @tags.statuses)
+  }
+  claim if @phase == :idle { @chunks_swept == @tags.capacity }
+  claim every chunk in 0..=@chunks_swept { @tags.statuses[chunk] != :unmarked }
+
+// The roots and the chunks' words, as they are now.
+pub spec fn ChunkHeap.graph(self) -> Graph { graph_of(@roots, @memory, @tags) }
+
+// Whether a chunk was allocated since the latest cycle began.
+pub spec fn ChunkHeap.is_fresh(self, chunk: Int) -> Bool { @tags.statuses.get(chunk) == :fresh }
+
+// Whether the latest cycle keeps a chunk. Tasks may use only these.
+pub spec fn ChunkHeap.keeps(self, chunk: Int) -> Bool { is_kept(@snapshot, @tags.statuses, chunk) }
+
+pub spec fn ChunkHeap.may_refer_to(self, target: Chunk) -> Bool {
+  target == no_chunk or @keeps(target)
+}
+
+pub spec fn ChunkHeap.keeps_the_same_as(self, before: ChunkHeap) -> Bool {
+  every chunk: Int {
+    @keeps(chunk) == before.keeps(chunk) and @is_fresh(chunk) == before.is_fresh(chunk)
+  }
+}
+
+pub spec fn with_word(rows: List<List<u32>>, chunk: Int, at: Int, value: u32) -> List<List<u32>> {
+  require 0 <= chunk < rows.size, 0 <= at < rows[chunk].size
+
+  rows.with_item_at(chunk, rows[chunk].with_item_at(at, value))
 }
 
 pub data Exhausted {}
 
 pub fn ChunkHeap.new(layout: Layout, capacity: ChunkCount, root_count: Size) -> ChunkHeap {
+  claim result.layout == layout and result.capacity() == capacity and not result.is_collecting()
+  claim result.free_chunks() == capacity and result.fewest_free() == capacity
+
+  roots = List.filled(root_count, no_chunk)
+  spec empty = Graph { roots, rows: [], reference_counts: [] }
+  proof reachable_chunks_are_within(empty, _ => false)
   ChunkHeap {
     layout,
     memory: Memory(layout.chunk_words, capacity),
     tags: TagTable(capacity),
-    roots: List.filled(root_count, no_chunk),
+    roots,
+    chunks_swept: capacity,
+    snapshot: proof_only(empty),
   }
 }
 
@@ -46,6 +106,28 @@ pub fn ChunkHeap.allocate(edit self, reference_words: Size) -> Chunk {
   require reference_words <= @layout.chunk_words
   claim fails == (old @free_chunks() == 0)
   claim if succeeds { @free_chunks() == old @free_chunks() - 1 }
+  claim if fails { identical(self, old self) }
+
+  // The chunk wasn't in use, and no other chunk changes.
+  claim if succeeds {
+    result != no_chunk and not (old self).is_allocated(result) and not (old self).keeps(result)
+  }
+
+  claim if succeeds {
+    every chunk: Int {
+      @is_fresh(chunk) == (chunk == result or (old self).is_fresh(chunk))
+    }
+  }
+
+  claim if succeeds {
+    every chunk: Int {
+      @keeps(chunk) == (chunk == result or (old self).keeps(chunk))
+    }
+  }
+
+  claim if succeeds {
+    @graph().rows == (old self).graph().rows.with_item_at(result, zeros(@layout.chunk_words))
+  }
 
   if @free_chunks() == 0 { fail Exhausted {} }
   chunk = @tags.take_free(u16(reference_words))
@@ -57,12 +139,23 @@ pub fn ChunkHeap.is_allocated(self, chunk: Chunk) -> Bool { @tags.is_allocated(c
 
 pub fn ChunkHeap.word(self, chunk: Chunk, at: Int) -> u32 {
   require @is_allocated(chunk), 0 <= at < @layout.chunk_words
+  claim result == @graph().rows[chunk][at]
+
+  @memory.word(chunk, at)
+}
+
+// What a kept chunk refers to is kept too.
+pub fn ChunkHeap.reference(self, chunk: Chunk, at: Int) -> Chunk {
+  require @is_allocated(chunk), 0 <= at < @tags.reference_words(chunk)
+  claim result == @graph().reference(chunk, at)
+  claim if @may_refer_to(chunk) { @may_refer_to(result) }
 
   @memory.word(chunk, at)
 }
 
 pub fn ChunkHeap.set_data(edit self, chunk: Chunk, at: Int, value: u32) {
   require @is_allocated(chunk), @tags.reference_words(chunk) <= at < @layout.chunk_words
+  claim @graph().rows == with_word((old self).graph().rows, chunk, at, value)
 
   @memory.set_word(chunk, at, value)
 }
@@ -71,15 +164,26 @@ pub fn ChunkHeap.set_data(edit self, chunk: Chunk, at: Int, value: u32) {
 // moving it to a place that the collector has already scanned.
 pub fn ChunkHeap.set_reference(edit self, chunk: Chunk, at: Int, target: Chunk) {
   require @is_allocated(chunk), 0 <= at < @tags.reference_words(chunk)
+  proved require @may_refer_to(chunk) and @may_refer_to(target)
+  claim @graph().rows == with_word((old self).graph().rows, chunk, at, target)
+  claim @keeps_the_same_as(old self)
 
   @tags.mark(@memory.word(chunk, at))
   @memory.set_word(chunk, at, target)
 }
 
-pub fn ChunkHeap.root(self, index: Int) -> Chunk { @roots[index] }
+pub fn ChunkHeap.root(self, index: Int) -> Chunk {
+  claim result == @graph().roots[index] and @may_refer_to(result)
+
+  @roots[index]
+}
 
 // Roots have the barrier too, which lets the collector scan them a step at a time.
 pub fn ChunkHeap.set_root(edit self, index: Int, target: Chunk) {
+  proved require @may_refer_to(target)
+  claim @graph().roots == (old self).graph().roots.with_item_at(index, target)
+  claim @keeps_the_same_as(old self)
+
   overwritten = replace(edit @roots[index], target)
   @tags.mark(overwritten)
 }
@@ -88,7 +192,12 @@ pub fn ChunkHeap.is_collecting(self) -> Bool { @phase != :idle }
 
 pub fn ChunkHeap.begin_cycle(edit self) {
   require not @is_collecting()
+  claim @is_collecting() and @snapshot == (old self).graph() and @graph() == (old self).graph()
+  claim every chunk: Int { not @is_fresh(chunk) }
 
+  proof references_stay_reachable(@graph())
+  proof reachable_chunks_are_kept(self)
+  @snapshot = proof_only(@graph())
   @tags.clear_marks()
   @phase = :marking
   @roots_scanned = 0
@@ -100,6 +209,9 @@ pub fn ChunkHeap.begin_cycle(edit self) {
 pub fn ChunkHeap.collect(edit self, costs: StepCosts, nanos: Size) -> Size {
   claim never allocates
   claim result <= nanos
+
+  // The collector changes no root and no word, and frees nothing that the cycle keeps.
+  claim @graph() == (old self).graph() and @keeps_the_same_as(old self)
 
   // The planner relies on this: a slot wastes less than one step.
   claim if @is_collecting() { nanos - result < max(costs.mark, costs.sweep) }
@@ -115,34 +227,54 @@ pub fn ChunkHeap.collect(edit self, costs: StepCosts, nanos: Size) -> Size {
 
 // Returns the number of steps taken.
 fn ChunkHeap.run_marking(edit self, max_steps: Size) -> Size {
+  proved require @phase == :marking
   claim result <= max_steps
-  claim @phase == :sweeping or (result == max_steps and @phase == old @phase)
+  claim @phase == :sweeping or (result == max_steps and @phase == :marking)
+  claim @graph() == (old self).graph() and @keeps_the_same_as(old self)
 
   var steps = 0
   while @tags.has_unscanned() or @roots_scanned < @roots.size {
+    invariant @graph() == (old self).graph() and @keeps_the_same_as(old self)
+
     if steps == max_steps { return steps }
     steps += 1
     if @tags.has_unscanned() { @scan_next_chunk() } else { @scan_next_root() }
   }
 
+  proof all_reachable_are_scanned(@graph(), @snapshot, @tags.statuses)
   @phase = :sweeping
   steps
 }
 
 fn ChunkHeap.scan_next_root(edit self) {
+  proved require @phase == :marking
+  claim @graph() == (old self).graph() and @keeps_the_same_as(old self)
+
   @tags.mark(@roots[@roots_scanned])
   @roots_scanned += 1
 }
 
 fn ChunkHeap.scan_next_chunk(edit self) {
+  claim @graph() == (old self).graph() and @keeps_the_same_as(old self)
+
   chunk = @tags.take_unscanned()
-  for at in 0..@tags.reference_words(chunk) { @tags.mark(@memory.word(chunk, at)) }
+  spec taken = @tags.statuses
+  for at in 0..@tags.reference_words(chunk) {
+    invariant @tags.reference_counts == old @tags.reference_counts
+    invariant has_only_found_more(@snapshot, taken, @tags.statuses)
+    invariant every done in 0..at { @tags.statuses.get(@memory.rows[chunk][done]) != :unmarked }
+
+    prove (old self).may_refer_to((old self).graph().reference(chunk, at))
+    @tags.mark(@memory.word(chunk, at))
+  }
 }
 
 // Returns the number of steps taken.
 fn ChunkHeap.run_sweep(edit self, max_steps: Size) -> Size {
+  proved require @phase == :sweeping
   claim result <= max_steps
   claim result == max_steps or @phase == :idle
+  claim @graph() == (old self).graph() and @keeps_the_same_as(old self)
 
   steps = min(max_steps, @capacity() - @chunks_swept)
   first = @chunks_swept + 1

@@ -143,7 +143,9 @@ fn Trial.mutate(edit self, most_changes: Size) {
 fn Trial.check_kept_chunks(self) {
   for index, root in @roots { expect @heap.root(index) == root }
   for chunk in @kept {
-    expect @heap.is_allocated(chunk) and words_of(@heap, chunk) == @nodes[chunk].words
+    node = @nodes[chunk]
+    expect @heap.is_allocated(chunk) and words_of(@heap, chunk) == node.words
+    for at in 0..node.reference_words { expect @heap.reference(chunk, at) == node.words[at] }
   }
 }
 

@@ -16,6 +16,7 @@ pub fn allocate(edit heap: ChunkHeap, size: ArrayBytes) -> Chunk {
   claim fails == (old heap.free_chunks() < old heap.layout.array_chunks(size))
   claim heap.free_chunks()
     == old heap.free_chunks() - if fails { 0 } else { old heap.layout.array_chunks(size) }
+  claim if succeeds { heap.keeps(result) }
 
   layout = heap.layout
   if heap.free_chunks() < layout.array_chunks(size) { fail Exhausted {} }
@@ -29,6 +30,9 @@ pub fn allocate(edit heap: ChunkHeap, size: ArrayBytes) -> Chunk {
   var parent = head, at = first_head_word, end = first_head_word + layout.head_words()
   var next_parent = 0
   for node in 0..index_chunks + data_chunks {
+    invariant heap.keeps(head) and heap.may_refer_to(parent)
+    invariant heap.free_chunks() == old heap.free_chunks() - 1 - node
+
     if at == end {
       (parent, at, end) = (find_node(heap, head, next_parent), 0, layout.chunk_words)
       next_parent += 1
@@ -46,9 +50,11 @@ pub fn size(heap: ChunkHeap, array: Chunk) -> ArrayBytes {
   heap.word(array, heap.layout.chunk_words - 1)
 }
 
-pub fn link(heap: ChunkHeap, array: Chunk) -> Chunk { heap.word(array, link_word) }
+pub fn link(heap: ChunkHeap, array: Chunk) -> Chunk { heap.reference(array, link_word) }
 
 pub fn set_link(edit heap: ChunkHeap, array: Chunk, target: Chunk) {
+  proved require heap.may_refer_to(array) and heap.may_refer_to(target)
+
   heap.set_reference(array, link_word, target)
 }
 
@@ -79,9 +85,11 @@ fn find_word(heap: ChunkHeap, array: Chunk, index: Int) -> (Chunk, Int) {
 
 // This recurses once for each level of the tree, so never more than 15 times.
 fn find_node(heap: ChunkHeap, head: Chunk, node: Size) -> Chunk {
+  claim if heap.keeps(head) { heap.may_refer_to(result) }
+
   layout = heap.layout
-  if node < layout.head_words() { return heap.word(head, first_head_word + node) }
+  if node < layout.head_words() { return heap.reference(head, first_head_word + node) }
   below_head = node - layout.head_words()
   parent = find_node(heap, head, below_head / layout.chunk_words)
-  heap.word(parent, below_head % layout.chunk_words)
+  heap.reference(parent, below_head % layout.chunk_words)
 }

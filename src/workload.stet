@@ -135,6 +135,8 @@ fn spend(
 // A new array pushes out the oldest ones. But a heavy workload drops it, to keep its live data at
 // the limit, and so does any task that could never keep it.
 fn Workload.put_to_use(edit self, edit heap: ChunkHeap, array: Chunk) {
+  proved require heap.may_refer_to(array)
+
   size = split_array.size(heap, array)
   if @task.live.arrays == 0 { return }
   if @style == :heavy or size > @task.live.bytes { return @requeue_oldest(edit heap) }
@@ -149,6 +151,8 @@ fn Workload.put_to_use(edit self, edit heap: ChunkHeap, array: Chunk) {
 fn stamped_bytes(size: ArrayBytes) -> [Int; 3] { [0, size / 2, size - 1] }
 
 fn Workload.keep(edit self, edit heap: ChunkHeap, array: Chunk) {
+  proved require heap.may_refer_to(array)
+
   @last_stamp = @last_stamp % 255 + 1  // It's never 0, which is what a reused chunk would hold.
   size = split_array.size(heap, array)
   if size > 0 {
@@ -164,12 +168,16 @@ fn Workload.requeue_oldest(edit self, edit heap: ChunkHeap) {
 }
 
 fn Workload.enqueue(edit self, edit heap: ChunkHeap, array: Chunk, receipt: Receipt) {
+  proved require heap.may_refer_to(array)
+
   push(edit heap, @newest_root, array)
   @receipts.push_back(receipt)
   @live_bytes += receipt.size
 }
 
 fn Workload.dequeue(edit self, edit heap: ChunkHeap) -> (Chunk, Receipt) {
+  claim heap.may_refer_to(result.0) and heap.keeps_the_same_as(old heap)
+
   receipt = @receipts.pop_front() else panic("the queue has an array")
   @live_bytes -= receipt.size
   if heap.root(@oldest_root) == no_chunk {
@@ -189,6 +197,8 @@ fn Receipt.matches(self, heap: ChunkHeap, array: Chunk) -> Bool {
 }
 
 fn push(edit heap: ChunkHeap, root: Size, array: Chunk) {
+  proved require heap.may_refer_to(array)
+
   split_array.set_link(edit heap, array, heap.root(root))
   heap.set_root(root, array)
 }
