@@ -19,6 +19,10 @@ pub spec fn Graph.reaches(self, chunk: Int) -> Bool {
   any hops: Hops { @reaches_in(chunk, hops.count) }
 }
 
+pub spec fn Graph.reachable_count(self) -> Int {
+  range_list(0, @rows.size).count(chunk => @reaches(chunk))
+}
+
 spec fn Graph.reaches_in(self, chunk: Int, hops: Int) -> Bool {
   decreases hops
 

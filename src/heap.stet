@@ -23,14 +23,17 @@ pub type ChunkHeap {
   tags: TagTable,
   roots: List<Chunk>,
   phase: Phase = :idle,
-  roots_scanned: Size = 0,
+  roots_scanned: Size,
   chunks_swept: Size,
   pub readonly snapshot: ProofOnly<Graph>,  // This is the heap as the latest cycle found it.
+  pub readonly fresh_chunks: ProofOnly<Int> = proof_only(0),  // These were allocated since then.
+  pub readonly kept_before: ProofOnly<Int> = proof_only(0),  // The cycle before kept this many.
+  marks_taken: ProofOnly<Int>,
 }
   claim @memory.chunk_words == @layout.chunk_words and @memory.rows.size == @tags.statuses.size
   claim every count in @tags.reference_counts { count <= @layout.chunk_words }
   claim @roots_scanned <= @roots.size and @chunks_swept <= @tags.capacity
-  claim @snapshot.roots.size == @roots.size
+  claim @snapshot.roots.size == @roots.size and @snapshot.rows.size == @tags.statuses.size
 
   // Nothing that's kept refers to a chunk that has been freed, or is about to be.
   claim refers_only_to_kept(graph_of(@roots, @memory, @tags), @snapshot, @tags.statuses)
@@ -46,10 +49,15 @@ pub type ChunkHeap {
   claim if @phase == :marking {
     @chunks_swept == 0
   } else {
-    marking_is_over(@snapshot, @tags.statuses)
+    @roots_scanned == @roots.size and marking_is_over(@snapshot, @tags.statuses)
   }
   claim if @phase == :idle { @chunks_swept == @tags.capacity }
   claim every chunk in 0..=@chunks_swept { @tags.statuses[chunk] != :unmarked }
+
+  // No more is in use than the cycle before kept, and what has been allocated since it ended.
+  claim @tags.capacity - @tags.free_chunks <= @kept_before + @fresh_chunks
+  claim @fresh_chunks == @tags.statuses.count_of(:fresh)
+  claim @marks_taken == @roots_scanned + @tags.statuses.count_of(:scanned)
 
 // The roots and the chunks' words, as they are now.
 pub spec fn ChunkHeap.graph(self) -> Graph { graph_of(@roots, @memory, @tags) }
@@ -59,6 +67,15 @@ pub spec fn ChunkHeap.is_fresh(self, chunk: Int) -> Bool { @tags.statuses.get(ch
 
 // Whether the latest cycle keeps a chunk. Tasks may use only these.
 pub spec fn ChunkHeap.keeps(self, chunk: Int) -> Bool { is_kept(@snapshot, @tags.statuses, chunk) }
+
+pub spec fn ChunkHeap.marks_left(self) -> Int {
+  @roots.size + @snapshot.reachable_count() - @marks_taken
+}
+
+// The time that the rest of this cycle's steps will take. Only the collector can change it.
+pub spec fn ChunkHeap.work_left(self, costs: StepCosts) -> Int {
+  @marks_left() * costs.mark + (@tags.capacity - @chunks_swept) * costs.sweep
+}
 
 pub spec fn ChunkHeap.may_refer_to(self, target: Chunk) -> Bool {
   target == no_chunk or @keeps(target)
@@ -81,17 +98,21 @@ pub data Exhausted {}
 pub fn ChunkHeap.new(layout: Layout, capacity: ChunkCount, root_count: Size) -> ChunkHeap {
   claim result.layout == layout and result.capacity() == capacity and not result.is_collecting()
   claim result.free_chunks() == capacity and result.fewest_free() == capacity
+  claim result.graph().roots.size == root_count and result.kept_before + result.fresh_chunks == 0
 
+  memory = Memory(layout.chunk_words, capacity)
+  tags = TagTable(capacity)
   roots = List.filled(root_count, no_chunk)
-  spec empty = Graph { roots, rows: [], reference_counts: [] }
-  proof reachable_chunks_are_within(empty, _ => false)
+  proof reachable_chunks_are_within(graph_of(roots, memory, tags), _ => false)
   ChunkHeap {
     layout,
-    memory: Memory(layout.chunk_words, capacity),
-    tags: TagTable(capacity),
+    snapshot: proof_only(graph_of(roots, memory, tags)),
+    memory,
+    tags,
     roots,
+    roots_scanned: root_count,
     chunks_swept: capacity,
-    snapshot: proof_only(empty),
+    marks_taken: proof_only(root_count),
   }
 }
 
@@ -105,7 +126,10 @@ pub fn ChunkHeap.fewest_free(self) -> ChunkCount { @tags.fewest_free }
 pub fn ChunkHeap.allocate(edit self, reference_words: Size) -> Chunk {
   require reference_words <= @layout.chunk_words
   claim fails == (old @free_chunks() == 0)
-  claim if succeeds { @free_chunks() == old @free_chunks() - 1 }
+  claim if succeeds {
+    @free_chunks() == old @free_chunks() - 1 and @fresh_chunks == old @fresh_chunks + 1
+  }
+
   claim if fails { identical(self, old self) }
 
   // The chunk wasn't in use, and no other chunk changes.
@@ -132,6 +156,7 @@ pub fn ChunkHeap.allocate(edit self, reference_words: Size) -> Chunk {
   if @free_chunks() == 0 { fail Exhausted {} }
   chunk = @tags.take_free(u16(reference_words))
   @memory.clear(chunk)
+  @fresh_chunks = proof_only(@fresh_chunks + 1)
   chunk
 }
 
@@ -194,10 +219,19 @@ pub fn ChunkHeap.begin_cycle(edit self) {
   require not @is_collecting()
   claim @is_collecting() and @snapshot == (old self).graph() and @graph() == (old self).graph()
   claim every chunk: Int { not @is_fresh(chunk) }
+  claim @kept_before == old @snapshot.reachable_count() + old @fresh_chunks and @fresh_chunks == 0
+  claim @marks_left() == @snapshot.roots.size + @snapshot.reachable_count()
+  claim every costs: StepCosts {
+    @work_left(costs) == @marks_left() * costs.mark + @capacity() * costs.sweep
+  }
 
+  proof idle_heap_holds_just_what_was_kept(self)
   proof references_stay_reachable(@graph())
   proof reachable_chunks_are_kept(self)
   @snapshot = proof_only(@graph())
+  @kept_before = proof_only(@tags.capacity - @tags.free_chunks)
+  @fresh_chunks = proof_only(0)
+  @marks_taken = proof_only(0)
   @tags.clear_marks()
   @phase = :marking
   @roots_scanned = 0
@@ -216,12 +250,17 @@ pub fn ChunkHeap.collect(edit self, costs: StepCosts, nanos: Size) -> Size {
   // The planner relies on this: a slot wastes less than one step.
   claim if @is_collecting() { nanos - result < max(costs.mark, costs.sweep) }
 
+  // All of the time goes to the cycle's work, and the cycle ends as soon as that's done.
+  claim @work_left(costs) == (old self).work_left(costs) - result
+  claim if @is_collecting() { @work_left(costs) > 0 } else { @work_left(costs) == 0 }
+
   var spent = 0
   if @phase == :marking { spent += @run_marking(nanos / costs.mark) * costs.mark }
   if @phase == :sweeping {
     spent += @run_sweep((nanos - spent) / costs.sweep) * costs.sweep
   }
 
+  proof marks_left_are_needed(self)
   spent
 }
 
@@ -229,11 +268,13 @@ pub fn ChunkHeap.collect(edit self, costs: StepCosts, nanos: Size) -> Size {
 fn ChunkHeap.run_marking(edit self, max_steps: Size) -> Size {
   proved require @phase == :marking
   claim result <= max_steps
-  claim @phase == :sweeping or (result == max_steps and @phase == :marking)
+  claim @phase == :sweeping or (result == max_steps and @phase == :marking and @has_more_to_scan())
+  claim @marks_taken == old @marks_taken + result
   claim @graph() == (old self).graph() and @keeps_the_same_as(old self)
 
   var steps = 0
-  while @tags.has_unscanned() or @roots_scanned < @roots.size {
+  while @has_more_to_scan() {
+    invariant @marks_taken == old @marks_taken + steps
     invariant @graph() == (old self).graph() and @keeps_the_same_as(old self)
 
     if steps == max_steps { return steps }
@@ -246,21 +287,31 @@ fn ChunkHeap.run_marking(edit self, max_steps: Size) -> Size {
   steps
 }
 
+fn ChunkHeap.has_more_to_scan(self) -> Bool {
+  @tags.has_unscanned() or @roots_scanned < @roots.size
+}
+
 fn ChunkHeap.scan_next_root(edit self) {
   proved require @phase == :marking
+  claim @marks_taken == old @marks_taken + 1
   claim @graph() == (old self).graph() and @keeps_the_same_as(old self)
 
   @tags.mark(@roots[@roots_scanned])
   @roots_scanned += 1
+  @marks_taken = proof_only(@marks_taken + 1)
 }
 
 fn ChunkHeap.scan_next_chunk(edit self) {
+  claim @marks_taken == old @marks_taken + 1
   claim @graph() == (old self).graph() and @keeps_the_same_as(old self)
 
   chunk = @tags.take_unscanned()
+  @marks_taken = proof_only(@marks_taken + 1)
   spec taken = @tags.statuses
   for at in 0..@tags.reference_words(chunk) {
     invariant @tags.reference_counts == old @tags.reference_counts
+    invariant @tags.statuses.count_of(:scanned) == taken.count_of(:scanned)
+    invariant @tags.statuses.count_of(:fresh) == taken.count_of(:fresh)
     invariant has_only_found_more(@snapshot, taken, @tags.statuses)
     invariant every done in 0..at { @tags.statuses.get(@memory.rows[chunk][done]) != :unmarked }
 
@@ -273,7 +324,9 @@ fn ChunkHeap.scan_next_chunk(edit self) {
 fn ChunkHeap.run_sweep(edit self, max_steps: Size) -> Size {
   proved require @phase == :sweeping
   claim result <= max_steps
-  claim result == max_steps or @phase == :idle
+  claim @phase == :idle
+    or (result == max_steps and @phase == :sweeping and @chunks_swept < @capacity())
+  claim @chunks_swept == old @chunks_swept + result
   claim @graph() == (old self).graph() and @keeps_the_same_as(old self)
 
   steps = min(max_steps, @capacity() - @chunks_swept)

@@ -20,6 +20,24 @@ pub proof fn cycle_frees_exactly_the_garbage(heap: ChunkHeap, chunk: Chunk) {
   claim if not heap.is_collecting() { heap.is_allocated(chunk) == heap.keeps(chunk) }
 }
 
+// The same, as a count.
+proof fn idle_heap_holds_just_what_was_kept(heap: ChunkHeap) {
+  require not heap.is_collecting()
+
+  claim heap.capacity() - heap.free_chunks() == heap.snapshot.reachable_count() + heap.fresh_chunks
+
+  each_is_marked_once(heap.snapshot, heap.tags.statuses)
+  statuses_add_up(heap.tags.statuses)
+}
+
+// The count of marks runs out just when there's nothing more to scan.
+proof fn marks_left_are_needed(heap: ChunkHeap) {
+  claim if heap.has_more_to_scan() { heap.marks_left() > 0 }
+  claim if heap.phase != :marking { heap.marks_left() == 0 }
+
+  each_is_marked_once(heap.snapshot, heap.tags.statuses)
+}
+
 spec fn graph_of(roots: List<Chunk>, memory: Memory, tags: TagTable) -> Graph {
   Graph { roots, rows: memory.rows, reference_counts: tags.reference_counts }
 }
@@ -96,4 +114,28 @@ proof fn all_reachable_are_scanned(now: Graph, snapshot: Graph, statuses: [Statu
 
   references_stay_reachable(snapshot)
   reachable_chunks_are_within(snapshot, chunk => statuses.get(chunk) == :scanned)
+}
+
+proof fn each_is_marked_once(snapshot: Graph, statuses: [Status]) {
+  require every chunk, status in statuses {
+    if status == :unscanned or status == :scanned { snapshot.reaches(chunk) }
+  }
+
+  claim statuses.count_of(:scanned) + statuses.count_of(:unscanned)
+    <= range_list(0, statuses.size).count(chunk => snapshot.reaches(chunk))
+  claim if marking_is_over(snapshot, statuses) {
+    statuses.count_of(:scanned)
+      == range_list(0, statuses.size).count(chunk => snapshot.reaches(chunk))
+  }
+
+  if not statuses.is_empty() { each_is_marked_once(snapshot, statuses[..statuses.size - 1]) }
+}
+
+proof fn statuses_add_up(statuses: [Status]) {
+  claim statuses.size
+    == statuses.count_of(:free)
+      + statuses.count_of(:unmarked)
+      + statuses.count_of(:unscanned)
+      + statuses.count_of(:scanned)
+      + statuses.count_of(:fresh)
 }

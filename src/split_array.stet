@@ -16,6 +16,7 @@ pub fn allocate(edit heap: ChunkHeap, size: ArrayBytes) -> Chunk {
   claim fails == (old heap.free_chunks() < old heap.layout.array_chunks(size))
   claim heap.free_chunks()
     == old heap.free_chunks() - if fails { 0 } else { old heap.layout.array_chunks(size) }
+  claim heap.fresh_chunks - old heap.fresh_chunks == old heap.free_chunks() - heap.free_chunks()
   claim if succeeds { heap.keeps(result) }
 
   layout = heap.layout
@@ -32,6 +33,7 @@ pub fn allocate(edit heap: ChunkHeap, size: ArrayBytes) -> Chunk {
   for node in 0..index_chunks + data_chunks {
     invariant heap.keeps(head) and heap.may_refer_to(parent)
     invariant heap.free_chunks() == old heap.free_chunks() - 1 - node
+    invariant heap.fresh_chunks == old heap.fresh_chunks + 1 + node
 
     if at == end {
       (parent, at, end) = (find_node(heap, head, next_parent), 0, layout.chunk_words)

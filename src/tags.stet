@@ -199,6 +199,8 @@ pub fn TagTable.sweep(edit self, first: Size, end: Size) {
   require 0 < first <= end <= @capacity + 1
   claim is_swept(old @statuses, @statuses, first, end)
   claim @free_chunks >= old @free_chunks
+  claim @statuses.count_of(:scanned) == (old @statuses).count_of(:scanned)
+  claim @statuses.count_of(:fresh) == (old @statuses).count_of(:fresh)
 
   garbage = opposite(@marked)
   var first_free = @first_free, freed = 0
@@ -211,6 +213,8 @@ pub fn TagTable.sweep(edit self, first: Size, end: Size) {
         and @reference_counts[chunk] == each.reference_words
     }
 
+    invariant @statuses.count_of(:scanned) == (old @statuses).count_of(:scanned)
+    invariant @statuses.count_of(:fresh) == (old @statuses).count_of(:fresh)
     invariant freed >= 0 and @free_chunks + freed == @statuses.count_of(:free) - 1
     invariant @free_list.size == @free_chunks + freed
     invariant are_distinct_with_status(@free_list, @statuses, :free)
