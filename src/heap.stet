@@ -98,7 +98,7 @@ pub data Exhausted {}
 pub fn ChunkHeap.new(layout: Layout, capacity: ChunkCount, root_count: Size) -> ChunkHeap {
   claim result.layout == layout and result.capacity() == capacity and not result.is_collecting()
   claim result.free_chunks() == capacity and result.fewest_free() == capacity
-  claim result.graph().roots.size == root_count and result.kept_before + result.fresh_chunks == 0
+  claim result.snapshot.roots.size == root_count and result.kept_before + result.fresh_chunks == 0
 
   memory = Memory(layout.chunk_words, capacity)
   tags = TagTable(capacity)

@@ -6,6 +6,7 @@
 part plan_proofs
 
 import ./controller { Collector, Controller, Nanos, Task, Window, max_nanos }
+import ./heap { ChunkHeap }
 import ./layout { ArrayBytes, Layout, budget_covers_any_arrays }
 import ./schedule { Slots }
 import ./tags { ChunkCount }
@@ -18,7 +19,7 @@ pub type Plan {
   pub readonly cycle: Nanos,
 }
   // A cycle begins with a slot, and has enough of them to mark all live data and sweep the heap.
-  claim @cycle % @slots.period == 0
+  claim @cycle % @slots.period == 0 and work_per_slot(@controller.collector, @slots.length) > 0
   claim @cycle / @slots.period * work_per_slot(@controller.collector, @slots.length)
     >= (@controller.root_count() + live_chunks(@controller)) * @controller.collector.steps.mark
       + @heap_chunks * @controller.collector.steps.sweep

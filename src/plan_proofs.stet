@@ -40,6 +40,31 @@ pub proof fn accepted_heap_holds_two_cycles(plan: Plan, from: Int, usages: [Usag
   tasks_are_covered(plan.controller.layout, plan.controller.tasks, usages, from, 2 * plan.cycle)
 }
 
+// So the collector's own heap has room for the next array. `usages` covers the chunks that the last
+// cycle kept, those that were allocated since, and that array. The heap's claims show that every
+// other chunk is free, and `split_array.allocate` needs no more than that.
+pub proof fn accepted_heap_has_room(
+  plan: Plan,
+  heap: ChunkHeap,
+  from: Int,
+  usages: [Usage],
+  size: ArrayBytes,
+) {
+  require plan.refusals().is_empty() and heap.capacity() == plan.heap_chunks
+  require heap.layout == plan.controller.layout
+  require usages.size == plan.controller.tasks.size
+  require every at, usage in usages {
+    usage.is_allowed(plan.controller.tasks[at], from, from + 2 * plan.cycle)
+  }
+
+  require heap.kept_before + heap.fresh_chunks + heap.layout.array_chunks(size)
+    <= usages.sum(usage => usage.chunks(heap.layout))
+
+  claim heap.free_chunks() >= heap.layout.array_chunks(size)
+
+  accepted_heap_holds_two_cycles(plan, from, usages)
+}
+
 proof fn tasks_are_covered(layout: Layout, tasks: [Task], usages: [Usage], from: Int, span: Size) {
   require usages.size == tasks.size
   require every at, usage in usages { usage.is_allowed(tasks[at], from, from + span) }

@@ -2,6 +2,7 @@
 import ./controller { Nanos, NanosOrZero, max_nanos }
 import ./heap { ChunkHeap, Exhausted }
 import ./meter { Pause, WindowMeter }
+import ./pacing
 import ./plan { Plan }
 import ./tags { ChunkCount }
 import ./workload { Style, Workload }
@@ -34,6 +35,8 @@ type Machine {
   next_release: Int = 0,
   cycles: Size = 0,
 }
+  claim pacing.is_on_schedule(@plan, @heap, @next_slot)
+  claim @now <= @next_slot
 
 // Long enough for ten cycles, and for the longest period or window to pass twice.
 pub fn default_duration(plan: Plan) -> Nanos {
@@ -129,20 +132,10 @@ fn Machine.run_task(edit self) {
   }
 }
 
-// The tasks get back the part of a slot that the collector can't use, and all of an idle one.
 fn Machine.run_slot(edit self) -> Pause? {
-  start = @now
-  @next_slot = start + @plan.slots.period
-  if start % @plan.cycle == 0 {
-    if @heap.is_collecting() { panic("a cycle overran the slots that were planned for it") }
-    @heap.begin_cycle()
-  }
-
-  if not @heap.is_collecting() { return none }
-
-  collector = @plan.controller.collector
-  work = @heap.collect(collector.steps, @plan.slots.length - collector.switch_time)
-  finish = start + collector.switch_time + work
+  start = @next_slot
+  @next_slot += @plan.slots.period
+  finish = start + try pacing.run_slot(@plan, edit @heap, start)
   if finish <= @end and not @heap.is_collecting() { @cycles += 1 }
   @now = min(finish, @end)
   Pause { start, end: @now }
