@@ -4,6 +4,8 @@ import ./controller { Collector, Controller, Task, Window }
 import ./controller_file
 import ./heap { StepCosts }
 import ./layout { Budget, Layout }
+import ./plan { Plan }
+import ./schedule { Slots }
 
 const turbine_json: Str = embed "../examples/turbine.json"
 
@@ -40,4 +42,34 @@ pub fn small_controller(seed: Int) -> Controller {
     tasks: tasks.sorted_by(task => task.period),
     windows: [Window { length: window * 1000, reserved: rng.below(window * 3 / 4) * 1000 }],
   }
+}
+
+// A plan whose times are a few nanoseconds, so that a model can follow each one. Its slots and heap
+// are random, so it may be refused for any reason.
+pub fn tiny_plan(seed: Int) -> Plan {
+  var rng = random.new(seed), tasks = List<Task>()
+  count = 1 + rng.below(4)
+  for number in 0..count {
+    period = 10 + rng.below(110)
+    tasks.push(Task {
+      name: "task {number}",
+      period,
+      running_time: 1 + rng.below(period * 3 / 4 / count),
+      allocation: random_budget(edit rng, 1 + rng.below(2)),
+      live: random_budget(edit rng, 3),
+    })
+  }
+
+  steps = StepCosts { mark: 1 + rng.below(3), sweep: 1 + rng.below(2) }
+  switch_time = rng.below(3)
+  length = switch_time + max(steps.mark, steps.sweep) + rng.below(15)
+  controller = Controller {
+    layout: Layout { chunk_words: 4 + rng.below(30) },
+    collector: Collector { steps, switch_time, longest_slot: 18 },
+    tasks: tasks.sorted_by(task => task.period),
+    windows: [5, 30, 100, 700].map(most => Window { length: 1 + rng.below(most), reserved: 0 }),
+  }
+
+  slots = Slots { length, period: length + rng.below(4 * length) }
+  Plan(controller, slots, rng.below(2 * Int(plan.live_chunks(controller)) + 60))
 }

@@ -4,6 +4,7 @@ import ./layout { Budget, Layout }
 import ./samples
 import ./schedule { Slots }
 import ./search
+import ./tick_model { TickRun }
 
 // A cycle marks 2 roots and 4 chunks, in 60 ns, and sweeps each chunk in 5.
 const tiny = Controller {
@@ -74,7 +75,12 @@ test "an accepted plan keeps every promise, and its worst windows are exact" (
   style: Style,
   is_roomy: Bool,
 ) {
-  controller = samples.small_controller(seed)
+  var controller = samples.small_controller(seed)
+  controller.windows.append(controller.tasks.map(task => Window {
+    length: task.period,
+    reserved: 0,
+  }))
+
   tight = search.find_plan(controller, none) catch _ { return }
   chosen = if is_roomy {
     search.find_plan(controller, 2 * tight.heap_chunks) catch _ { tight }
@@ -97,8 +103,61 @@ test "an accepted plan keeps every promise, and its worst windows are exact" (
   }
 
   // The meter tries windows that end with a pause. This tries those that begin with one.
-  length = controller.windows[0].length
-  worst = pauses.map(pause => paused_in_window(pauses, min(pause.start, duration - length), length))
-  expect outcome.windows[0].most_paused == worst.max()
-  expect outcome.windows[0].least_left() >= chosen.slots.least_left(length)
+  for at, window in controller.windows {
+    (length, meter) = (window.length, outcome.windows[at])
+    worst =
+      pauses.map(pause => paused_in_window(pauses, min(pause.start, duration - length), length))
+    expect meter.most_paused == worst.max()
+    expect meter.most_paused == paused_in_window(pauses, meter.worst_start, length)
+    expect meter.worst_start + length <= duration
+    expect meter.least_left() >= chosen.slots.least_left(length)
+  }
+}
+
+type Ticks = Int where 1 <= it <= 2000
+
+fn check_against_model(chosen: Plan, settings: Settings) -> Outcome {
+  outcome = run(chosen, settings)
+  model = TickRun(chosen, settings)
+  expect outcome.failure == model.failure and outcome.duration == model.is_paused.size
+  expect outcome.cycles == model.cycles and outcome.tasks == model.records
+  expect outcome.fewest_free == model.fewest_free
+  expect model.most_live <= plan.live_chunks(chosen.controller)
+  expect model.failure is none or not chosen.refusals().is_empty()
+
+  lengths = chosen.controller.windows.map(window => window.length)
+  expect outcome.windows.map(meter => meter.length) == lengths
+  for meter in outcome.windows {
+    if meter.length > outcome.duration { continue }
+    left = model.time_left(meter.length)
+    expect meter.least_left() == left.min() and meter.least_left() == left.get(meter.worst_start)
+    expect meter.least_left() >= chosen.slots.least_left(meter.length)
+  }
+
+  outcome
+}
+
+test "under any plan, a run's headroom and worst windows are what a tick-by-tick model counts" (
+  seed: u32,
+  style: Style,
+  duration: Ticks,
+) {
+  _ = check_against_model(samples.tiny_plan(seed), Settings { duration, style, seed })
+}
+
+test "the model is compared on runs that are accepted, forced, exhausted and late" {
+  var endings = Map<Text, Int>()
+  for seed in 0..300 {
+    chosen = samples.tiny_plan(seed)
+    outcome =
+      check_against_model(chosen, Settings { duration: 1500, style: Style.all[seed % 3], seed })
+    if outcome.duration < 100 { continue }
+    endings.increment(match outcome.failure {
+      none => if chosen.refusals().is_empty() { "accepted" } else { "forced" }
+      some(:exhausted(_)) => "exhausted"
+      some(:missed_deadline(_)) => "late"
+    })
+  }
+
+  expect endings.size == 4 and endings.all((_, count) => count >= 10)
 }

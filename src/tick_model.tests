@@ -1,0 +1,131 @@
+// A slow model of a run, which goes a nanosecond at a time. It has the real heap and workloads, but
+// its own scheduler and its own counts.
+import ./heap { ChunkHeap, StepCosts }
+import ./plan { Plan }
+import ./simulation { Failure, Settings, TaskRecord }
+import ./workload { Workload }
+
+data TickTask { workload: Workload, first_release: Int = 0, begun: Int = 0 }
+
+pub type TickRun {
+  pub readonly is_paused: List<Bool> = [],  // This has an item for each nanosecond of the run.
+  pub readonly failure: Failure? = none,
+  pub readonly cycles: Int = 0,
+  pub readonly fewest_free: Int,
+  pub readonly most_live: Int = 0,  // This is the most that was reachable when a cycle began.
+  pub readonly records: List<TaskRecord>,
+  plan: Plan,
+  end: Int,
+  heap: ChunkHeap,
+  tasks: List<TickTask>,
+}
+
+pub fn TickRun.new(chosen: Plan, settings: Settings) -> TickRun {
+  controller = chosen.controller
+  var run = TickRun {
+    fewest_free: chosen.heap_chunks,
+    records: controller.tasks.map(_ => TaskRecord {}),
+    plan: chosen,
+    end: settings.duration,
+    heap: ChunkHeap(controller.layout, chosen.heap_chunks, controller.root_count()),
+    tasks: List.filled_by(controller.tasks.size, priority => TickTask {
+      workload: Workload(controller.tasks[priority], priority, settings.style, settings.seed),
+    }),
+  }
+
+  run.run() catch failure { run.failure = failure }
+  run.count_free_chunks()
+  run
+}
+
+// The time left in each window that lies within the run, by where it begins.
+pub fn TickRun.time_left(self, length: Int) -> List<Int> {
+  List.filled_by(max(@is_paused.size - length + 1, 0), start => {
+    @is_paused[start..start + length].count(paused => not paused)
+  })
+}
+
+fn TickRun.now(self) -> Int { @is_paused.size }
+
+fn TickTask.next_release(self) -> Int { @first_release + @begun * @workload.task.period }
+
+fn TickRun.run(edit self) {
+  for edit task in @tasks {
+    task.first_release = task.workload.start(edit @heap) catch _ {
+      fail Failure.exhausted(task.workload.task.name)
+    }
+  }
+
+  while @now() < @end {
+    @count_free_chunks()
+    if @now() % @plan.cycle == 0 {
+      @most_live = max(@most_live, reachable_chunks(@heap))
+      @heap.begin_cycle()
+    }
+
+    if @now() % @plan.slots.period == 0 and @heap.is_collecting() { @pause() } else { @tick() }
+    @release_jobs()
+  }
+}
+
+fn TickRun.count_free_chunks(edit self) {
+  var free = 0
+  for chunk in 1..=@plan.heap_chunks {
+    if not @heap.is_allocated(u32(chunk)) { free += 1 }
+  }
+
+  @fewest_free = min(@fewest_free, free)
+}
+
+fn TickRun.pause(edit self) {
+  collector = @plan.controller.collector
+  work = @heap.collect(collector.steps, @plan.slots.length - collector.switch_time)
+  @is_paused.grow_by(collector.switch_time + work, true)
+  if @now() <= @end and not @heap.is_collecting() { @cycles += 1 }
+  @is_paused.truncate(@end)
+}
+
+fn TickRun.tick(edit self) {
+  @is_paused.push(false)
+  priority = @tasks.find_where(task => task.workload.time_owed() > 0) else return
+  @tasks[priority].workload.run_for(edit @heap, 1) catch _ {
+    @run_until_preempted(@tasks[priority].workload.time_owed())
+    fail Failure.exhausted(@plan.controller.tasks[priority].name)
+  }
+
+  if @tasks[priority].workload.time_owed() > 0 { return }
+  response = @now() - (@tasks[priority].next_release() - @plan.controller.tasks[priority].period)
+  edit record = @records[priority]
+  record.jobs += 1
+  record.longest_response = max(record.longest_response, response)
+}
+
+// A run only sees that the heap had no room when the job ends, or something may preempt it.
+fn TickRun.run_until_preempted(edit self, time_owed: Int) {
+  for _ in 0..time_owed {
+    if @now() == @end or @now() % @plan.slots.period == 0 { return }
+    if @tasks.any(task => task.next_release() == @now()) { return }
+    @is_paused.push(false)
+  }
+}
+
+fn TickRun.release_jobs(edit self) {
+  now = @now()
+  for edit task in @tasks {
+    while task.next_release() <= now {
+      if task.workload.time_owed() > 0 { fail Failure.missed_deadline(task.workload.task.name) }
+      task.workload.begin_job()
+      task.begun += 1
+    }
+  }
+}
+
+// A cycle that nothing interrupts is proved to leave just these.
+pub fn reachable_chunks(heap: ChunkHeap) -> Int {
+  costs = StepCosts { mark: 1, sweep: 1 }
+  var scratch = copy heap
+  _ = scratch.collect(costs, 1 << 40)
+  scratch.begin_cycle()
+  _ = scratch.collect(costs, 1 << 40)
+  scratch.capacity() - scratch.free_chunks()
+}
