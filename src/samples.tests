@@ -8,8 +8,12 @@ import ./plan { Plan }
 import ./schedule { Slots }
 
 const turbine_json: Str = embed "../examples/turbine.json"
+const tight_json: Str = embed "../examples/tight.json"
 
 pub fn turbine() -> Controller { controller_file.parse(turbine_json) }
+
+// Its one task ends just before its deadline, so a real schedule can reach the heap's bound.
+pub fn tight() -> Controller { controller_file.parse(tight_json) }
 
 fn random_budget(edit rng: random.Rng, most_arrays: Int) -> Budget {
   arrays = rng.below(most_arrays + 1)

@@ -32,6 +32,15 @@ expect_text out 'Run passed'
 expect_exit 1 "$PROGRAM" run "$turbine" --slot 100us --every 2ms --heap 1400000 --force
 expect_text out 'Run failed: the heap had no room'
 
+# The bound is needed: this run fills its heap, and fails with one chunk fewer.
+tight="$(dirname "$0")/../examples/tight.json"
+expect_exit 0 "$PROGRAM" run "$tight"
+expect_text out 'Heap    332,352 bytes'
+expect_text out 'Headroom  0 bytes'
+
+expect_exit 1 "$PROGRAM" run "$tight" --slot 100us --every 538us --heap 332288 --force
+expect_text out 'Run failed: the heap had no room'
+
 expect_exit 3 sh -c '"$PROGRAM" plan "$1" > /dev/full' sh "$turbine"
 expect_text err 'output was lost'
 

@@ -1,0 +1,85 @@
+// Shows that the heap's bound is needed, by runs that use all of it or nearly all.
+import ./heap { ChunkHeap, Exhausted }
+import ./layout { Budget, Layout }
+import ./pacing
+import ./plan { Plan }
+import ./samples
+import ./search
+import ./simulation { Settings }
+import ./split_array
+
+test "a heavy run can fill an accepted heap to its last chunk, and fails with one fewer" {
+  var controller = samples.tight()
+  controller.tasks[0].live.bytes = each(120_000, 180_000, 225_000, 300_000)
+  accepted = search.find_plan(controller, none)
+  settings = Settings { duration: simulation.default_duration(accepted), style: :heavy, seed: 0 }
+  outcome = simulation.run(accepted, settings)
+  expect outcome.failure is none and outcome.fewest_free == 0
+
+  smaller = Plan(controller, accepted.slots, accepted.heap_chunks - 1)
+  expect smaller.cycle == accepted.cycle and smaller.refusals() == [:heap_too_small]
+  expect simulation.run(smaller, settings).failure == :exhausted("pitch")
+}
+
+// Each array has one byte in its last chunk, and as many as possible just need an index chunk.
+fn wasteful_sizes(layout: Layout, budget: Budget) -> List<Int> {
+  chunk_bytes = layout.chunk_bytes()
+  var sizes = List.filled(budget.arrays, 0), unspent = budget.bytes
+  for wanted in [chunk_bytes + 1, layout.head_words() * chunk_bytes + 1] {
+    for edit size in sizes {
+      more = min(wanted - size, unspent)
+      size += more
+      unspent -= more
+    }
+  }
+
+  if edit sizes.last() is some(last) { last += unspent }
+  sizes
+}
+
+// Runs two cycles with the worst timing that the plan allows for, and returns the headroom. Just
+// after the first begins, each task has one job that allocates at its deadline, and every later job
+// allocates as it's released. The simulated scheduler ends most jobs too early to do that.
+fn headroom_at_worst(chosen: Plan) -> Int {
+  (layout, tasks) = (chosen.controller.layout, chosen.controller.tasks)
+  var heap = ChunkHeap(layout, chosen.heap_chunks, chosen.controller.root_count())
+  for root, task in tasks {
+    for size in wasteful_sizes(layout, task.live) {
+      array = split_array.allocate(edit heap, size)
+      split_array.set_link(edit heap, array, heap.root(root))
+      heap.set_root(root, array)
+    }
+  }
+
+  var releases = tasks.map(task => -task.period)
+  for start in 0..2 * chosen.cycle by chosen.slots.period {
+    _ = pacing.run_slot(chosen, edit heap, start)
+    for at, task in tasks {
+      while releases[at] < start + chosen.slots.period {
+        for size in wasteful_sizes(layout, task.allocation) {
+          _ = split_array.allocate(edit heap, size)
+        }
+
+        releases[at] += task.period
+      }
+    }
+  }
+
+  expect not heap.is_collecting()
+  heap.fewest_free()
+}
+
+test "the worst timing and wasteful sizes come within 1% of the example's bound" {
+  accepted = search.find_plan(samples.turbine(), none)
+  margin = accepted.heap_chunks / 100
+  expect headroom_at_worst(accepted) < margin
+
+  smaller = Plan(accepted.controller, accepted.slots, accepted.heap_chunks - margin)
+  expect smaller.cycle == accepted.cycle
+  expect headroom_at_worst(smaller) fails Exhausted {}
+}
+
+test "the worst timing and wasteful sizes never exhaust an accepted heap" (seed: u32) {
+  accepted = search.find_plan(samples.small_controller(seed), none) catch _ { return }
+  expect headroom_at_worst(accepted) succeeds
+}
