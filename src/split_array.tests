@@ -49,3 +49,36 @@ test "a large array fits in a heap where no two free chunks are adjacent" {
   expect heap.free_chunks() == 0
   for index in 0..1000 { expect byte(heap, array, index) == 0 }
 }
+
+type Width = Int where 4 <= it <= 20
+type Bytes = Int where 0 <= it <= 2000
+type Arrays = List<(Bytes, Bool)> where it.size <= 6
+
+test "arrays that are made during cycles share no bytes, and only the kept ones hold chunks" (
+  chunk_words: Width,
+  arrays: Arrays,
+  steps: u8,
+) {
+  layout = Layout { chunk_words }
+  capacity = arrays.sum(((bytes, _)) => layout.array_chunks(bytes))
+  var heap = ChunkHeap.new(layout, capacity, arrays.size)
+  for root, (bytes, is_kept) in arrays {
+    if not heap.is_collecting() { heap.begin_cycle() }
+    _ = heap.collect(StepCosts { mark: 1, sweep: 1 }, steps)
+    array = allocate(edit heap, bytes)
+    for index in 0..bytes { set_byte(edit heap, array, index, pattern(root + index)) }
+    if is_kept { heap.set_root(root, array) }
+  }
+
+  _ = heap.collect(StepCosts { mark: 1, sweep: 1 }, 1_000_000)
+  run_whole_cycle(edit heap)
+  dropped = arrays.filter(((_, is_kept)) => not is_kept)
+  expect heap.free_chunks() == dropped.sum(((bytes, _)) => layout.array_chunks(bytes))
+  for root, (bytes, is_kept) in arrays {
+    if not is_kept { continue }
+    expect size(heap, heap.root(root)) == bytes
+    for index in 0..bytes {
+      expect byte(heap, heap.root(root), index) == pattern(root + index)
+    }
+  }
+}
