@@ -68,6 +68,9 @@ pub spec fn ChunkHeap.is_fresh(self, chunk: Int) -> Bool { @tags.statuses.get(ch
 // Whether the latest cycle keeps a chunk. Tasks may use only these.
 pub spec fn ChunkHeap.keeps(self, chunk: Int) -> Bool { is_kept(@snapshot, @tags.statuses, chunk) }
 
+// At least this many chunks are free, whatever the current cycle has yet to free.
+pub spec fn ChunkHeap.sure_room(self) -> Int { @tags.capacity - @kept_before - @fresh_chunks }
+
 pub spec fn ChunkHeap.marks_left(self) -> Int {
   @roots.size + @snapshot.reachable_count() - @marks_taken
 }

@@ -62,9 +62,53 @@ pub proof fn budget_covers_any_arrays(layout: Layout, budget: Budget, sizes: [Ar
   claim sizes.sum(size => layout.array_chunks(size)) <= layout.budget_chunks(budget)
 
   totals_are_bounded(layout, sizes)
-  most_split = min(budget.arrays, budget.bytes / (layout.inline_bytes() + 1))
-  most_data = (budget.bytes + most_split * (layout.chunk_bytes() - 1)) / layout.chunk_bytes()
-  prove data_total(layout, sizes) <= most_data
+  prove split_count(layout, sizes) <= most_split(layout, budget)
+  prove data_total(layout, sizes) * layout.chunk_bytes()
+    <= budget.bytes + most_split(layout, budget) * (layout.chunk_bytes() - 1)
+  prove data_total(layout, sizes) <= most_data(layout, budget)
+  prove index_total(layout, sizes) <= most_data(layout, budget) / (layout.chunk_words - 1)
+}
+
+// An array takes no more chunks than it removes from what its budget allows.
+pub proof fn budget_pays_for_array(layout: Layout, budget: Budget, size: ArrayBytes, rest: Budget) {
+  require rest.arrays == budget.arrays - 1 and rest.bytes == budget.bytes - size
+
+  claim layout.array_chunks(size) + layout.budget_chunks(rest) <= layout.budget_chunks(budget)
+
+  is_split = if size > layout.inline_bytes() { 1 } else { 0 }
+  prove most_split(layout, rest) + is_split <= most_split(layout, budget)
+  prove layout.data_chunks(size) * layout.chunk_bytes()
+    <= size + is_split * (layout.chunk_bytes() - 1)
+  prove layout.data_chunks(size) + most_data(layout, rest) <= most_data(layout, budget)
+  quotients_add_up(
+    layout.data_chunks(size),
+    most_data(layout, rest),
+    most_data(layout, budget),
+    layout.chunk_words - 1,
+  )
+}
+
+pub proof fn smaller_budget_takes_no_more(layout: Layout, smaller: Budget, larger: Budget) {
+  require smaller.arrays <= larger.arrays and smaller.bytes <= larger.bytes
+
+  claim layout.budget_chunks(smaller) <= layout.budget_chunks(larger)
+
+  prove most_split(layout, smaller) <= most_split(layout, larger)
+  prove most_data(layout, smaller) <= most_data(layout, larger)
+}
+
+proof fn quotients_add_up(first: Int, second: Int, total: Int, divisor: Int) {
+  require first >= 0, second >= 0, first + second <= total, divisor > 0
+
+  claim first / divisor + second / divisor <= total / divisor
+}
+
+spec fn most_split(layout: Layout, budget: Budget) -> Int {
+  min(budget.arrays, budget.bytes / (layout.inline_bytes() + 1))
+}
+
+spec fn most_data(layout: Layout, budget: Budget) -> Int {
+  (budget.bytes + most_split(layout, budget) * (layout.chunk_bytes() - 1)) / layout.chunk_bytes()
 }
 
 spec fn split_count(layout: Layout, sizes: [ArrayBytes]) -> Int {

@@ -5,7 +5,7 @@
 import random
 import ./controller { NanosOrZero, Task, roots_per_task }
 import ./heap { ChunkHeap }
-import ./layout { ArrayBytes, Budget }
+import ./layout { ArrayBytes, Budget, Layout, budget_pays_for_array, smaller_budget_takes_no_more }
 import ./split_array
 import ./tags { Chunk, no_chunk }
 
@@ -39,8 +39,23 @@ pub type Workload {
   last_stamp: u8 = 0,
   job: Job = Job {},
 }
+  claim @job.unspent.arrays <= @task.allocation.arrays
+  claim @job.unspent.bytes <= @task.allocation.bytes
+
+// The most chunks that the current job may still allocate.
+pub spec fn Workload.allowance(self, layout: Layout) -> Int {
+  if @job.elapsed == @job.running_time { 0 } else { layout.budget_chunks(@job.unspent) }
+}
+
+pub proof fn allowance_is_within_limit(workload: Workload, layout: Layout) {
+  claim 0 <= workload.allowance(layout) <= layout.budget_chunks(workload.task.allocation)
+
+  smaller_budget_takes_no_more(layout, workload.job.unspent, workload.task.allocation)
+}
 
 pub fn Workload.new(task: Task, priority: Size, style: Style, seed: Int) -> Workload {
+  claim result.task == task and result.time_owed() == 0
+
   Workload {
     task,
     style,
@@ -52,9 +67,15 @@ pub fn Workload.new(task: Task, priority: Size, style: Style, seed: Int) -> Work
 
 // Builds the task's greatest live data, and returns the time of its first release.
 pub fn Workload.start(edit self, edit heap: ChunkHeap) -> NanosOrZero {
+  claim heap.fresh_chunks <= old heap.fresh_chunks + heap.layout.budget_chunks(@task.live)
+  claim if (old heap).sure_room() >= heap.layout.budget_chunks(@task.live) { succeeds }
+
   var unspent = copy @task.live
   while unspent.arrays > 0 {
-    size = spend(edit unspent, @style, edit @rng, heap.layout.chunk_bytes())
+    invariant heap.fresh_chunks + heap.layout.budget_chunks(unspent)
+      <= old heap.fresh_chunks + heap.layout.budget_chunks(@task.live)
+
+    size = spend(edit unspent, @style, edit @rng, heap.layout)
     @keep(edit heap, split_array.allocate(edit heap, size))
   }
 
@@ -86,10 +107,18 @@ pub fn Workload.begin_job(edit self) {
 pub fn Workload.run_for(edit self, edit heap: ChunkHeap, nanos: Size) {
   require 0 < nanos <= @time_owed()
 
+  // What it allocates comes out of its allowance, so it can't fail if the heap has room for that.
+  claim heap.fresh_chunks + @allowance(heap.layout)
+    <= old heap.fresh_chunks + (old self).allowance(heap.layout)
+  claim if (old heap).sure_room() >= (old self).allowance(heap.layout) { succeeds }
+
   @job.elapsed += nanos
   still_to_come = @job.arrays - @job.arrays_due()
   while @job.unspent.arrays > still_to_come {
-    size = spend(edit @job.unspent, @style, edit @rng, heap.layout.chunk_bytes())
+    invariant heap.fresh_chunks + heap.layout.budget_chunks(@job.unspent)
+      <= old heap.fresh_chunks + heap.layout.budget_chunks(old @job.unspent)
+
+    size = spend(edit @job.unspent, @style, edit @rng, heap.layout)
     @put_to_use(edit heap, split_array.allocate(edit heap, size))
   }
 }
@@ -108,27 +137,25 @@ fn Job.arrays_due(self) -> Int {
 }
 
 // Takes one array from a budget, and returns its size. The last gets all the bytes that are left.
-fn spend(
-  edit unspent: Budget,
-  style: Style,
-  edit rng: random.Rng,
-  chunk_bytes: Size,
-) -> ArrayBytes {
+fn spend(edit unspent: Budget, style: Style, edit rng: random.Rng, layout: Layout) -> ArrayBytes {
   require unspent.arrays > 0
   claim unspent.arrays == old unspent.arrays - 1 and unspent.bytes == old unspent.bytes - result
+  claim layout.array_chunks(result) + layout.budget_chunks(unspent)
+    <= layout.budget_chunks(old unspent)
 
   average = unspent.bytes / unspent.arrays
   size = if unspent.arrays == 1 {
     unspent.bytes
   } else {
     match style {
-      :heavy => min(chunk_bytes + 1, unspent.bytes)
+      :heavy => min(layout.chunk_bytes() + 1, unspent.bytes)
       :steady => average
       :varied => rng.below(2 * average + 1)
     }
   }
 
   unspent = Budget { bytes: unspent.bytes - size, arrays: unspent.arrays - 1 }
+  proof budget_pays_for_array(layout, old unspent, size, unspent)
   size
 }
 
