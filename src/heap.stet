@@ -101,7 +101,8 @@ pub data Exhausted {}
 pub fn ChunkHeap.new(layout: Layout, capacity: ChunkCount, root_count: Size) -> ChunkHeap {
   claim result.layout == layout and result.capacity() == capacity and not result.is_collecting()
   claim result.free_chunks() == capacity and result.fewest_free() == capacity
-  claim result.snapshot.roots.size == root_count and result.kept_before + result.fresh_chunks == 0
+  claim result.snapshot.roots.size == root_count and result.snapshot.reachable_count() == 0
+  claim result.kept_before == 0 and result.fresh_chunks == 0
 
   memory = Memory(layout.chunk_words, capacity)
   tags = TagTable(capacity)

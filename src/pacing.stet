@@ -45,6 +45,15 @@ pub fn run_slot(plan: Plan, edit heap: ChunkHeap, start: NanosOrZero) -> Size? {
   claim heap.snapshot
     == if start % plan.cycle == 0 { (old heap).graph() } else { old heap.snapshot }
 
+  claim heap.kept_before
+    == if start % plan.cycle == 0 {
+      old heap.snapshot.reachable_count() + old heap.fresh_chunks
+    } else {
+      old heap.kept_before
+    }
+
+  claim heap.fresh_chunks == if start % plan.cycle == 0 { 0 } else { old heap.fresh_chunks }
+
   proof one_slot_passes(plan, start)
   if start % plan.cycle == 0 {
     if heap.is_collecting() { panic("a cycle overran the slots that were planned for it") }

@@ -1,11 +1,14 @@
 // Runs a plan: real allocation and collection, on a simulated clock and processor.
-import ./controller { Nanos, NanosOrZero, max_nanos }
+part simulation_proofs
+
+import ./controller { Nanos, NanosOrZero, Task, max_nanos }
 import ./heap { ChunkHeap, Exhausted }
+import ./layout { Layout }
 import ./meter { Pause, WindowMeter }
 import ./pacing
-import ./plan { Plan }
+import ./plan { Plan, live_chunks, most_in_use }
 import ./tags { ChunkCount }
-import ./workload { Style, Workload }
+import ./workload { Style, Workload, allowance_is_within_limit }
 
 pub data Settings { duration: Nanos, style: Style, seed: Int }
 
@@ -21,6 +24,7 @@ pub data Outcome {
   fewest_free: ChunkCount,
   tasks: List<TaskRecord>,  // These are in order of priority.
   windows: List<WindowMeter>,
+  most_live: ProofOnly<Int>,  // This is the most chunks that were reachable when a cycle began.
 }
 
 type RunningTask { workload: Workload, next_release: Int = 0, record: TaskRecord = TaskRecord {} }
@@ -34,9 +38,14 @@ type Machine {
   next_slot: Int = 0,
   next_release: Int = 0,
   cycles: Size = 0,
+  next_cycle: ProofOnly<Int> = proof_only(0),
+  most_live: ProofOnly<Int> = proof_only(0),
 }
   claim pacing.is_on_schedule(@plan, @heap, @next_slot)
   claim @now <= @next_slot
+  claim @next_cycle % @plan.cycle == 0 and @next_slot <= @next_cycle < @next_slot + @plan.cycle
+  claim @heap.layout == @plan.controller.layout and are_running(@tasks, @plan.controller.tasks)
+  claim @heap.snapshot.reachable_count() <= @most_live
 
 // Long enough for ten cycles, and for the longest period or window to pass twice.
 pub fn default_duration(plan: Plan) -> Nanos {
@@ -44,6 +53,11 @@ pub fn default_duration(plan: Plan) -> Nanos {
 }
 
 pub fn run(plan: Plan, settings: Settings) -> Outcome {
+  // An accepted heap is never exhausted, unless the tasks keep more live data than they declared.
+  claim if plan.refusals().is_empty() and result.most_live <= live_chunks(plan.controller) {
+    result.failure is not :exhausted(_)
+  }
+
   run_watching(plan, settings, _ => {})
 }
 
@@ -64,10 +78,13 @@ fn run_watching(plan: Plan, settings: Settings, on_pause: fn(Pause)) -> Outcome 
     fewest_free: machine.heap.fewest_free(),
     tasks: machine.tasks.map(task => task.record),
     windows,
+    most_live: machine.most_live,
   }
 }
 
 fn Machine.new(plan: Plan, settings: Settings) -> Machine {
+  claim result.plan == plan and result.is_unstarted()
+
   controller = plan.controller
   Machine {
     plan,
@@ -80,13 +97,13 @@ fn Machine.new(plan: Plan, settings: Settings) -> Machine {
 }
 
 fn Machine.run(edit self, on_pause: fn(Pause)) {
-  for edit task in @tasks {
-    task.next_release = task.workload.start(edit @heap) catch Exhausted(_) {
-      fail Failure.exhausted(task.workload.task.name)
-    }
-  }
+  proved require @is_unstarted()
+  claim if @must_have_room() { never fails Failure.exhausted(_) }
 
+  @start_tasks()
   while @now < @end {
+    invariant @has_room_for_two_cycles() and @has_released_all_jobs()
+
     if @now < @next_slot { @run_task() } else if @run_slot() is some(pause) { on_pause(pause) }
     if @now >= @next_release { @release_jobs() }
   }
@@ -94,25 +111,80 @@ fn Machine.run(edit self, on_pause: fn(Pause)) {
   for edit task in @tasks { task.workload.check_live_data(edit @heap) }
 }
 
+fn Machine.start_tasks(edit self) {
+  proved require @is_unstarted()
+  claim if @must_have_room() { succeeds }
+  claim if succeeds { @has_room_for_two_cycles() and @has_released_all_jobs() }
+
+  for at, edit task in @tasks {
+    invariant are_running(@tasks, @plan.controller.tasks)
+    invariant every other in @tasks { other.workload.time_owed() == 0 and other.next_release >= 0 }
+    invariant @heap.fresh_chunks <= live_total(@heap.layout, @plan.controller.tasks[..at])
+
+    proof live_data_fits(@plan, at)
+    task.next_release = task.workload.start(edit @heap) catch Exhausted(_) {
+      fail Failure.exhausted(task.workload.task.name)
+    }
+  }
+
+  proof two_cycles_cover(@plan, @tasks, 0, 0)
+  proof two_cycles_cover(@plan, @tasks, 0, @plan.cycle)
+}
+
 // A job that was due during a pause is released late, but its response is timed from when it was
 // due.
 fn Machine.release_jobs(edit self) {
+  proved require @has_room_for_two_cycles()
+  claim never fails Failure.exhausted(_)
+  claim if succeeds { @has_room_for_two_cycles() and @has_released_all_jobs() }
+
   var earliest = Int.max_value()
-  for edit task in @tasks {
-    while task.next_release <= @now {
-      if task.workload.time_owed() > 0 { fail Failure.missed_deadline(task.workload.task.name) }
-      task.workload.begin_job()
-      task.next_release += task.workload.task.period
+  for at, edit task in @tasks {
+    invariant are_running(@tasks, @plan.controller.tasks)
+    invariant every done in 0..at {
+      @now < @tasks[done].next_release and earliest <= @tasks[done].next_release
     }
 
+    invariant pending(@tasks, @heap.layout, @next_cycle)
+      <= pending(old @tasks, @heap.layout, @next_cycle)
+    invariant pending(@tasks, @heap.layout, @next_cycle + @plan.cycle)
+      <= pending(old @tasks, @heap.layout, @next_cycle + @plan.cycle)
+
+    task.release_jobs(@now, proof_only(@heap.layout))
     earliest = min(earliest, task.next_release)
   }
 
   @next_release = earliest
 }
 
+fn RunningTask.release_jobs(edit self, now: NanosOrZero, layout: ProofOnly<Layout>) {
+  claim @workload.task == old @workload.task
+  claim never fails Failure.exhausted(_)
+  claim if succeeds { now < @next_release }
+  claim every until: Int {
+    if until >= now { @pending(layout, until) <= (old self).pending(layout, until) }
+  }
+
+  while @next_release <= now {
+    invariant every until: Int {
+      if until >= now { @pending(layout, until) <= (old self).pending(layout, until) }
+    }
+
+    if @workload.time_owed() > 0 { fail Failure.missed_deadline(@workload.task.name) }
+    @workload.begin_job()
+    @next_release += @workload.task.period
+    proof allowance_is_within_limit(@workload, layout)
+  }
+}
+
 // Runs the most urgent job until it ends or something may preempt it.
 fn Machine.run_task(edit self) {
+  proved require @has_room_for_two_cycles()
+  claim if @must_have_room() { succeeds }
+  claim if succeeds { @has_room_for_two_cycles() }
+  claim every at, task in @tasks { task.next_release == (old @tasks)[at].next_release }
+
+  proof pending_covers_each_job(@tasks, @heap.layout, @next_cycle)
   until = min(min(@next_slot, @next_release), @end)
   edit task = @tasks.first_where(task => task.workload.time_owed() > 0) else {
     @now = until
@@ -133,9 +205,19 @@ fn Machine.run_task(edit self) {
 }
 
 fn Machine.run_slot(edit self) -> Pause? {
+  proved require @has_room_for_two_cycles() and @has_released_all_jobs() and @now == @next_slot
+  claim @has_room_for_two_cycles()
+  claim @most_live == max(old @most_live, @heap.snapshot.reachable_count())
+
   start = @next_slot
+  proof slot_is_in_cycle(@plan, start, @next_cycle)
+  proof two_cycles_cover(@plan, @tasks, start, start + 2 * @plan.cycle)
+  length = pacing.run_slot(@plan, edit @heap, start)
   @next_slot += @plan.slots.period
-  finish = start + try pacing.run_slot(@plan, edit @heap, start)
+  @next_cycle = proof_only(if start == @next_cycle { start + @plan.cycle } else { @next_cycle })
+  @most_live = proof_only(max(@most_live, @heap.snapshot.reachable_count()))
+
+  finish = start + try length
   if finish <= @end and not @heap.is_collecting() { @cycles += 1 }
   @now = min(finish, @end)
   Pause { start, end: @now }

@@ -207,10 +207,10 @@ pub fn TagTable.sweep(edit self, first: Size, end: Size) {
   for at, edit tag in @tags[first..end] {
     invariant is_swept(old @statuses, @statuses, first, first + at)
     invariant @tags.size == @capacity + 1
-    invariant every chunk, each in @tags {
-      (@statuses[chunk] == :free) == (each.color == :free)
-        and (@statuses[chunk] == :unmarked) == (each.color == garbage)
-        and @reference_counts[chunk] == each.reference_words
+    invariant every chunk, other in @tags {
+      (@statuses[chunk] == :free) == (other.color == :free)
+        and (@statuses[chunk] == :unmarked) == (other.color == garbage)
+        and @reference_counts[chunk] == other.reference_words
     }
 
     invariant @statuses.count_of(:scanned) == (old @statuses).count_of(:scanned)

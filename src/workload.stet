@@ -39,6 +39,7 @@ pub type Workload {
   last_stamp: u8 = 0,
   job: Job = Job {},
 }
+  claim @job.elapsed <= @job.running_time
   claim @job.unspent.arrays <= @task.allocation.arrays
   claim @job.unspent.bytes <= @task.allocation.bytes
 
@@ -67,6 +68,7 @@ pub fn Workload.new(task: Task, priority: Size, style: Style, seed: Int) -> Work
 
 // Builds the task's greatest live data, and returns the time of its first release.
 pub fn Workload.start(edit self, edit heap: ChunkHeap) -> NanosOrZero {
+  claim @time_owed() == (old self).time_owed()
   claim heap.fresh_chunks <= old heap.fresh_chunks + heap.layout.budget_chunks(@task.live)
   claim if (old heap).sure_room() >= heap.layout.budget_chunks(@task.live) { succeeds }
 

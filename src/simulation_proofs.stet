@@ -1,0 +1,130 @@
+// Why a run never exhausts an accepted heap. The heap's room is set against all that the tasks may
+// still allocate, which only shrinks as they run, until the next cycle begins.
+part of simulation
+
+// The heap is large enough, and no cycle has begun with more live data than was declared.
+spec fn Machine.must_have_room(self) -> Bool {
+  @plan.heap_chunks >= needed(@plan) and @most_live <= live_chunks(@plan.controller)
+}
+
+// There's room for all that the tasks may allocate until the next cycle begins. And what this cycle
+// keeps leaves room for all that they may allocate until the one after that.
+spec fn Machine.has_room_for_two_cycles(self) -> Bool {
+  kept = @heap.snapshot.reachable_count() + @heap.fresh_chunks
+  if @must_have_room() {
+    pending(@tasks, @heap.layout, @next_cycle) <= @heap.sure_room()
+      and kept + pending(@tasks, @heap.layout, @next_cycle + @plan.cycle) <= @plan.heap_chunks
+  }
+}
+
+spec fn Machine.is_unstarted(self) -> Bool {
+  @now == 0
+    and @next_release == 0
+    and @next_cycle == 0
+    and @heap.snapshot.reachable_count() == 0
+    and @heap.kept_before == 0
+    and @heap.fresh_chunks == 0
+    and every task in @tasks { task.workload.time_owed() == 0 and task.next_release == 0 }
+}
+
+spec fn Machine.has_released_all_jobs(self) -> Bool {
+  every task in @tasks {
+    task.is_up_to_date(@now) and @next_release <= task.next_release
+  }
+}
+
+// Before a run's first slot, a task's first job may be due but not yet released.
+spec fn RunningTask.is_up_to_date(self, now: Int) -> Bool {
+  @next_release > now or (@next_release == now and @workload.time_owed() == 0)
+}
+
+// The most chunks that a task may still allocate, in its current job and in those that are released
+// by the time `until`.
+spec fn RunningTask.pending(self, layout: Layout, until: Int) -> Int {
+  task = @workload.task
+  releases = if @next_release > until { 0 } else { (until - @next_release) / task.period + 1 }
+  @workload.allowance(layout) + releases * layout.budget_chunks(task.allocation)
+}
+
+spec fn pending(running: [RunningTask], layout: Layout, until: Int) -> Int {
+  running.sum(task => task.pending(layout, until))
+}
+
+spec fn are_running(running: [RunningTask], tasks: [Task]) -> Bool {
+  running.size == tasks.size and every at, task in tasks { running[at].workload.task == task }
+}
+
+spec fn needed(plan: Plan) -> Int {
+  most_in_use(plan.controller.layout, plan.controller.tasks, 2 * plan.cycle)
+}
+
+spec fn live_total(layout: Layout, tasks: [Task]) -> Int {
+  tasks.sum(task => layout.budget_chunks(task.live))
+}
+
+// The plan's bound covers the live data, and all that's pending for up to two cycles from now.
+proof fn two_cycles_cover(plan: Plan, running: [RunningTask], now: Int, until: Int) {
+  require are_running(running, plan.controller.tasks), until <= now + 2 * plan.cycle
+  require every task in running { task.is_up_to_date(now) }
+
+  claim live_chunks(plan.controller) + pending(running, plan.controller.layout, until)
+    <= needed(plan)
+
+  span_covers(plan.controller.layout, plan.controller.tasks, running, now, until, 2 * plan.cycle)
+}
+
+proof fn span_covers(
+  layout: Layout,
+  tasks: [Task],
+  running: [RunningTask],
+  now: Int,
+  until: Int,
+  span: Size,
+) {
+  require are_running(running, tasks), until <= now + span
+  require every task in running { task.is_up_to_date(now) }
+
+  claim live_total(layout, tasks) + pending(running, layout, until)
+    <= most_in_use(layout, tasks, span)
+
+  if tasks.is_empty() { return }
+  last = tasks.size - 1
+  span_covers(layout, tasks[..last], running[..last], now, until, span)
+  span_covers_task(layout, running[last], now, until, span)
+}
+
+proof fn span_covers_task(layout: Layout, running: RunningTask, now: Int, until: Int, span: Size) {
+  require running.is_up_to_date(now), until <= now + span
+
+  claim running.pending(layout, until)
+    <= (span.ceil_div(running.workload.task.period) + 1)
+      * layout.budget_chunks(running.workload.task.allocation)
+
+  allowance_is_within_limit(running.workload, layout)
+}
+
+proof fn live_data_fits(plan: Plan, last: Int) {
+  require 0 <= last < plan.controller.tasks.size
+
+  claim live_total(plan.controller.layout, plan.controller.tasks[..last + 1]) <= needed(plan)
+}
+
+proof fn pending_covers_each_job(running: [RunningTask], layout: Layout, until: Int) {
+  claim every task in running {
+    task.workload.allowance(layout) <= pending(running, layout, until)
+  }
+
+  prove every task in running {
+    0 <= task.workload.allowance(layout) <= task.pending(layout, until)
+  }
+}
+
+proof fn slot_is_in_cycle(plan: Plan, start: Int, next_cycle: Int) {
+  require start >= 0, start % plan.slots.period == 0
+  require next_cycle % plan.cycle == 0, start <= next_cycle < start + plan.cycle
+
+  claim (start % plan.cycle == 0) == (start == next_cycle)
+  claim start + plan.slots.period
+    <= if start == next_cycle { start + plan.cycle } else { next_cycle }
+  claim (next_cycle + plan.cycle) % plan.cycle == 0
+}
