@@ -59,6 +59,9 @@ pub type ChunkHeap {
   claim @fresh_chunks == @tags.statuses.count_of(:fresh)
   claim @marks_taken == @roots_scanned + @tags.statuses.count_of(:scanned)
 
+  // The headroom that a run reports is the least that was ever free.
+  claim every method { @fewest_free() == min(old @fewest_free(), @free_chunks()) }
+
 // The roots and the chunks' words, as they are now.
 pub spec fn ChunkHeap.graph(self) -> Graph { graph_of(@roots, @memory, @tags) }
 
@@ -129,6 +132,7 @@ pub fn ChunkHeap.fewest_free(self) -> ChunkCount { @tags.fewest_free }
 // Returns a zeroed chunk. To outlive this cycle, it has to be reachable when the next one begins.
 pub fn ChunkHeap.allocate(edit self, reference_words: Size) -> Chunk {
   require reference_words <= @layout.chunk_words
+  claim never panics
   claim fails == (old @free_chunks() == 0)
   claim if succeeds {
     @free_chunks() == old @free_chunks() - 1 and @fresh_chunks == old @fresh_chunks + 1
@@ -197,6 +201,7 @@ pub fn ChunkHeap.set_reference(edit self, chunk: Chunk, at: Int, target: Chunk) 
   claim @graph().rows == with_word((old self).graph().rows, chunk, at, target)
   claim @keeps_the_same_as(old self)
 
+  prove @may_refer_to(@graph().reference(chunk, at))
   @tags.mark(@memory.word(chunk, at))
   @memory.set_word(chunk, at, target)
 }
@@ -221,6 +226,7 @@ pub fn ChunkHeap.is_collecting(self) -> Bool { @phase != :idle }
 
 pub fn ChunkHeap.begin_cycle(edit self) {
   require not @is_collecting()
+  claim never panics
   claim @is_collecting() and @snapshot == (old self).graph() and @graph() == (old self).graph()
   claim every chunk: Int { not @is_fresh(chunk) }
   claim @kept_before == old @snapshot.reachable_count() + old @fresh_chunks and @fresh_chunks == 0
@@ -246,6 +252,8 @@ pub fn ChunkHeap.begin_cycle(edit self) {
 // took.
 pub fn ChunkHeap.collect(edit self, costs: StepCosts, nanos: Size) -> Size {
   claim never allocates
+  claim never panics
+  claim terminates
   claim result <= nanos
 
   // The collector changes no root and no word, and frees nothing that the cycle keeps.
@@ -279,6 +287,7 @@ fn ChunkHeap.run_marking(edit self, max_steps: Size) -> Size {
   var steps = 0
   while @has_more_to_scan() {
     invariant @marks_taken == old @marks_taken + steps
+    decreases max_steps - steps
     invariant @graph() == (old self).graph() and @keeps_the_same_as(old self)
 
     if steps == max_steps { return steps }
@@ -296,7 +305,8 @@ fn ChunkHeap.has_more_to_scan(self) -> Bool {
 }
 
 fn ChunkHeap.scan_next_root(edit self) {
-  proved require @phase == :marking
+  proved require @phase == :marking and @roots_scanned < @roots.size
+  claim never panics
   claim @marks_taken == old @marks_taken + 1
   claim @graph() == (old self).graph() and @keeps_the_same_as(old self)
 
@@ -306,6 +316,8 @@ fn ChunkHeap.scan_next_root(edit self) {
 }
 
 fn ChunkHeap.scan_next_chunk(edit self) {
+  proved require @tags.has_unscanned()
+  claim never panics
   claim @marks_taken == old @marks_taken + 1
   claim @graph() == (old self).graph() and @keeps_the_same_as(old self)
 

@@ -157,6 +157,8 @@ pub fn TagTable.clear_marks(edit self) {
 }
 
 pub fn TagTable.mark(edit self, chunk: Chunk) {
+  proved require chunk == no_chunk or (chunk <= @capacity and @statuses[chunk] != :free)
+  claim never panics
   claim @statuses
     == if (old @statuses)[chunk] == :unmarked {
       (old @statuses).with_item_at(chunk, :unscanned)
