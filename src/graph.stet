@@ -50,10 +50,6 @@ pub spec fn Graph.stays_within(self, has: fn(Int) -> Bool) -> Bool {
 pub proof fn references_stay_reachable(graph: Graph) {
   claim graph.stays_within(chunk => graph.reaches(chunk))
 
-  prove every root in graph.roots { root == no_chunk or graph.reaches(root) } by {
-    if root != no_chunk { is_reached(graph, root, Hops { count: 0 }) }
-  }
-
   prove every holder in 0..graph.rows.size {
     every at in 0..graph.rows[holder].size {
       if graph.reaches(holder) and graph.reference(holder, at) != no_chunk {

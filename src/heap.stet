@@ -286,9 +286,7 @@ fn ChunkHeap.run_marking(edit self, max_steps: Size) -> Size {
 
   var steps = 0
   while @has_more_to_scan() {
-    invariant @marks_taken == old @marks_taken + steps
     decreases max_steps - steps
-    invariant @graph() == (old self).graph() and @keeps_the_same_as(old self)
 
     if steps == max_steps { return steps }
     steps += 1

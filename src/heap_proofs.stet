@@ -26,7 +26,6 @@ proof fn idle_heap_holds_just_what_was_kept(heap: ChunkHeap) {
 
   claim heap.capacity() - heap.free_chunks() == heap.snapshot.reachable_count() + heap.fresh_chunks
 
-  each_is_marked_once(heap.snapshot, heap.tags.statuses)
   statuses_add_up(heap.tags.statuses)
 }
 

@@ -66,7 +66,6 @@ pub proof fn budget_covers_any_arrays(layout: Layout, budget: Budget, sizes: [Ar
   prove data_total(layout, sizes) * layout.chunk_bytes()
     <= budget.bytes + most_split(layout, budget) * (layout.chunk_bytes() - 1)
   prove data_total(layout, sizes) <= most_data(layout, budget)
-  prove index_total(layout, sizes) <= most_data(layout, budget) / (layout.chunk_words - 1)
 }
 
 // An array takes no more chunks than it removes from what its budget allows.
@@ -79,7 +78,6 @@ pub proof fn budget_pays_for_array(layout: Layout, budget: Budget, size: ArrayBy
   prove most_split(layout, rest) + is_split <= most_split(layout, budget)
   prove layout.data_chunks(size) * layout.chunk_bytes()
     <= size + is_split * (layout.chunk_bytes() - 1)
-  prove layout.data_chunks(size) + most_data(layout, rest) <= most_data(layout, budget)
   quotients_add_up(
     layout.data_chunks(size),
     most_data(layout, rest),

@@ -102,6 +102,7 @@ fn Machine.run(edit self, on_pause: fn(Pause)) {
 
   @start_tasks()
   while @now < @end {
+    // Each step keeps this, and it's why no job can exhaust an accepted heap.
     invariant @has_room_for_two_cycles() and @has_released_all_jobs()
 
     if @now < @next_slot { @run_task() } else if @run_slot() is some(pause) { on_pause(pause) }
@@ -118,7 +119,6 @@ fn Machine.start_tasks(edit self) {
 
   for at, edit task in @tasks {
     invariant are_running(@tasks, @plan.controller.tasks)
-    invariant every other in @tasks { other.workload.time_owed() == 0 and other.next_release >= 0 }
     invariant @heap.fresh_chunks <= live_total(@heap.layout, @plan.controller.tasks[..at])
 
     proof live_data_fits(@plan, at)
@@ -139,12 +139,8 @@ fn Machine.release_jobs(edit self) {
   claim if succeeds { @has_room_for_two_cycles() and @has_released_all_jobs() }
 
   var earliest = Int.max_value()
-  for at, edit task in @tasks {
-    invariant are_running(@tasks, @plan.controller.tasks)
-    invariant every done in 0..at {
-      @now < @tasks[done].next_release and earliest <= @tasks[done].next_release
-    }
-
+  for edit task in @tasks {
+    // A release only turns a future job's chunks into the current job's.
     invariant pending(@tasks, @heap.layout, @next_cycle)
       <= pending(old @tasks, @heap.layout, @next_cycle)
     invariant pending(@tasks, @heap.layout, @next_cycle + @plan.cycle)

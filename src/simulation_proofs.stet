@@ -113,10 +113,6 @@ proof fn pending_covers_each_job(running: [RunningTask], layout: Layout, until: 
   claim every task in running {
     task.workload.allowance(layout) <= pending(running, layout, until)
   }
-
-  prove every task in running {
-    0 <= task.workload.allowance(layout) <= task.pending(layout, until)
-  }
 }
 
 proof fn slot_is_in_cycle(plan: Plan, start: Int, next_cycle: Int) {

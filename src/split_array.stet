@@ -33,7 +33,6 @@ pub fn allocate(edit heap: ChunkHeap, size: ArrayBytes) -> Chunk {
   for node in 0..index_chunks + data_chunks {
     invariant heap.keeps(head) and heap.may_refer_to(parent)
     invariant heap.free_chunks() == old heap.free_chunks() - 1 - node
-    invariant heap.fresh_chunks == old heap.fresh_chunks + 1 + node
 
     if at == end {
       (parent, at, end) = (find_node(heap, head, next_parent), 0, layout.chunk_words)

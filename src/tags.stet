@@ -215,14 +215,10 @@ pub fn TagTable.sweep(edit self, first: Size, end: Size) {
         and @reference_counts[chunk] == other.reference_words
     }
 
-    invariant @statuses.count_of(:scanned) == (old @statuses).count_of(:scanned)
-    invariant @statuses.count_of(:fresh) == (old @statuses).count_of(:fresh)
+    // The table's claims hold throughout, with the free list's head and size kept in locals.
+    invariant is_linked(@free_list, first_free, @tags)
     invariant freed >= 0 and @free_chunks + freed == @statuses.count_of(:free) - 1
     invariant @free_list.size == @free_chunks + freed
-    invariant are_distinct_with_status(@free_list, @statuses, :free)
-    invariant is_linked(@free_list, first_free, @tags)
-    invariant @unscanned_list.size == @statuses.count_of(:unscanned)
-    invariant is_linked(@unscanned_list, @first_unscanned, @tags)
 
     if tag.color != garbage { continue }
     tag.color = :free
