@@ -54,7 +54,7 @@ pub type ChunkHeap {
   claim if @phase == :idle { @chunks_swept == @tags.capacity }
   claim every chunk in 0..=@chunks_swept { @tags.statuses[chunk] != :unmarked }
 
-  // No more is in use than the cycle before kept, and what has been allocated since it ended.
+  // No more is in use than the cycle before kept, and what has been allocated since this one began.
   claim @tags.capacity - @tags.free_chunks <= @kept_before + @fresh_chunks
   claim @fresh_chunks == @tags.statuses.count_of(:fresh)
   claim @marks_taken == @roots_scanned + @tags.statuses.count_of(:scanned)
@@ -78,7 +78,7 @@ pub spec fn ChunkHeap.marks_left(self) -> Int {
   @roots.size + @snapshot.reachable_count() - @marks_taken
 }
 
-// The time that the rest of this cycle's steps will take. Only the collector can change it.
+// The time that the rest of this cycle's steps will take.
 pub spec fn ChunkHeap.work_left(self, costs: StepCosts) -> Int {
   @marks_left() * costs.mark + (@tags.capacity - @chunks_swept) * costs.sweep
 }
@@ -322,7 +322,7 @@ fn ChunkHeap.scan_next_chunk(edit self) {
   chunk = @tags.take_unscanned()
   @marks_taken = proof_only(@marks_taken + 1)
   spec taken = @tags.statuses
-  for at in 0..@tags.reference_words(chunk) {
+  for at, target in @memory.first_words(chunk, @tags.reference_words(chunk)) {
     invariant @tags.reference_counts == old @tags.reference_counts
     invariant @tags.statuses.count_of(:scanned) == taken.count_of(:scanned)
     invariant @tags.statuses.count_of(:fresh) == taken.count_of(:fresh)
@@ -330,7 +330,7 @@ fn ChunkHeap.scan_next_chunk(edit self) {
     invariant every done in 0..at { @tags.statuses.get(@memory.rows[chunk][done]) != :unmarked }
 
     prove (old self).may_refer_to((old self).graph().reference(chunk, at))
-    @tags.mark(@memory.word(chunk, at))
+    @tags.mark(target)
   }
 }
 

@@ -43,6 +43,15 @@ pub fn Memory.word(self, chunk: Chunk, at: Int) -> u32 {
   @words[@first_word(chunk) + at]
 }
 
+pub fn Memory.first_words(self, chunk: Chunk, count: Size) -> [u32] {
+  proved require chunk < @rows.size and count <= @chunk_words
+  claim never panics
+  claim result == @rows[chunk][..count]
+
+  start = @first_word(chunk)
+  @words[start..start + count]
+}
+
 pub fn Memory.set_word(edit self, chunk: Chunk, at: Int, value: u32) {
   require 0 <= at < @chunk_words
   claim chunk < @rows.size
