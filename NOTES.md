@@ -35,6 +35,9 @@
   is given. It begins with each task's greatest live data already built, and stops at its first
   failure.
 - In a run, an array is allocated at one instant, and whole or not at all.
+- A run sees that the heap had no room when that job ends, or at the next release or slot. It sees a
+  deadline that's missed during a pause when the pause ends. If several were, it names the task with
+  the highest priority.
 - A refused plan exits with 1 even if a forced run of it passes.
 - The heap's size leaves out the collector's 8 bytes for each chunk, which are reported as "Tags".
 - Times are at most a year, and a step or a switch at most a second. A budget has fewer than 2^32

@@ -38,6 +38,10 @@ Part of what a run of the example prints:
 The default workload, `heavy`, reaches every declared limit in bursts, with wasteful array sizes.
 `steady` allocates evenly, and `varied` has random phases, running times and sizes.
 
+The bound allows for a job that allocates at its very deadline, just before the next one does. The
+turbine's jobs end well before their deadlines, which is most of why its runs leave a tenth of the
+heap. The task in [examples/tight.json](examples/tight.json) doesn't, and its run leaves no chunk free.
+
 It exits with 0 if the plan is accepted and any run passed, 1 if it's refused or the run failed, 2
 for bad input, 3 if output was lost, and 102 if this machine can't hold the heap for a run.
 
@@ -67,29 +71,50 @@ bound counts its header, its index and the unused end of its last chunk.
 
 ## What's proved
 
+The plan:
 - An accepted heap holds all that's live when a cycle begins, and all that's allocated until the next
   one ends. That's so for any phases and array sizes within the limits, if jobs meet their deadlines.
-- A cycle's slots have time to mark every root and the greatest live data, and to sweep the heap.
 - In an accepted plan, each task has a span within its period that has time for its job and for all
   the slots and jobs that can preempt it. The slots leave what each window demands, wherever it begins.
 - The search returns only plans that are accepted.
+
+The collector, for a heap of any size and shape, and whatever the tasks do between its steps:
+- A cycle keeps what was reachable when it began and what's allocated while it runs, and frees all the
+  rest. It changes no root and no word, and nothing that a task can reach is ever freed.
+- A cycle takes one step for each root, each chunk that was reachable and each chunk of the heap. The
+  steps never exceed the time that they're given, and leave less than one step of it unused unless the
+  cycle is over. They can't panic or loop forever.
+- The count of free chunks matches the free list. A chunk that's handed out was free, is zeroed and
+  overlaps no other.
 - Allocating an array fails only if too few chunks are free, and takes just the chunks that the
   planner counts for its size.
-- The collector's steps never exceed the time that they're given, and leave less than one step of it
-  unused unless the cycle is over.
-- For the pauses that it's given, the meter measures its worst window exactly, and no window is
-  worse, wherever it begins.
+- The heap's record of its headroom is the least that was ever free.
+
+A run, with any workload, seed and duration, provided that no cycle begins with more reachable chunks
+than the declared live data can take:
+- Each cycle ends within its planned slots, even in a forced run.
+- An accepted heap is never exhausted.
+
+The meter:
+- For the pauses that it's given, it measures its worst window exactly, and no window is worse,
+  wherever it begins.
 
 ## What's only tested, or checked as it runs
 
-- That a cycle frees exactly what was garbage when it began, in the number of steps that the plan
-  allows, is tested against a plain graph model. "An accepted heap is never exhausted" rests on this
-  as well as on the proofs, and is tested by running generated controllers under each workload.
-- That the span above is a job's true worst response time is tested against a tick-by-tick schedule.
+- The proviso above: that the workloads keep to their live limits, and that an array reaches only its
+  own chunks and the array that it links to. Generated runs count what's reachable as each cycle begins.
+- That no job of an accepted plan is late. The span that's proved to fit is compared with a
+  tick-by-tick schedule, and generated runs are compared with that span.
+- The simulated scheduler, passing its pauses to the meter, and printing the headroom and the windows.
+  A tick-by-tick model counts the free chunks and every window for itself, and checks where each worst
+  window begins. It covers plans that are accepted or forced, and runs that pass or fail.
+- That the bound is needed. A run of tight.json fails with one chunk fewer, and the worst timing that
+  the bound allows for comes within 1% of the turbine's heap. Other controllers can have more to spare.
 - The search's choice is compared with every alternative on small controllers.
-- Reading the file, the layout of an array's bytes, the workloads' limits, the simulated scheduler,
-  passing its pauses to the meter and printing the report are tested.
+- Reading the file, the layout of an array's bytes, the rest of the report and the exit codes are tested.
+- The collector is also compared with a plain graph model, on heaps of generated sizes and shapes.
 - Every run checks that each cycle ends in time, that no freed chunk is reached, and that live arrays
-  keep their sizes and sample bytes. It panics if not.
+  keep their sizes and sample bytes. It panics if not. A run as a whole isn't proved never to panic, and
+  what's proved of it covers the runs that finish.
 
 The clock is simulated, so the results are only as good as the costs and limits that you declare.
