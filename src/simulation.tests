@@ -161,3 +161,18 @@ test "the model is compared on runs that are accepted, forced, exhausted and lat
 
   expect endings.size == 4 and endings.all((_, count) => count >= 10)
 }
+
+test "a slow collector doesn't make the default run billions of a fast task's periods" {
+  var controller = samples.tight()
+  hourly = Task { ..controller.tasks[0], name: "log", period: 3600 * 1_000_000_000 }
+  controller.tasks[0].allocation = Budget { bytes: 0, arrays: 0 }
+  controller.tasks.push(hourly)
+  chosen = search.find_plan(controller, 62_500)
+  expect chosen.cycle > 10 * hourly.period
+  expect default_duration(chosen) == 100_000_000 * controller.tasks[0].period
+}
+
+test "the default run is ten cycles, or twice the longest period or window" {
+  expect default_duration(Plan(tiny, Slots { length: 50, period: 100 }, 14)) == 10 * 400
+  expect default_duration(search.find_plan(samples.turbine(), none)) == 2_000_000_000
+}
