@@ -47,8 +47,14 @@ type Machine {
   claim @heap.layout == @plan.controller.layout and are_running(@tasks, @plan.controller.tasks)
   claim @heap.snapshot.reachable_count() <= @most_live
 
+// A cycle can take months while a task runs every millisecond, and each job takes time to simulate.
+const most_default_periods = 100_000_000
+
 // Long enough for ten cycles, and for the longest period or window to pass twice.
 pub fn default_duration(plan: Plan) -> Nanos {
+  claim result / plan.slots.period <= most_default_periods
+  claim every task in plan.controller.tasks { result / task.period <= most_default_periods }
+
   min(max(10 * plan.cycle, 2 * plan.controller.longest_span()), max_nanos)
 }
 
