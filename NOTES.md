@@ -32,8 +32,9 @@
   that it couldn't use.
 - Only windows that lie wholly within the run count. One that's longer than the run has no result.
 - A run lasts ten cycles or twice the longest period or window, whichever is longer, unless `--for`
-  is given. It begins with each task's greatest live data already built, and stops at its first
-  failure.
+  is given. But it then lasts at most 100 million periods of any task or of the slots, even if that
+  leaves no whole cycle.
+- A run begins with each task's greatest live data already built, and stops at its first failure.
 - In a run, an array is allocated at one instant, and whole or not at all.
 - A run sees that the heap had no room when that job ends, or at the next release or slot. It sees a
   deadline that's missed during a pause when the pause ends. If several were, it names the task with

@@ -30,10 +30,10 @@ type Command =
   | run(file: cli.File, RunOptions)  // do the same, and then run the tasks and the collector
 
 data RunOptions {
-  duration: Span?,  // run for this much simulated time, and not the usual ten cycles or more
+  duration: Span?,           // run for this much simulated time, and not the usual ten cycles or so
   workload: Style = :heavy,  // how the tasks behave
-  seed: Int = 1,  // the random seed of the varied workload
-  force: Bool,  // run the plan even if it's refused
+  seed: Int = 1,             // the random seed of the varied workload
+  force: Bool,               // run the plan even if it's refused
 }
 
 type Span = Duration

@@ -50,12 +50,18 @@ type Machine {
 // A cycle can take months while a task runs every millisecond, and each job takes time to simulate.
 const most_default_periods = 100_000_000
 
-// Long enough for ten cycles, and for the longest period or window to pass twice.
+// Long enough for ten cycles, and for the longest period or window to pass twice, unless that's too
+// long to simulate.
 pub fn default_duration(plan: Plan) -> Nanos {
   claim result / plan.slots.period <= most_default_periods
   claim every task in plan.controller.tasks { result / task.period <= most_default_periods }
 
-  min(max(10 * plan.cycle, 2 * plan.controller.longest_span()), max_nanos)
+  var nanos = min(max(10 * plan.cycle, 2 * plan.controller.longest_span()), max_nanos)
+  for period in plan.controller.tasks.map(task => task.period) + [plan.slots.period] {
+    if nanos / period >= most_default_periods { nanos = most_default_periods * period }
+  }
+
+  nanos
 }
 
 pub fn run(plan: Plan, settings: Settings) -> Outcome {

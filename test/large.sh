@@ -20,6 +20,23 @@ END
 "$PROGRAM" run array.json > out
 grep -qF '(10 whole cycles)' out
 
+# A cycle takes months, so the run ends after 100 million of the fast task's periods.
+cat > rare.json <<'END'
+{
+  "chunk_bytes": 64,
+  "collector": { "mark_ns": 400, "sweep_ns": 60, "switch_ns": 5000 },
+  "tasks": [{
+    "name": "pitch", "period_us": 1000, "run_us": 300,
+    "allocates": { "bytes": 0, "arrays": 0 }, "live": { "bytes": 4096, "arrays": 4 }
+  }, {
+    "name": "log", "period_us": 3600000000, "run_us": 1000,
+    "allocates": { "bytes": 100, "arrays": 1 }, "live": { "bytes": 4096, "arrays": 4 }
+  }]
+}
+END
+"$PROGRAM" run rare.json --heap 4000000 > out
+grep -q '^Ran for  *100,000,000,000 us' out
+
 {
   echo '{ "chunk_bytes": 64, "collector": { "mark_ns": 100, "sweep_ns": 10, "switch_ns": 1000 },'
   separator='"tasks": ['
