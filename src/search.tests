@@ -72,3 +72,24 @@ test "if nothing is allocated, slots spread out until a cycle would be too long"
   expect found.heap_chunks == plan.live_chunks(idle)
   expect max_nanos / 2 < found.cycle <= max_nanos
 }
+
+// One task, whose slots are costly to enter and leave.
+fn costly_switch(switch_micros: Int, period_micros: Int) -> Controller {
+  var controller = samples.tight()
+  controller.collector.switch_time = switch_micros * 1000
+  controller.collector.longest_slot = max_nanos
+  controller.windows.clear()
+  edit task = controller.tasks[0]
+  task.period = period_micros * 1000
+  task.running_time = task.period / 4
+  task.allocation = Budget { bytes: 100, arrays: 1 }
+  task.live = Budget { bytes: 4096, arrays: 4 }
+  controller
+}
+
+test "a roomy heap lets slots be further apart than any period or window" {
+  controller = costly_switch(50, 1000)
+  by_hand = Slots { length: 700_000, period: 1_000_000_000 }
+  expect is_accepted(controller, by_hand, 62_500)
+  expect share(find_plan(controller, 62_500).slots) <= share(by_hand)
+}
