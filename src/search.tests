@@ -38,6 +38,50 @@ test "no other slots allow a smaller heap, or the same heap with less of the pro
   expect rivals.all(slots => share(slots) >= share(best.slots))
 }
 
+// Only a refusal of the heap can come from moving slots further apart.
+fn leaves_enough_time(controller: Controller, slots: Slots) -> Bool {
+  proposed = Plan(controller, slots, 0) catch _ { return false }
+  proposed.refusals().all(refusal => refusal == :heap_too_small)
+}
+
+// Each length that's of any use, with the shortest period that leaves enough time.
+fn closest_slots(controller: Controller) -> List<Slots> {
+  var found = List<Slots>(), period = 1000
+  for length in 1000..=controller.collector.longest_slot by 1000 {
+    if plan.work_per_slot(controller.collector, length) <= 0 { continue }
+    period = max(period, length)
+    while not leaves_enough_time(controller, Slots { length, period }) {
+      if period > controller.longest_span() { return found }
+      period += 1000
+    }
+
+    found.push(Slots { length, period })
+  }
+
+  found
+}
+
+type Roominess = Int where 1 <= it <= 100
+
+test "with any heap, no slots that take less of the processor are accepted" (
+  seed: u32,
+  roominess: Roominess,
+) {
+  controller = samples.small_controller(seed)
+  tight = find_plan(controller, none) catch _ { return }
+  size = tight.heap_chunks * roominess
+
+  // If the search finds no plan, every share has to be refused.
+  best = find_plan(controller, size).slots catch _ { Slots { length: 1000, period: 1000 } }
+  for closest in closest_slots(controller) {
+    // This is the shortest period with a smaller share. A longer one only needs more of the heap.
+    cheaper = Int(i128(closest.length) * best.period / best.length / 1000 + 1) * 1000
+    if cheaper > max_nanos { continue }
+    rival = Slots { length: closest.length, period: max(cheaper, closest.period) }
+    expect not is_accepted(controller, rival, size)
+  }
+}
+
 test "no heap below the smallest is accepted" (seed: u32) {
   controller = samples.small_controller(seed)
   best = find_plan(controller, none) catch _ { return }
