@@ -23,9 +23,10 @@
 - Of two tasks with the same period, the one that's listed first has priority.
 - The smallest heap usually gives the collector all the time that the deadlines and `windows` allow.
   Of the slots that suit a heap, the search takes those with the least share, and then the shortest.
-- The search tries slots in whole microseconds, and above 128 us only lengths 1 part in 64 apart. It
-  never spaces them further than the longest period or window. So it can miss a slightly better plan,
-  which `--slot` and `--every` will still check.
+- The search tries slots in whole microseconds, and above 128 us only lengths 1 part in 64 apart. So
+  it can miss a better plan, which `--slot` and `--every` will still check.
+- Slots are spaced as far apart as the heap allows, even beyond every period and window. If no task
+  allocates, a cycle takes about a year.
 - If a response time or a heap size hasn't settled in 1,000 rounds, it's estimated from above. That
   can refuse a plan that only just works, but can't accept one that doesn't.
 - In a run, a slot that the collector didn't need counts as time left, and so does the end of one

@@ -53,8 +53,10 @@ fn headroom_at_worst(chosen: Plan) -> Int {
 
   var releases = tasks.map(task => -task.period)
   for start in 0..2 * chosen.cycle by chosen.slots.period {
-    _ = pacing.run_slot(chosen, edit heap, start)
+    // Every cycle's slots are alike, and two cycles can outlast the year that a run is limited to.
+    _ = pacing.run_slot(chosen, edit heap, start % chosen.cycle)
     for at, task in tasks {
+      if task.allocation.arrays == 0 { continue }  // It could have a year of jobs that do nothing.
       while releases[at] < start + chosen.slots.period {
         for size in wasteful_sizes(layout, task.allocation) {
           _ = split_array.allocate(edit heap, size)

@@ -1,5 +1,5 @@
 // Chooses slots and a heap. This only proposes plans, and `Plan.refusals` decides.
-import ./controller { Controller, Nanos, nanos_per_micro }
+import ./controller { Controller, Nanos, max_nanos, nanos_per_micro }
 import ./fixed_point
 import ./plan { Plan }
 import ./schedule { Slots }
@@ -95,11 +95,10 @@ fn densest_slots(controller: Controller, length: Nanos) -> Slots? {
 
 // Moves slots as far apart as the heap allows. Returns none if they're too far apart already.
 fn spread_out(controller: Controller, slots: Slots, heap_chunks: ChunkCount) -> Slots? {
-  limit = controller.longest_span()
-  too_long = first_time_where(slots.period, limit, period => {
+  too_long = first_time_where(slots.period, max_nanos, period => {
     needed = needed_with(controller, Slots { ..slots, period }, heap_chunks) else return true
     needed > heap_chunks
-  }) else return Slots { ..slots, period: limit }
+  }) else return Slots { ..slots, period: max_nanos }
 
   if too_long == slots.period {
     none

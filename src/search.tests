@@ -1,4 +1,3 @@
-import ./controller { max_nanos }
 import ./layout { Budget }
 import ./samples
 
