@@ -1,3 +1,4 @@
+import ./controller { Window }
 import ./layout { Budget }
 import ./samples
 
@@ -135,4 +136,22 @@ test "a roomy heap lets slots be further apart than any period or window" {
   by_hand = Slots { length: 700_000, period: 1_000_000_000 }
   expect is_accepted(controller, by_hand, 62_500)
   expect share(find_plan(controller, 62_500).slots) <= share(by_hand)
+}
+
+// The window leaves room for one slot in each period, which is barely longer than the switch.
+fn barely_room_for(slot_micros: Int) -> Controller {
+  var controller = costly_switch(200, 10_000)
+  controller.windows.push(Window { length: 10_000_000, reserved: (10_000 - slot_micros) * 1000 })
+  controller
+}
+
+test "the search finds a slot that only just fits" {
+  expect find_plan(barely_room_for(201), none).slots
+    == Slots { length: 201_000, period: 10_000_000 }
+}
+
+test "the search uses every microsecond of a slot that shrinks the heap" {
+  controller = barely_room_for(204)
+  by_hand = plan_with_slots(controller, Slots { length: 204_000, period: 10_000_000 }, none)
+  expect by_hand.refusals() == [] and find_plan(controller, none).heap_chunks <= by_hand.heap_chunks
 }
