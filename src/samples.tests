@@ -48,6 +48,28 @@ pub fn small_controller(seed: Int) -> Controller {
   }
 }
 
+// A small controller on a slower processor, whose slots can have hundreds of lengths.
+pub fn slow_controller(seed: Int) -> Controller {
+  var controller = small_controller(seed)
+  slowdown = 20 + seed % 100
+  edit collector = controller.collector
+  collector.steps.mark *= slowdown
+  collector.steps.sweep *= slowdown
+  collector.switch_time *= slowdown
+  collector.longest_slot *= 2 * slowdown
+  for edit task in controller.tasks {
+    task.period *= slowdown
+    task.running_time *= slowdown
+  }
+
+  for edit window in controller.windows {
+    window.length *= slowdown
+    window.reserved *= slowdown
+  }
+
+  controller
+}
+
 // A plan whose times are a few nanoseconds, so that a model can follow each one. Its slots and heap
 // are random, so it may be refused for any reason.
 pub fn tiny_plan(seed: Int) -> Plan {

@@ -63,14 +63,7 @@ fn closest_slots(controller: Controller) -> List<Slots> {
 
 type Roominess = Int where 1 <= it <= 100
 
-test "with any heap, no slots that take less of the processor are accepted" (
-  seed: u32,
-  roominess: Roominess,
-) {
-  controller = samples.small_controller(seed)
-  tight = find_plan(controller, none) catch _ { return }
-  size = tight.heap_chunks * roominess
-
+fn check_least_share(controller: Controller, size: ChunkCount) {
   // If the search finds no plan, every share has to be refused.
   best = find_plan(controller, size).slots catch _ { Slots { length: 1000, period: 1000 } }
   for closest in closest_slots(controller) {
@@ -80,6 +73,36 @@ test "with any heap, no slots that take less of the processor are accepted" (
     rival = Slots { length: closest.length, period: max(cheaper, closest.period) }
     expect not is_accepted(controller, rival, size)
   }
+}
+
+test "with any heap, no slots that take less of the processor are accepted" (
+  seed: u32,
+  roominess: Roominess,
+) {
+  controller = samples.small_controller(seed)
+  tight = find_plan(controller, none) catch _ { return }
+  check_least_share(controller, tight.heap_chunks * roominess)
+}
+
+test "with long slots too, no length allows a smaller heap or share, or a plan that's missed" (
+  seed: u32,
+  roominess: Roominess,
+) {
+  controller = samples.slow_controller(seed)
+  options = closest_slots(controller)
+  heaps = options.filter_map(slots => plan_with_slots(controller, slots, none).heap_chunks catch _ {
+    none
+  })
+
+  best = find_plan(controller, none) catch reason {
+    expect heaps == []
+    expect reason == if options.is_empty() { :no_time_for_slots } else { :cannot_keep_up }
+    return
+  }
+
+  expect best.heap_chunks == heaps.min()
+  check_least_share(controller, best.heap_chunks)
+  check_least_share(controller, best.heap_chunks * roominess)
 }
 
 test "no heap below the smallest is accepted" (seed: u32) {
