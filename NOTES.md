@@ -23,8 +23,9 @@
 - Of two tasks with the same period, the one that's listed first has priority.
 - The smallest heap usually gives the collector all the time that the deadlines and `windows` allow.
   Of the slots that suit a heap, the search takes those with the least share, and then the shortest.
-- The search tries slots in whole microseconds, and above 128 us only lengths 1 part in 64 apart. So
-  it can miss a better plan, which `--slot` and `--every` will still check.
+- The search tries slots in whole microseconds. It covers every length up to 4,096 us above the
+  shortest that can take a step, and after that lengths about 1 part in 4,096 apart. So it can miss
+  a better plan with longer slots, which `--slot` and `--every` will still check.
 - Slots are spaced as far apart as the heap allows, even beyond every period and window. If no task
   allocates, a cycle takes about a year.
 - If a response time or a heap size hasn't settled in 1,000 rounds, it's estimated from above. That

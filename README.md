@@ -25,15 +25,15 @@ Part of what a run of the example prints:
 
     Plan accepted.
 
-    Slots   500 us in every 2,500 us (20.0% of the processor)
+    Slots   498 us in every 2,500 us (19.9% of the processor)
     Cycle   45,000 us (18 slots)
     Heap    1,560,000 bytes (24,375 chunks)
     ...
-    Headroom  164,544 bytes (2,571 chunks), 10.5% of the heap
+    Headroom  163,328 bytes (2,552 chunks), 10.4% of the heap
     ...
-          Window         Least time left  Beginning at
-        4,000 us        3,000 us (75.0%)     34,000 us
-       10,000 us    8,000.200 us (80.0%)     30,500 us
+          Window         Least time left   Beginning at
+        4,000 us    3,004.040 us (75.1%)  33,997.960 us
+       10,000 us    8,008.280 us (80.0%)  30,497.960 us
 
 The default workload, `heavy`, reaches every declared limit in bursts, with wasteful array sizes.
 `steady` allocates evenly, and `varied` has random phases, running times and sizes.
@@ -110,7 +110,8 @@ The meter:
   window begins. It covers plans that are accepted or forced, and runs that pass or fail.
 - That the bound is needed. A run of tight.json fails with one chunk fewer, and the worst timing that
   the bound allows for comes within 1% of the turbine's heap. Other controllers can have more to spare.
-- The search's choice is compared with every alternative on small controllers.
+- That the search finds a plan if there is one, with the smallest heap and then the least share. Its
+  choice is compared with every alternative on generated controllers, with slots of up to about 2 ms.
 - Reading the file, the layout of an array's bytes, the rest of the report and the exit codes are tested.
 - The collector is also compared with a plain graph model, on heaps of generated sizes and shapes.
 - Every run checks that each cycle ends in time, that no freed chunk is reached, and that live arrays

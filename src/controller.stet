@@ -24,6 +24,9 @@ pub data Collector {
   longest_slot: Nanos,
 }
 
+// The time that it takes to switch, and to take one step of either kind.
+pub fn Collector.shortest_slot(self) -> Int { @switch_time + max(@steps.mark, @steps.sweep) }
+
 // The collector has to leave `reserved` of every stretch of time that has this length.
 pub data Window { length: Nanos, reserved: NanosOrZero }
 

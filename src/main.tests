@@ -10,25 +10,25 @@ fn with_tool(scene: fn()) {
 const turbine_plan = """
   Plan accepted.
 
-  Slots   500 us in every 2,500 us (20.0% of the processor)
+  Slots   498 us in every 2,500 us (19.9% of the processor)
   Cycle   45,000 us (18 slots)
   Heap    1,560,000 bytes (24,375 chunks)
   Needed  24,375 chunks (18,472 live, and 5,903 allocated in two cycles)
   Tags    195,000 bytes, which the collector keeps beside it
 
   Task             Period  Live chunks  Chunks per job  Ends within
-  torque         4,000 us          116              19     1,100 us
-  pitch         10,000 us          404              57     4,700 us
-  vibration     50,000 us        4,434             553    26,200 us
-  yaw          200,000 us        1,706             108    46,200 us
-  telemetry  1,000,000 us       11,812           1,501   349,300 us
+  torque         4,000 us          116              19     1,098 us
+  pitch         10,000 us          404              57     4,696 us
+  vibration     50,000 us        4,434             553    26,178 us
+  yaw          200,000 us        1,706             108    46,162 us
+  telemetry  1,000,000 us       11,812           1,501   349,020 us
 
         Window  Must leave     Leaves at least
-      4,000 us           -    3,000 us (75.0%)
-     10,000 us    8,000 us    8,000 us (80.0%)
-     50,000 us           -   40,000 us (80.0%)
-    200,000 us           -  160,000 us (80.0%)
-  1,000,000 us           -  800,000 us (80.0%)
+      4,000 us           -    3,004 us (75.1%)
+     10,000 us    8,000 us    8,008 us (80.0%)
+     50,000 us           -   40,040 us (80.0%)
+    200,000 us           -  160,160 us (80.0%)
+  1,000,000 us           -  800,800 us (80.0%)
 
   """
 
@@ -36,8 +36,8 @@ test "it plans the example, and accepts the same plan when that's given by hand"
   with_tool(() => {
     for options in [
       "",
-      "--slot 500us --every 2500us",
-      "--slot 500us --every 2500us --heap 1560063",
+      "--slot 498us --every 2500us",
+      "--slot 498us --every 2500us --heap 1560063",
     ] {
       expect run_command("plan turbine.json {options}") == CommandResult { stdout: turbine_plan }
     }
@@ -53,18 +53,18 @@ const turbine_run = """
   Headroom  257,664 bytes (4,026 chunks), 16.5% of the heap
 
   Task       Jobs done    Slowest job
-  torque            25       1,100 us
-  pitch             10       4,700 us
-  vibration          2  26,197.800 us
-  yaw                1  46,043.100 us
+  torque            25       1,098 us
+  pitch             10   4,695.960 us
+  vibration          2  26,175.800 us
+  yaw                1  46,041.100 us
   telemetry          0              -
 
-        Window        Least time left  Beginning at
-      4,000 us       3,000 us (75.0%)     34,000 us
-     10,000 us   8,000.200 us (80.0%)     30,500 us
-     50,000 us  40,156.700 us (80.3%)     33,000 us
-    200,000 us    longer than the run             -
-  1,000,000 us    longer than the run             -
+        Window        Least time left   Beginning at
+      4,000 us   3,004.040 us (75.1%)  33,997.960 us
+     10,000 us   8,008.280 us (80.0%)  30,497.960 us
+     50,000 us  40,160.740 us (80.3%)  32,997.960 us
+    200,000 us    longer than the run              -
+  1,000,000 us    longer than the run              -
 
   """
 

@@ -74,12 +74,17 @@ pub fn needed_chunks(controller: Controller, cycle: Nanos) -> i128 {
 }
 
 // The shortest cycle that's sure to finish with these slots and this heap.
-pub fn shortest_cycle(controller: Controller, slots: Slots, heap_chunks: ChunkCount) -> Nanos {
-  per_slot = work_per_slot(controller.collector, slots.length)
+pub fn shortest_cycle(
+  controller: Controller,
+  slot_length: Nanos,
+  slot_period: Nanos,
+  heap_chunks: ChunkCount,
+) -> Nanos {
+  per_slot = work_per_slot(controller.collector, slot_length)
   if per_slot <= 0 { fail Unworkable.slot_too_short }
   slot_count = (cycle_work(controller, heap_chunks) + per_slot - 1) / per_slot
-  if slot_count > max_nanos / slots.period { fail Unworkable.cycle_too_long }
-  Int(slot_count) * slots.period
+  if slot_count > max_nanos / slot_period { fail Unworkable.cycle_too_long }
+  Int(slot_count) * slot_period
 }
 
 pub fn Plan.new(controller: Controller, slots: Slots, heap_chunks: ChunkCount) -> Plan {
@@ -87,7 +92,8 @@ pub fn Plan.new(controller: Controller, slots: Slots, heap_chunks: ChunkCount) -
     result.controller == controller and result.slots == slots and result.heap_chunks == heap_chunks
   }
 
-  Plan { controller, slots, heap_chunks, cycle: shortest_cycle(controller, slots, heap_chunks) }
+  cycle = shortest_cycle(controller, slots.length, slots.period, heap_chunks)
+  Plan { controller, slots, heap_chunks, cycle }
 }
 
 // The longest that a job of the task with this priority can take, if it's sure to meet its

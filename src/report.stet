@@ -13,8 +13,7 @@ pub fn describe_plan(shown: Plan) -> Text {
 }
 
 pub fn describe_unworkable(controller: Controller, reason: Unworkable) -> Text {
-  steps = controller.collector.steps
-  least = controller.collector.switch_time + max(steps.mark, steps.sweep)
+  least = controller.collector.shortest_slot()
   refused(match reason {
     :slot_too_short => "a slot needs {micros(least)} to switch and take one step"
     :cycle_too_long => "a cycle would take more than a year"

@@ -48,18 +48,21 @@ pub fn small_controller(seed: Int) -> Controller {
   }
 }
 
-// A small controller on a slower processor, whose slots can have hundreds of lengths.
+// A small controller on a slower processor, whose slots can have hundreds of lengths. Some
+// switch or allocate too much to have any plan.
 pub fn slow_controller(seed: Int) -> Controller {
   var controller = small_controller(seed)
+  var rng = random.stream(seed, 1)
   slowdown = 20 + seed % 100
   edit collector = controller.collector
   collector.steps.mark *= slowdown
   collector.steps.sweep *= slowdown
-  collector.switch_time *= slowdown
+  collector.switch_time *= slowdown * (1 + rng.below(6))
   collector.longest_slot *= 2 * slowdown
   for edit task in controller.tasks {
     task.period *= slowdown
     task.running_time *= slowdown
+    task.allocation.bytes *= 1 + rng.below(30)
   }
 
   for edit window in controller.windows {

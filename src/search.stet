@@ -1,4 +1,8 @@
 // Chooses slots and a heap. This only proposes plans, and `Plan.refusals` decides.
+//
+// Slots that are longer or closer together are better for the heap, and worse for the deadlines and
+// windows. So no length in a range can beat slots that work as its longest does, but take only the
+// time of its shortest. That rules out most lengths without trying them.
 import ./controller { Controller, Nanos, max_nanos, nanos_per_micro }
 import ./fixed_point
 import ./plan { Plan }
@@ -16,20 +20,27 @@ pub fn find_plan(controller: Controller, heap_chunks: ChunkCount?) -> Plan {
 
   claim if succeeds and heap_chunks is some(chosen) { result.heap_chunks == chosen }
 
-  options = slot_lengths(controller).filter_map(length => densest_slots(controller, length))
-  if options.is_empty() { fail NoPlan.no_time_for_slots }
-
-  heaps = options.filter_map(slots => smallest_heap(controller, slots))
-  smallest = heaps.min() else fail NoPlan.cannot_keep_up
-  size = heap_chunks else smallest
-
-  candidates = options.filter_map(slots => spread_out(controller, slots, size))
-  for slots in candidates.sorted_by(slots => (share(slots), slots.length)) {
-    candidate = Plan(controller, slots, size) catch _ { panic("spread_out found its cycle") }
-    if candidate.refusals().is_empty() { return candidate }
+  lengths = slot_lengths(controller)
+  if lengths.is_empty() or densest_slots(controller, lengths[0]) is none {
+    fail NoPlan.no_time_for_slots
   }
 
-  fail NoPlan.unsuitable_heap(smallest)
+  smallest = cheapest_answer(
+    lengths,
+    (shortest, longest) => best_case_heap(controller, shortest, longest),
+    size => F64(size),
+  ) else fail NoPlan.cannot_keep_up
+
+  size = heap_chunks else smallest
+  slots = cheapest_answer(
+    lengths,
+    (shortest, longest) => best_case_slots(controller, shortest, longest, size),
+    share,
+  ) else fail NoPlan.unsuitable_heap(smallest)
+
+  found = Plan(controller, slots, size) catch _ { panic("best_case_slots found its cycle") }
+  if not found.refusals().is_empty() { panic("the search keeps to every limit") }
+  found
 }
 
 // Completes a plan whose slots were chosen by hand. It may have refusals.
@@ -37,40 +48,107 @@ pub fn plan_with_slots(controller: Controller, slots: Slots, heap_chunks: ChunkC
   if heap_chunks is some(size) { return Plan(controller, slots, size) }
 
   // If no cycle can finish even with nothing to sweep, that's the failure to report.
-  _ = plan.shortest_cycle(controller, slots, 0)
-  Plan(controller, slots, smallest_heap(controller, slots) else fail NoPlan.cannot_keep_up)
+  _ = plan.shortest_cycle(controller, slots.length, slots.period, 0)
+  size = smallest_heap(controller, slots.length, slots.period) else fail NoPlan.cannot_keep_up
+  Plan(controller, slots, size)
 }
 
 // A larger heap takes longer to sweep, and so has to hold more allocation. If that never settles,
 // the collector can't keep up.
-fn smallest_heap(controller: Controller, slots: Slots) -> ChunkCount? {
+fn smallest_heap(controller: Controller, length: Nanos, period: Nanos) -> ChunkCount? {
   size = try fixed_point.find(max_chunks, size => {
-    needed_with(controller, slots, size) else i128(max_chunks) + 1
+    needed_with(controller, length, period, size) else i128(max_chunks) + 1
   })
 
   size
 }
 
 // The chunks that are needed if the heap has this many, or none if a cycle wouldn't finish.
-fn needed_with(controller: Controller, slots: Slots, heap_chunks: ChunkCount) -> i128? {
-  cycle = plan.shortest_cycle(controller, slots, heap_chunks) catch _ { return none }
+fn needed_with(
+  controller: Controller,
+  length: Nanos,
+  period: Nanos,
+  heap_chunks: ChunkCount,
+) -> i128? {
+  cycle = plan.shortest_cycle(controller, length, period, heap_chunks) catch _ { return none }
   plan.needed_chunks(controller, cycle)
 }
 
 fn share(slots: Slots) -> F64 { F64(slots.length) / F64(slots.period) }
 
-// Whole microseconds, from the longest slot that could work to the shortest, 1 part in 64 apart.
+// Long slots could have billions of lengths, so only this many are a microsecond apart.
+const exact_lengths = 4096
+
+// Whole microseconds, from the shortest slot that can take a step to the longest that could work.
 fn slot_lengths(controller: Controller) -> List<Nanos> {
   var longest: Int = controller.collector.longest_slot
   for task in controller.tasks { longest = min(longest, task.period - task.running_time) }
 
-  var lengths = List<Nanos>(), micros = longest / nanos_per_micro
-  while micros > 0 and plan.work_per_slot(controller.collector, micros * nanos_per_micro) > 0 {
+  shortest = controller.collector.shortest_slot().ceil_div(nanos_per_micro)
+  var lengths = List<Nanos>(), micros = shortest
+  while micros <= longest / nanos_per_micro {
     lengths.push(micros * nanos_per_micro)
-    micros -= max(1, micros / 64)
+    micros += 1 + (micros - shortest) / exact_lengths
   }
 
   lengths
+}
+
+// The lengths at positions `first` to `last`, and the best that any of them might give.
+data Prospect<T> { first: Size, last: Size, answer: T, cost: F64 }
+
+fn is_better<T>(a: Prospect<T>, b: Prospect<T>) -> Bool { (a.cost, a.first) < (b.cost, b.first) }
+
+// The cheapest answer that any length gives, from the shortest such length. `best_case` gets the
+// two ends of a range. It has to return an answer that no length there can beat, or none if they
+// all give none, and for a range of one length it has to return that length's own.
+fn cheapest_answer<T: Plain>(
+  lengths: [Nanos],
+  best_case: fn(Nanos, Nanos) -> T?,
+  cost: fn(T) -> F64,
+) -> T? {
+  var prospects = Heap<Prospect<T>>(), ranges: List<(Int, Int)> = [(0, lengths.size - 1)]
+  loop {
+    for (first, last) in ranges {
+      answer = best_case(lengths[first], lengths[last]) else continue
+      prospects.push(Prospect { first, last, answer, cost: cost(answer) }, is_better)
+    }
+
+    best = try prospects.pop(is_better)
+    if best.first == best.last { return best.answer }
+    middle = (best.first + best.last) / 2
+    ranges = [(best.first, middle), (middle + 1, best.last)]
+  }
+}
+
+// The heap for slots of the longest length, as close together as those of the shortest can be.
+fn best_case_heap(controller: Controller, shortest: Nanos, longest: Nanos) -> ChunkCount? {
+  densest = try densest_slots(controller, shortest)
+  smallest_heap(controller, longest, densest.period)
+}
+
+// Slots of the shortest length, as far apart as the heap allows for those of the longest. Returns
+// none if they still don't leave enough time.
+fn best_case_slots(
+  controller: Controller,
+  shortest: Nanos,
+  longest: Nanos,
+  heap_chunks: ChunkCount,
+) -> Slots? {
+  too_long = first_time_where(shortest, max_nanos, period => {
+    needed = needed_with(controller, longest, period, heap_chunks) else return true
+    needed > heap_chunks
+  })
+
+  if too_long == shortest { return none }
+  period = if too_long is some(time) { time - nanos_per_micro } else { max_nanos }
+  slots = Slots { length: shortest, period }
+  if not suits_windows(controller, slots) { return none }
+  for priority in reverse 0..controller.tasks.size {
+    if not suits_deadline(controller, slots, priority) { return none }
+  }
+
+  slots
 }
 
 // Slots of this length, as close together as the windows and the deadlines allow. Once a period is
@@ -78,33 +156,26 @@ fn slot_lengths(controller: Controller) -> List<Nanos> {
 fn densest_slots(controller: Controller, length: Nanos) -> Slots? {
   limit = controller.longest_span()
   var period = try first_time_where(length, limit, period => {
-    slots = Slots { length, period }
-    controller.windows.all(window => slots.least_left(window.length) >= window.reserved)
+    suits_windows(controller, Slots { length, period })
   })
 
   // The lowest priority usually decides, and then each of the others takes one test.
-  for priority, task in reverse controller.tasks {
+  for priority in reverse 0..controller.tasks.size {
     period = try first_time_where(period, limit, longer => {
-      slots = Slots { length, period: longer }
-      schedule.response_time(slots, task, controller.tasks[..priority]) is not none
+      suits_deadline(controller, Slots { length, period: longer }, priority)
     })
   }
 
   Slots { length, period }
 }
 
-// Moves slots as far apart as the heap allows. Returns none if they're too far apart already.
-fn spread_out(controller: Controller, slots: Slots, heap_chunks: ChunkCount) -> Slots? {
-  too_long = first_time_where(slots.period, max_nanos, period => {
-    needed = needed_with(controller, Slots { ..slots, period }, heap_chunks) else return true
-    needed > heap_chunks
-  }) else return Slots { ..slots, period: max_nanos }
+fn suits_windows(controller: Controller, slots: Slots) -> Bool {
+  controller.windows.all(window => slots.least_left(window.length) >= window.reserved)
+}
 
-  if too_long == slots.period {
-    none
-  } else {
-    Slots { ..slots, period: too_long - nanos_per_micro }
-  }
+fn suits_deadline(controller: Controller, slots: Slots, priority: Size) -> Bool {
+  schedule.response_time(slots, controller.tasks[priority], controller.tasks[..priority])
+    is not none
 }
 
 // The first time from `low` to `high`, in steps of a microsecond, that passes a test. Every later

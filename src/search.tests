@@ -24,7 +24,7 @@ test "no other slots allow a smaller heap, or the same heap with less of the pro
 ) {
   controller = samples.small_controller(seed)
   workable = all_slots(controller).filter_map(slots => {
-    size = try smallest_heap(controller, slots)
+    size = try smallest_heap(controller, slots.length, slots.period)
     if is_accepted(controller, slots, size) { size } else { none }
   })
 
