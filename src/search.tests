@@ -1,4 +1,4 @@
-import ./controller { Window }
+import ./controller { Task, Window }
 import ./layout { Budget }
 import ./samples
 
@@ -177,4 +177,34 @@ test "the search uses every microsecond of a slot that shrinks the heap" {
   controller = barely_room_for(204)
   by_hand = plan_with_slots(controller, Slots { length: 204_000, period: 10_000_000 }, none)
   expect by_hand.refusals() == [] and find_plan(controller, none).heap_chunks <= by_hand.heap_chunks
+}
+
+fn one_array(bytes: Int) -> Budget { Budget { bytes, arrays: 1 } }
+
+// A response time takes thousands of rounds to settle here, so it's estimated.
+test "the smallest heap has a plan even if the slots leave the processor almost no idle time" {
+  var controller = samples.tight()
+  controller.windows.clear()
+  controller.collector.steps.sweep = 60
+  controller.collector.switch_time = 4_105_517
+  controller.collector.longest_slot = 19_152_000
+  controller.tasks = [
+    Task {
+      name: "fast",
+      period: 100_000_000,
+      running_time: 84_036_000,
+      allocation: one_array(3_300_000),
+      live: one_array(818_698_094),
+    },
+    Task {
+      name: "slow",
+      period: 188_461_049_000,
+      running_time: 13_803_000,
+      allocation: one_array(100),
+      live: one_array(100),
+    },
+  ]
+
+  smallest = find_plan(controller, none).heap_chunks
+  expect find_plan(controller, smallest).refusals() == []
 }
