@@ -20,6 +20,11 @@ pub fn find_plan(controller: Controller, heap_chunks: ChunkCount?) -> Plan {
 
   claim if succeeds and heap_chunks is some(chosen) { result.heap_chunks == chosen }
 
+  // A heap is unsuitable only if it was chosen, and isn't the one that's offered in its place.
+  claim if fails NoPlan.unsuitable_heap(smallest) {
+    heap_chunks is some(chosen) and chosen != smallest
+  }
+
   lengths = slot_lengths(controller)
   if lengths.is_empty() or densest_slots(controller, lengths[0]) is none {
     fail NoPlan.no_time_for_slots
