@@ -30,20 +30,26 @@ pub fn find_plan(controller: Controller, heap_chunks: ChunkCount?) -> Plan {
     fail NoPlan.no_time_for_slots
   }
 
-  smallest = cheapest_answer(
+  tightest = cheapest_answer(
     lengths,
     (shortest, longest) => best_case_heap(controller, shortest, longest),
-    size => F64(size),
+    fit => F64(fit.heap_chunks),
   ) else fail NoPlan.cannot_keep_up
 
-  size = heap_chunks else smallest
-  slots = cheapest_answer(
+  size = heap_chunks else tightest.heap_chunks
+  sparsest = cheapest_answer(
     lengths,
     (shortest, longest) => best_case_slots(controller, shortest, longest, size),
     share,
-  ) else fail NoPlan.unsuitable_heap(smallest)
+  )
 
-  found = Plan(controller, slots, size) catch _ { panic("best_case_slots found its cycle") }
+  // If a response time is estimated, it can refuse slots that leave more time than the tightest do.
+  if sparsest is none and size != tightest.heap_chunks {
+    fail NoPlan.unsuitable_heap(tightest.heap_chunks)
+  }
+
+  slots = sparsest else tightest.slots
+  found = Plan(controller, slots, size) catch _ { panic("the search found its cycle") }
   if not found.refusals().is_empty() { panic("the search keeps to every limit") }
   found
 }
@@ -126,10 +132,15 @@ fn cheapest_answer<T: Plain>(
   }
 }
 
-// The heap for slots of the longest length, as close together as those of the shortest can be.
-fn best_case_heap(controller: Controller, shortest: Nanos, longest: Nanos) -> ChunkCount? {
-  densest = try densest_slots(controller, shortest)
-  smallest_heap(controller, longest, densest.period)
+data Fit { slots: Slots, heap_chunks: ChunkCount }
+
+// The densest slots of the shortest length, and the heap that they'd need if they had the longest.
+fn best_case_heap(controller: Controller, shortest: Nanos, longest: Nanos) -> Fit? {
+  slots = try densest_slots(controller, shortest)
+
+  // An estimated response time can fail after a later task has moved the slots further apart.
+  if shortest == longest and not suits_every_task(controller, slots) { return none }
+  Fit { slots, heap_chunks: try smallest_heap(controller, longest, slots.period) }
 }
 
 // Slots of the shortest length, as far apart as the heap allows for those of the longest. Returns
@@ -148,12 +159,11 @@ fn best_case_slots(
   if too_long == shortest { return none }
   period = if too_long is some(time) { time - nanos_per_micro } else { max_nanos }
   slots = Slots { length: shortest, period }
-  if not suits_windows(controller, slots) { return none }
-  for priority in reverse 0..controller.tasks.size {
-    if not suits_deadline(controller, slots, priority) { return none }
+  if suits_windows(controller, slots) and suits_every_task(controller, slots) {
+    slots
+  } else {
+    none
   }
-
-  slots
 }
 
 // Slots of this length, as close together as the windows and the deadlines allow. Once a period is
@@ -176,6 +186,14 @@ fn densest_slots(controller: Controller, length: Nanos) -> Slots? {
 
 fn suits_windows(controller: Controller, slots: Slots) -> Bool {
   controller.windows.all(window => slots.least_left(window.length) >= window.reserved)
+}
+
+fn suits_every_task(controller: Controller, slots: Slots) -> Bool {
+  for priority in reverse 0..controller.tasks.size {
+    if not suits_deadline(controller, slots, priority) { return false }
+  }
+
+  true
 }
 
 fn suits_deadline(controller: Controller, slots: Slots, priority: Size) -> Bool {
