@@ -9,6 +9,16 @@
   (shortest first), a deadline at the end of each period, and slots that preempt every task.
 - "Processor time left" is taken to be the time that the collector didn't take, whether or not a
   task used it.
+- Does a task's live data include what its job is working on? We assume so, but don't check it: a
+  file may allocate an array that's larger than its `live`. If a team counts only what's kept between
+  jobs, a cycle may have too few slots for its marking. A run won't show that, since its workloads
+  drop such an array at once. The alternative is to add one job's allocation to the marking work.
+- How many roots has a task? A plan allows time to mark two for each, and the file can't say more.
+  A team with large stacks has to add one to `live.arrays` for each further root.
+- Should a forced run give the exact time of its failure? It now ends when it sees the failure (see
+  below), so "Ran for" can be up to a slot's period later than the allocation that had no room.
+- Should the slots' share be rounded up? Like every percentage it's rounded down, so 0.07% prints as
+  0.0%, beside the exact times.
 
 ## Rules that must always hold
 1. A plan is accepted only if its heap covers the live data and everything that can be allocated
@@ -29,7 +39,9 @@
 - Slots are spaced as far apart as the heap allows, even beyond every period and window. If no task
   allocates, a cycle takes about a year.
 - If a response time or a heap size hasn't settled in 1,000 rounds, it's estimated from above. That
-  can refuse a plan that only just works, but can't accept one that doesn't.
+  can refuse a plan that leaves the processor almost no idle time, even if its jobs end well before
+  their deadlines, or one whose collector only just keeps up. It can't accept one that doesn't work.
+- A heap that's a little larger than the smallest can be refused, since it takes longer to sweep.
 - In a run, a slot that the collector didn't need counts as time left, and so does the end of one
   that it couldn't use.
 - Only windows that lie wholly within the run count. One that's longer than the run has no result.
@@ -37,11 +49,13 @@
   is given. But it then lasts at most 100 million periods of any task or of the slots, even if that
   leaves no whole cycle.
 - A run begins with each task's greatest live data already built, and stops at its first failure.
-- In a run, an array is allocated at one instant, and whole or not at all.
+- In a run, an array is allocated at one instant, and whole or not at all. So a run that had no room
+  for one can still report some headroom.
 - A run sees that the heap had no room when that job ends, or at the next release or slot. It sees a
   deadline that's missed during a pause when the pause ends. If several were, it names the task with
   the highest priority.
-- A refused plan exits with 1 even if a forced run of it passes.
+- A refused plan exits with 1 even if a forced run of it passes. `--force` runs nothing if the
+  search found no slots or no heap, or if the given slots can't finish a cycle.
 - The heap's size leaves out the collector's 8 bytes for each chunk, which are reported as "Tags".
 - Times are at most a year, and a step or a switch at most a second. A budget has fewer than 2^32
   bytes and arrays, and a heap fewer than 2^32 chunks, since sizes and references are 32-bit words.

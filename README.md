@@ -76,7 +76,7 @@ The plan:
   one ends. That's so for any phases and array sizes within the limits, if jobs meet their deadlines.
 - In an accepted plan, each task has a span within its period that has time for its job and for all
   the slots and jobs that can preempt it. The slots leave what each window demands, wherever it begins.
-- The search returns only plans that are accepted.
+- The search never refuses the heap size that it offers as the smallest.
 
 The collector, for a heap of any size and shape, and whatever the tasks do between its steps:
 - A cycle keeps what was reachable when it began and what's allocated while it runs, and frees all the
@@ -95,6 +95,8 @@ than the declared live data can take:
 - Each cycle ends within its planned slots, even in a forced run.
 - An accepted heap is never exhausted.
 
+A run's default length is at most 100 million periods of any task or of the slots.
+
 The meter:
 - For the pauses that it's given, it measures its worst window exactly, and no window is worse,
   wherever it begins.
@@ -110,9 +112,12 @@ The meter:
   window begins. It covers plans that are accepted or forced, and runs that pass or fail.
 - That the bound is needed. A run of tight.json fails with one chunk fewer, and the worst timing that
   the bound allows for comes within 1% of the turbine's heap. Other controllers can have more to spare.
+- The search's plan is checked against every limit each time, and it panics if that would be refused.
 - That the search finds a plan if there is one, with the smallest heap and then the least share. Its
   choice is compared with every alternative on generated controllers, with slots of up to about 2 ms.
-- Reading the file, the layout of an array's bytes, the rest of the report and the exit codes are tested.
+  NOTES.md says where it can miss a better plan.
+- Reading the file, ordering its tasks by priority, the layout of an array's bytes, the rest of the
+  report and the exit codes are tested. So is printing "Plan accepted" for just the plans that are.
 - The collector is also compared with a plain graph model, on heaps of generated sizes and shapes.
 - Every run checks that each cycle ends in time, that no freed chunk is reached, and that live arrays
   keep their sizes and sample bytes. It panics if not. A run as a whole isn't proved never to panic, and
