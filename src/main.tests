@@ -152,3 +152,43 @@ test "bad input exits with 2" with scenarios {
       == "--heap has more chunks than a 32-bit reference can name"
   })
 }
+
+const logger = `
+  {
+    "chunk_bytes": 64,
+    "collector": { "mark_ns": 400, "sweep_ns": 60, "switch_ns": 5000 },
+    "windows": [{ "length_us": 5000 }],
+    "tasks": [{
+      "name": "logger", "period_us": 1000000, "run_us": 900000,
+      "allocates": { "bytes": 64000, "arrays": 100 }, "live": { "bytes": 640, "arrays": 1 }
+    }]
+  }
+  `
+
+const logger_options = "logger.json --slot 700us --every 1000000us --heap 1280"
+
+const logger_plan = """
+  Plan refused: the heap doesn't cover the live data and two cycles of allocation.
+
+  Slots   700 us in every 1,000,000 us (0.1% of the processor)
+  Cycle   1,000,000 us (1 slot)
+  Heap    1,280 bytes (20 chunks)
+  Needed  3,824 chunks (11 live, and 3,813 allocated in two cycles)
+  Tags    160 bytes, which the collector keeps beside it
+
+  Task          Period  Live chunks  Chunks per job  Ends within
+  logger  1,000,000 us           11           1,271   900,700 us
+
+        Window  Must leave     Leaves at least
+      5,000 us           -    4,300 us (86.0%)
+  1,000,000 us           -  999,300 us (99.9%)
+
+  """
+
+test "slots that take 0.07% of the processor are said to take 0.1%" with scenarios {
+  with_tool(() => {
+    write_file("logger.json", logger)
+    expect run_command("plan {logger_options}")
+      == CommandResult { exit_code: 1, stdout: logger_plan }
+  })
+}
