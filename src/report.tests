@@ -55,3 +55,32 @@ test "the headroom and the windows that are printed are what a tick-by-tick mode
     }
   }
 }
+
+// The percentage in a line, in tenths.
+fn tenths_in(line: Str) -> Int {
+  word = line.words().first_where(word => word.contains("%")) else panic("it has a percentage")
+  word.trim_chars(ascii_set("()%")).replace(".", "").to_int() else panic("it's a number")
+}
+
+fn expect_rounded_down(line: Str, part: Int, whole: Int) {
+  expect tenths_in(line) * whole <= 1000 * part < (tenths_in(line) + 1) * whole
+}
+
+test "no percentage flatters a plan or its run, or is off by as much as a tenth" (seed: u32) {
+  chosen = samples.tiny_plan(seed)
+  slots = chosen.slots
+  settings = Settings { duration: 1000, style: :steady, seed }
+  outcome = simulation.run(chosen, settings)
+  text = describe_plan(chosen) + describe_run(chosen, settings, outcome)
+  for line in text.lines().filter(line => line.contains("%")) {
+    if line.starts_with("Slots") {
+      share = tenths_in(line)
+      expect (share - 1) * slots.period < 1000 * slots.length <= share * slots.period
+    } else if line.starts_with("Headroom") {
+      expect_rounded_down(line, outcome.fewest_free, chosen.heap_chunks)
+    } else {
+      numbers = numbers_in(line)  // A window's row has its length, and then the time that's left.
+      expect_rounded_down(line, numbers[1], numbers[0])
+    }
+  }
+}
