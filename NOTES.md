@@ -17,8 +17,6 @@
   A team with large stacks has to add one to `live.arrays` for each further root.
 - Should a forced run give the exact time of its failure? It now ends when it sees the failure (see
   below), so "Ran for" can be up to a slot's period later than the allocation that had no room.
-- Should the slots' share be rounded up? Like every percentage it's rounded down, so 0.07% prints as
-  0.0%, beside the exact times.
 
 ## Rules that must always hold
 1. A plan is accepted only if its heap covers the live data and everything that can be allocated
@@ -59,5 +57,6 @@
 - The heap's size leaves out the collector's 8 bytes for each chunk, which are reported as "Tags".
 - Times are at most a year, and a step or a switch at most a second. A budget has fewer than 2^32
   bytes and arrays, and a heap fewer than 2^32 chunks, since sizes and references are 32-bit words.
-- Percentages are rounded down, and times aren't rounded.
+- The slots' share of the processor is rounded up to a tenth of a percent, and every other percentage
+  is rounded down. Times aren't rounded.
 - The file can't have unknown fields, or two tasks with one name.

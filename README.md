@@ -25,7 +25,7 @@ Part of what a run of the example prints:
 
     Plan accepted.
 
-    Slots   498 us in every 2,500 us (19.9% of the processor)
+    Slots   498 us in every 2,500 us (20.0% of the processor)
     Cycle   45,000 us (18 slots)
     Heap    1,560,000 bytes (24,375 chunks)
     ...

@@ -10,7 +10,7 @@ fn with_tool(scene: fn()) {
 const turbine_plan = """
   Plan accepted.
 
-  Slots   498 us in every 2,500 us (19.9% of the processor)
+  Slots   498 us in every 2,500 us (20.0% of the processor)
   Cycle   45,000 us (18 slots)
   Heap    1,560,000 bytes (24,375 chunks)
   Needed  24,375 chunks (18,472 live, and 5,903 allocated in two cycles)

@@ -56,7 +56,7 @@ fn explain(shown: Plan, refusal: Refusal) -> Text {
 
 fn plan_summary(shown: Plan) -> Text {
   slots = shown.slots
-  share = percent(slots.length, slots.period)
+  share = percent_taken(slots.length, slots.period)
   live = plan.live_chunks(shown.controller)
   allocated = plan.most_allocated(shown.controller, 2 * shown.cycle)
   labeled([
@@ -104,7 +104,7 @@ fn window_bounds(shown: Plan) -> Text {
 fn run_summary(shown: Plan, settings: Settings, outcome: Outcome) -> Text {
   seed = if settings.style == :varied { ", seed {settings.seed}" } else { "" }
   free_share = if shown.heap_chunks > 0 {
-    ", {percent(outcome.fewest_free, shown.heap_chunks)} of the heap"
+    ", {percent_left(outcome.fewest_free, shown.heap_chunks)} of the heap"
   } else {
     ""
   }
@@ -149,7 +149,7 @@ fn heap_size(controller: Controller, chunks: Int) -> Text {
   "{commas(chunks * controller.layout.chunk_bytes())} bytes ({count(chunks, "chunk")})"
 }
 
-fn time_left(left: Size, window: Size) -> Text { "{micros(left)} ({percent(left, window)})" }
+fn time_left(left: Size, window: Size) -> Text { "{micros(left)} ({percent_left(left, window)})" }
 
 fn count(number: Int, noun: Str) -> Text {
   "{commas(number)} {noun}{if number == 1 { "" } else { "s" }}"
@@ -172,10 +172,14 @@ fn micros(nanos: Size) -> Text {
 }
 
 // This rounds down, so that time or memory that's left is never overstated.
-fn percent(part: Size, whole: Size) -> Text {
-  tenths = i128(part) * 1000 / whole
-  "{tenths / 10}.{tenths % 10}%"
+fn percent_left(part: Size, whole: Size) -> Text { percent(i128(part) * 1000 / whole) }
+
+// This rounds up, so that a cost is never understated.
+fn percent_taken(part: Size, whole: Size) -> Text {
+  percent((i128(part) * 1000 + whole - 1) / whole)
 }
+
+fn percent(tenths: i128) -> Text { "{tenths / 10}.{tenths % 10}%" }
 
 test micros {
   0         => "0 us"
@@ -183,8 +187,15 @@ test micros {
   1_234_560 => "1,234.560 us"
 }
 
-test percent {
+test percent_left {
   0, 3 => "0.0%"
   2, 3 => "66.6%"
   3, 3 => "100.0%"
+}
+
+test percent_taken {
+  1, 1_000_000 => "0.1%"
+  1, 5         => "20.0%"
+  1, 3         => "33.4%"
+  3, 3         => "100.0%"
 }
