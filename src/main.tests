@@ -192,3 +192,57 @@ test "slots that take 0.07% of the processor are said to take 0.1%" with scenari
       == CommandResult { exit_code: 1, stdout: logger_plan }
   })
 }
+
+const spectrum = `
+  {
+    "chunk_bytes": 64,
+    "collector": { "mark_ns": 400, "sweep_ns": 5, "switch_ns": 5000, "longest_slot_us": 100 },
+    "tasks": [{
+      "name": "spectrum", "period_us": 2000, "run_us": 1000,
+      "allocates": { "bytes": 65536, "arrays": 1 }, "live": { "bytes": 1024, "arrays": 1 }
+    }]
+  }
+  `
+
+const spectrum_refusal = """
+  Plan refused: the heap doesn't cover the live data and two cycles of allocation.
+
+  Slots   100 us in every 500 us (20.0% of the processor)
+  Cycle   2,500 us (5 slots)
+  Heap    141,056 bytes (2,204 chunks)
+  Needed  4,390 chunks (18 live, and 4,372 allocated in two cycles)
+  Tags    17,632 bytes, which the collector keeps beside it
+
+  Task        Period  Live chunks  Chunks per job  Ends within
+  spectrum  2,000 us           18           1,093     1,300 us
+
+    Window  Must leave   Leaves at least
+  2,000 us           -  1,600 us (80.0%)
+
+  """
+
+const spectrum_plan = """
+  Plan accepted.
+
+  Slots   97 us in every 200 us (48.5% of the processor)
+  Cycle   1,000 us (5 slots)
+  Heap    141,056 bytes (2,204 chunks)
+  Needed  2,204 chunks (18 live, and 2,186 allocated in two cycles)
+  Tags    17,632 bytes, which the collector keeps beside it
+
+  Task        Period  Live chunks  Chunks per job  Ends within
+  spectrum  2,000 us           18           1,093     1,970 us
+
+    Window  Must leave   Leaves at least
+  2,000 us           -  1,030 us (51.5%)
+
+  """
+
+test "a cycle has time to mark a job's buffer that's far larger than the live data" with scenarios {
+  with_tool(() => {
+    write_file("spectrum.json", spectrum)
+    expect run_command("plan spectrum.json --slot 100us --every 500us --heap 141056")
+      == CommandResult { exit_code: 1, stdout: spectrum_refusal }
+    expect run_command("plan spectrum.json") == CommandResult { stdout: spectrum_plan }
+  })
+}
