@@ -7,6 +7,7 @@ import ./samples
 import ./search
 import ./simulation { Settings }
 import ./split_array
+import ./tags { no_chunk }
 
 test "a heavy run can fill an accepted heap to its last chunk, and fails with one fewer" {
   var controller = samples.tight()
@@ -37,31 +38,41 @@ fn wasteful_sizes(layout: Layout, budget: Budget) -> List<Int> {
   sizes
 }
 
-// Runs two cycles with the worst timing that the plan allows for, and returns the headroom. Just
-// after the first begins, each task has one job that allocates at its deadline, and every later job
-// allocates as it's released. The simulated scheduler ends most jobs too early to do that.
-fn headroom_at_worst(chosen: Plan) -> Int {
-  (layout, tasks) = (chosen.controller.layout, chosen.controller.tasks)
-  var heap = ChunkHeap(layout, chosen.heap_chunks, chosen.controller.root_count())
-  for root, task in tasks {
-    for size in wasteful_sizes(layout, task.live) {
-      array = split_array.allocate(edit heap, size)
-      split_array.set_link(edit heap, array, heap.root(root))
-      heap.set_root(root, array)
-    }
+// Spends a whole budget on arrays, which take the place of those that this root led to.
+fn fill_root(edit heap: ChunkHeap, root: Size, budget: Budget) {
+  heap.set_root(root, no_chunk)
+  for size in wasteful_sizes(heap.layout, budget) {
+    array = split_array.allocate(edit heap, size)
+    split_array.set_link(edit heap, array, heap.root(root))
+    heap.set_root(root, array)
+  }
+}
+
+type JobArrays = dropped | held
+
+// Runs two cycles with the worst timing that the plan allows for, and returns the headroom. As the
+// first begins, each task has one job that allocates at its deadline, and every later job allocates
+// as it's released. The simulated scheduler ends most jobs too early to do that.
+//
+// If jobs hold their arrays until the next release, that first one allocates just before the cycle
+// begins, so each cycle has a whole job to mark. If they drop them, it allocates just after.
+fn headroom_at_worst(chosen: Plan, job_arrays: JobArrays) -> Int {
+  tasks = chosen.controller.tasks
+  var heap = ChunkHeap(chosen.controller.layout, chosen.heap_chunks, chosen.controller.root_count())
+  for at, task in tasks {
+    fill_root(edit heap, at, task.live)
+    if job_arrays == :held { fill_root(edit heap, tasks.size + at, task.allocation) }
   }
 
-  var releases = tasks.map(task => -task.period)
+  var releases = tasks.map(task => if job_arrays == :held { 0 } else { -task.period })
   for start in 0..2 * chosen.cycle by chosen.slots.period {
     // Every cycle's slots are alike, and two cycles can outlast the year that a run is limited to.
     _ = pacing.run_slot(chosen, edit heap, start % chosen.cycle)
     for at, task in tasks {
       if task.allocation.arrays == 0 { continue }  // It could have a year of jobs that do nothing.
       while releases[at] < start + chosen.slots.period {
-        for size in wasteful_sizes(layout, task.allocation) {
-          _ = split_array.allocate(edit heap, size)
-        }
-
+        fill_root(edit heap, tasks.size + at, task.allocation)
+        if job_arrays == :dropped { heap.set_root(tasks.size + at, no_chunk) }
         releases[at] += task.period
       }
     }
@@ -74,14 +85,17 @@ fn headroom_at_worst(chosen: Plan) -> Int {
 test "the worst timing and wasteful sizes come within 1% of the example's bound" {
   accepted = search.find_plan(samples.turbine(), none)
   margin = accepted.heap_chunks / 100
-  expect headroom_at_worst(accepted) < margin
+  job_arrays = each(JobArrays.all)
+  expect headroom_at_worst(accepted, job_arrays) < margin
 
   smaller = Plan(accepted.controller, accepted.slots, accepted.heap_chunks - margin)
   expect smaller.cycle == accepted.cycle
-  expect headroom_at_worst(smaller) fails Exhausted {}
+  expect headroom_at_worst(smaller, job_arrays) fails Exhausted {}
 }
 
-test "the worst timing and wasteful sizes never exhaust an accepted heap" (seed: u32) {
+test "the worst timing and wasteful sizes never overrun a cycle or exhaust an accepted heap" (
+  seed: u32,
+) {
   accepted = search.find_plan(samples.small_controller(seed), none) catch _ { return }
-  expect headroom_at_worst(accepted) succeeds
+  expect headroom_at_worst(accepted, each(JobArrays.all)) succeeds
 }

@@ -1,5 +1,5 @@
-// Shows that an accepted heap is large enough, in terms of the actual jobs and arrays of any
-// workload, and not of the formulas that sized it.
+// Shows that a cycle is long enough and an accepted heap is large enough, in terms of the actual
+// jobs and arrays of any workload, and not of the formulas that sized them.
 part of plan
 
 pub spec data Job { release: Int, arrays: List<ArrayBytes> }
@@ -63,6 +63,50 @@ pub proof fn accepted_heap_has_room(
   claim heap.free_chunks() >= heap.layout.array_chunks(size)
 
   accepted_heap_holds_two_cycles(plan, from, usages)
+}
+
+// All that one task can reach at some instant: its live data, and its running job's arrays.
+pub spec data Holding { live: List<ArrayBytes>, working: List<ArrayBytes> }
+
+pub spec fn Holding.is_allowed(self, task: Task) -> Bool {
+  @live.size <= task.live.arrays
+    and @live.sum() <= task.live.bytes
+    and @working.size <= task.allocation.arrays
+    and @working.sum() <= task.allocation.bytes
+}
+
+// It takes a step to mark each of the task's three roots, and each of its chunks.
+pub spec fn Holding.marks(self, layout: Layout) -> Int {
+  3 + chunks_of(layout, @live) + chunks_of(layout, @working)
+}
+
+// Whatever the tasks hold when a cycle begins, its slots have time to mark that and sweep the heap.
+pub proof fn cycle_has_time_for_all_that_is_held(plan: Plan, holdings: [Holding]) {
+  require holdings.size == plan.controller.tasks.size
+  require every at, holding in holdings { holding.is_allowed(plan.controller.tasks[at]) }
+
+  spec collector = plan.controller.collector
+  claim holdings.sum(holding => holding.marks(plan.controller.layout)) * collector.steps.mark
+    + plan.heap_chunks * collector.steps.sweep
+    <= plan.cycle / plan.slots.period * work_per_slot(collector, plan.slots.length)
+
+  holdings_are_covered(plan.controller.layout, plan.controller.tasks, holdings)
+}
+
+proof fn holdings_are_covered(layout: Layout, tasks: [Task], holdings: [Holding]) {
+  require holdings.size == tasks.size
+  require every at, holding in holdings { holding.is_allowed(tasks[at]) }
+
+  claim holdings.sum(holding => holding.marks(layout))
+    <= 3 * tasks.size
+      + tasks.sum(task => layout.budget_chunks(task.live))
+      + tasks.sum(task => layout.budget_chunks(task.allocation))
+
+  if tasks.is_empty() { return }
+  last = tasks.size - 1
+  holdings_are_covered(layout, tasks[..last], holdings[..last])
+  budget_covers_any_arrays(layout, tasks[last].live, holdings[last].live)
+  budget_covers_any_arrays(layout, tasks[last].allocation, holdings[last].working)
 }
 
 proof fn tasks_are_covered(layout: Layout, tasks: [Task], usages: [Usage], from: Int, span: Size) {
