@@ -9,19 +9,14 @@
   (shortest first), a deadline at the end of each period, and slots that preempt every task.
 - "Processor time left" is taken to be the time that the collector didn't take, whether or not a
   task used it.
-- Does a task's live data include what its job is working on? We assume so, but don't check it: a
-  file may allocate an array that's larger than its `live`. If a team counts only what's kept between
-  jobs, a cycle may have too few slots for its marking. A run won't show that, since its workloads
-  drop such an array at once. The alternative is to add one job's allocation to the marking work.
-- How many roots has a task? A plan allows time to mark two for each, and the file can't say more.
-  A team with large stacks has to add one to `live.arrays` for each further root.
 - Should a forced run give the exact time of its failure? It now ends when it sees the failure (see
   below), so "Ran for" can be up to a slot's period later than the allocation that had no room.
 
 ## Rules that must always hold
 1. A plan is accepted only if its heap covers the live data and everything that can be allocated
    during a whole collection cycle, and during the next one, which is when that garbage is freed.
-2. A workload within the declared limits never exhausts an accepted heap.
+2. Under an accepted plan, a workload within the declared limits never makes a cycle overrun or
+   exhausts the heap, even if each job holds all that it has allocated beside its task's whole live data.
 3. Under an accepted plan, the collector never makes a task miss its deadline.
 4. An array can be allocated whenever enough chunks are free, wherever they are.
 5. The collector never frees or changes data that a task can still reach.

@@ -25,15 +25,15 @@ Part of what a run of the example prints:
 
     Plan accepted.
 
-    Slots   498 us in every 2,500 us (20.0% of the processor)
-    Cycle   45,000 us (18 slots)
-    Heap    1,560,000 bytes (24,375 chunks)
+    Slots   494 us in every 2,500 us (19.8% of the processor)
+    Cycle   50,000 us (20 slots)
+    Heap    1,566,080 bytes (24,470 chunks)
     ...
-    Headroom  163,328 bytes (2,552 chunks), 10.4% of the heap
+    Headroom  163,392 bytes (2,553 chunks), 10.4% of the heap
     ...
           Window         Least time left   Beginning at
-        4,000 us    3,004.040 us (75.1%)  33,997.960 us
-       10,000 us    8,008.280 us (80.0%)  30,497.960 us
+        4,000 us        3,012 us (75.3%)      36,494 us
+       10,000 us    8,024.240 us (80.2%)      30,494 us
 
 The default workload, `heavy`, reaches every declared limit in bursts, with wasteful array sizes.
 `steady` allocates evenly, and `varied` has random phases, running times and sizes.
@@ -59,19 +59,26 @@ See [examples/turbine.json](examples/turbine.json). Every number is a whole numb
 | `windows` | Optional: the collector has to leave `leave_us` of any `length_us`. Each task's period is reported as a window too |
 | `tasks[].name`, `period_us`, `run_us` | A job is released in each period, runs for at most `run_us`, and has to end within the period. `run_us` includes allocation and write barriers |
 | `tasks[].allocates` | The most that one job allocates: `bytes` in all, in at most this many `arrays`. A record counts as an array |
-| `tasks[].live` | The most that the task can reach at any instant, in the same form |
+| `tasks[].live` | The most that the task can reach at any instant, apart from the arrays that its running job has allocated, in the same form. Counting those too is safe |
+
+A plan allows for three roots in each task, and the file can't declare more. If a task has more, such
+as references on its stack, add one to its `live.arrays` for each root after the third. That gives
+every cycle the time to scan it, and also adds to the heap.
 
 ## How a plan works
 
 Slots preempt every task, and among tasks a shorter period has priority. A cycle begins at fixed
-intervals, and has enough slots to mark the greatest live data and sweep the whole heap. What's
-allocated during a cycle is only freed by the next, so the heap has to hold the live data and two
-cycles of allocation. A large array is a tree of chunks, so any free chunks will do for it, and the
-bound counts its header, its index and the unused end of its last chunk.
+intervals. It has enough slots to sweep the whole heap and, for each task, to mark three roots, the
+greatest live data and all that one job allocates. What's allocated during a cycle is only freed by
+the next, so the heap has to hold the live data and two cycles of allocation, which counts all of any
+job that's running as they begin. A large array is a tree of chunks, so any free chunks will do for
+it, and the bound counts its header, its index and the unused end of its last chunk.
 
 ## What's proved
 
 The plan:
+- A cycle's slots have time to sweep the heap and to mark, for each task, three roots and any arrays
+  within its limits for live data and for one job.
 - An accepted heap holds all that's live when a cycle begins, and all that's allocated until the next
   one ends. That's so for any phases and array sizes within the limits, if jobs meet their deadlines.
 - In an accepted plan, each task has a span within its period that has time for its job and for all

@@ -5,7 +5,7 @@
   "tasks": [
     {
       "name": "pitch", "period_us": 2000, "run_us": 1550,
-      "allocates": { "bytes": 16384, "arrays": 1 }, "live": { "bytes": 180000, "arrays": 1 }
+      "allocates": { "bytes": 4096, "arrays": 1 }, "live": { "bytes": 180000, "arrays": 1 }
     }
   ]
 }

@@ -59,9 +59,11 @@ type JobArrays = dropped | held
 fn headroom_at_worst(chosen: Plan, job_arrays: JobArrays) -> Int {
   tasks = chosen.controller.tasks
   var heap = ChunkHeap(chosen.controller.layout, chosen.heap_chunks, chosen.controller.root_count())
-  for at, task in tasks {
-    fill_root(edit heap, at, task.live)
-    if job_arrays == :held { fill_root(edit heap, tasks.size + at, task.allocation) }
+
+  // The live data takes the first chunks, so that a sweep reaches the garbage as late as it can.
+  for at, task in tasks { fill_root(edit heap, at, task.live) }
+  if job_arrays == :held {
+    for at, task in tasks { fill_root(edit heap, tasks.size + at, task.allocation) }
   }
 
   var releases = tasks.map(task => if job_arrays == :held { 0 } else { -task.period })

@@ -15,7 +15,7 @@ pub data Task {
   period: Nanos,
   running_time: Nanos,
   allocation: Budget,  // This is for each job.
-  live: Budget,        // This is the most that the task can reach at any instant.
+  live: Budget,        // This is the most that it can reach, apart from its running job's arrays.
 }
 
 pub data Collector {
@@ -37,8 +37,8 @@ pub data Controller {
   windows: List<Window>,
 }
 
-// A task reaches all of its live data from this many roots.
-pub const roots_per_task = 2
+// A task reaches all of its live data, and its running job's arrays, from this many roots.
+pub const roots_per_task = 3
 
 pub fn Controller.root_count(self) -> Int { @tasks.size * roots_per_task }
 

@@ -95,6 +95,15 @@ pub proof fn smaller_budget_takes_no_more(layout: Layout, smaller: Budget, large
   prove most_data(layout, smaller) <= most_data(layout, larger)
 }
 
+// So a team can allow for a task's further roots by declaring as many more arrays.
+pub proof fn each_array_adds_a_chunk(layout: Layout, budget: Budget, larger: Budget) {
+  require larger.arrays >= budget.arrays and larger.bytes == budget.bytes
+
+  claim layout.budget_chunks(larger) - layout.budget_chunks(budget) >= larger.arrays - budget.arrays
+
+  prove most_data(layout, budget) <= most_data(layout, larger)
+}
+
 proof fn quotients_add_up(first: Int, second: Int, total: Int, divisor: Int) {
   require first >= 0, second >= 0, first + second <= total, divisor > 0
 

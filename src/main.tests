@@ -10,25 +10,25 @@ fn with_tool(scene: fn()) {
 const turbine_plan = """
   Plan accepted.
 
-  Slots   498 us in every 2,500 us (20.0% of the processor)
-  Cycle   45,000 us (18 slots)
-  Heap    1,560,000 bytes (24,375 chunks)
-  Needed  24,375 chunks (18,472 live, and 5,903 allocated in two cycles)
-  Tags    195,000 bytes, which the collector keeps beside it
+  Slots   494 us in every 2,500 us (19.8% of the processor)
+  Cycle   50,000 us (20 slots)
+  Heap    1,566,080 bytes (24,470 chunks)
+  Needed  24,470 chunks (18,472 live, and 5,998 allocated in two cycles)
+  Tags    195,760 bytes, which the collector keeps beside it
 
   Task             Period  Live chunks  Chunks per job  Ends within
-  torque         4,000 us          116              19     1,098 us
-  pitch         10,000 us          404              57     4,696 us
-  vibration     50,000 us        4,434             553    26,178 us
-  yaw          200,000 us        1,706             108    46,162 us
-  telemetry  1,000,000 us       11,812           1,501   349,020 us
+  torque         4,000 us          116              19     1,094 us
+  pitch         10,000 us          404              57     4,688 us
+  vibration     50,000 us        4,434             553    26,134 us
+  yaw          200,000 us        1,706             108    46,086 us
+  telemetry  1,000,000 us       11,812           1,501   347,366 us
 
         Window  Must leave     Leaves at least
-      4,000 us           -    3,004 us (75.1%)
-     10,000 us    8,000 us    8,008 us (80.0%)
-     50,000 us           -   40,040 us (80.0%)
-    200,000 us           -  160,160 us (80.0%)
-  1,000,000 us           -  800,800 us (80.0%)
+      4,000 us           -    3,012 us (75.3%)
+     10,000 us    8,000 us    8,024 us (80.2%)
+     50,000 us           -   40,120 us (80.2%)
+    200,000 us           -  160,480 us (80.2%)
+  1,000,000 us           -  802,400 us (80.2%)
 
   """
 
@@ -36,8 +36,8 @@ test "it plans the example, and accepts the same plan when that's given by hand"
   with_tool(() => {
     for options in [
       "",
-      "--slot 498us --every 2500us",
-      "--slot 498us --every 2500us --heap 1560063",
+      "--slot 494us --every 2500us",
+      "--slot 494us --every 2500us --heap 1566143",
     ] {
       expect run_command("plan turbine.json {options}") == CommandResult { stdout: turbine_plan }
     }
@@ -49,22 +49,22 @@ const turbine_run = """
 
   Workload  heavy
   Ran for   100,000 us (2 whole cycles)
-  Peak use  1,302,336 bytes (20,349 chunks)
-  Headroom  257,664 bytes (4,026 chunks), 16.5% of the heap
+  Peak use  1,308,352 bytes (20,443 chunks)
+  Headroom  257,728 bytes (4,027 chunks), 16.4% of the heap
 
   Task       Jobs done    Slowest job
-  torque            25       1,098 us
-  pitch             10   4,695.960 us
-  vibration          2  26,175.800 us
-  yaw                1  46,041.100 us
+  torque            25       1,094 us
+  pitch             10   4,687.600 us
+  vibration          2  26,131.800 us
+  yaw                1      45,551 us
   telemetry          0              -
 
-        Window        Least time left   Beginning at
-      4,000 us   3,004.040 us (75.1%)  33,997.960 us
-     10,000 us   8,008.280 us (80.0%)  30,497.960 us
-     50,000 us  40,160.740 us (80.3%)  32,997.960 us
-    200,000 us    longer than the run              -
-  1,000,000 us    longer than the run              -
+        Window       Least time left  Beginning at
+      4,000 us      3,012 us (75.3%)     36,494 us
+     10,000 us  8,024.240 us (80.2%)     30,494 us
+     50,000 us     41,149 us (82.2%)          0 us
+    200,000 us   longer than the run             -
+  1,000,000 us   longer than the run             -
 
   """
 
@@ -111,7 +111,7 @@ fn refusals_with(options: Str) -> List<Text> {
 
 test "a refused plan exits with 1, and gives every reason" with scenarios {
   with_tool(() => {
-    expect refusals_with("--slot 500us --every 2500us --heap 1559999")
+    expect refusals_with("--slot 500us --every 2500us --heap 1566079")
       == ["the heap doesn't cover the live data and two cycles of allocation."]
     expect refusals_with("--slot 520us --every 1400us") == [
       "a slot can't be longer than 500 us.",
@@ -123,7 +123,7 @@ test "a refused plan exits with 1, and gives every reason" with scenarios {
       == ["a slot needs 5.400 us to switch and take one step."]
     expect refusals_with("--slot 6us --every 24h") == ["a cycle would take more than a year."]
     expect refusals_with("--slot 6us --every 2ms")[0].starts_with("the collector can't keep up")
-    expect refusals_with("--heap 0")[0].ends_with("a plan is 1,560,000 bytes (24,375 chunks).")
+    expect refusals_with("--heap 0")[0].ends_with("a plan is 1,566,080 bytes (24,470 chunks).")
 
     write_file("turbine.json", turbine.replace(`"leave_us": 8000`, `"leave_us": 10000`))
     expect refusals_with("")

@@ -1,10 +1,10 @@
 // Drives a heap's collector by a plan's slots. The claims show that each cycle ends in time.
 import ./controller { NanosOrZero }
 import ./heap { ChunkHeap }
-import ./plan { Plan, live_chunks, work_per_slot }
+import ./plan { Plan, most_reachable, work_per_slot }
 
 // Whether the slots from the one at `start` until the next cycle are enough for the work that's
-// left. That's only promised for a cycle that began with no more live data than was declared.
+// left. That's only promised for a cycle that began with no more reachable than the limits allow.
 pub spec fn is_on_schedule(plan: Plan, heap: ChunkHeap, start: Int) -> Bool {
   collector = plan.controller.collector
   heap.capacity() == plan.heap_chunks
@@ -19,7 +19,7 @@ pub spec fn is_on_schedule(plan: Plan, heap: ChunkHeap, start: Int) -> Bool {
 }
 
 pub spec fn is_within_limits(plan: Plan, heap: ChunkHeap) -> Bool {
-  heap.snapshot.reachable_count() <= live_chunks(plan.controller)
+  heap.snapshot.reachable_count() <= most_reachable(plan.controller)
 }
 
 // This counts the slot at `start`, and the rest of its cycle's.

@@ -22,7 +22,7 @@ fn run_cycle(plan: Plan, edit heap: ChunkHeap) -> List<Int> {
 
 type Extra = Int where 0 <= it <= 300
 
-test "with the greatest live data, a cycle ends in its slots, however short they are" (
+test "with the most that can be reachable, a cycle ends in its slots, however short they are" (
   seed: u32,
   slack: Extra,
   spare_chunks: Extra,
@@ -30,27 +30,27 @@ test "with the greatest live data, a cycle ends in its slots, however short they
   controller = samples.small_controller(seed)
   collector = controller.collector
   length = collector.switch_time + max(collector.steps.mark, collector.steps.sweep) + slack
-  live = Int(live_chunks(controller))
-  chosen = Plan(controller, Slots { length, period: 2 * length }, live + spare_chunks)
+  reachable = Int(most_reachable(controller))
+  chosen = Plan(controller, Slots { length, period: 2 * length }, reachable + spare_chunks)
 
   var heap = ChunkHeap(controller.layout, chosen.heap_chunks, controller.root_count())
-  keep_alive(edit heap, live)
+  keep_alive(edit heap, reachable)
   for _ in 0..spare_chunks { _ = heap.allocate(0) }
   pauses = run_cycle(chosen, edit heap)
   expect not heap.is_collecting() and heap.free_chunks() == spare_chunks
   expect pauses.all(pause => pause <= length)
   expect pauses.sum(pause => pause - collector.switch_time)
-    == (controller.root_count() + live) * collector.steps.mark
+    == (controller.root_count() + reachable) * collector.steps.mark
       + chosen.heap_chunks * collector.steps.sweep
 }
 
 test "a cycle of the example has no slot to spare, and overruns with too much live data" {
   controller = samples.turbine()
-  chosen = Plan(controller, Slots { length: 500_000, period: 2_500_000 }, 24_375)
+  chosen = Plan(controller, Slots { length: 494_000, period: 2_500_000 }, 24_470)
   var heap = ChunkHeap(controller.layout, chosen.heap_chunks, controller.root_count())
-  keep_alive(edit heap, Int(live_chunks(controller)))
-  expect run_cycle(chosen, edit heap).size == 18 and not heap.is_collecting()
+  keep_alive(edit heap, Int(most_reachable(controller)))
+  expect run_cycle(chosen, edit heap).size == 20 and not heap.is_collecting()
 
   keep_alive(edit heap, 200)
-  expect run_cycle(chosen, edit heap).size == 18 and heap.is_collecting()
+  expect run_cycle(chosen, edit heap).size == 20 and heap.is_collecting()
 }

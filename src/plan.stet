@@ -2,7 +2,7 @@
 //
 // A cycle begins at fixed intervals, and frees what was garbage when it began. A chunk that's
 // allocated just after that isn't freed until the end of the next cycle. So the heap has to hold
-// the live data and two cycles of allocation.
+// the live data and two cycles of allocation, which counts all of a job that's already running.
 part plan_proofs
 
 import ./controller { Collector, Controller, Nanos, Task, Window, max_nanos }
@@ -18,10 +18,10 @@ pub type Plan {
   pub readonly heap_chunks: ChunkCount,
   pub readonly cycle: Nanos,
 }
-  // A cycle begins with a slot, and has enough of them to mark all live data and sweep the heap.
+  // A cycle begins with a slot, and has enough of them to mark all it can reach and sweep the heap.
   claim @cycle % @slots.period == 0 and work_per_slot(@controller.collector, @slots.length) > 0
   claim @cycle / @slots.period * work_per_slot(@controller.collector, @slots.length)
-    >= (@controller.root_count() + live_chunks(@controller)) * @controller.collector.steps.mark
+    >= (@controller.root_count() + most_reachable(@controller)) * @controller.collector.steps.mark
       + @heap_chunks * @controller.collector.steps.sweep
 
 // Why slots and a heap don't make a plan at all.
@@ -45,10 +45,23 @@ pub fn live_chunks(controller: Controller) -> i128 {
   controller.tasks.sum(task => i128(controller.layout.budget_chunks(task.live)))
 }
 
+// The chunks that it takes for one job of each task.
+pub fn job_chunks(controller: Controller) -> i128 {
+  claim result >= 0
+  claim result == controller.tasks.sum(task => controller.layout.budget_chunks(task.allocation))
+
+  controller.tasks.sum(task => i128(controller.layout.budget_chunks(task.allocation)))
+}
+
+// Each task may have a job running, which holds all that it has allocated beside the live data.
+pub fn most_reachable(controller: Controller) -> i128 {
+  live_chunks(controller) + job_chunks(controller)
+}
+
 // The most work that one cycle can have.
 fn cycle_work(controller: Controller, heap_chunks: ChunkCount) -> i128 {
   steps = controller.collector.steps
-  marks = live_chunks(controller) + controller.root_count()
+  marks = most_reachable(controller) + controller.root_count()
   marks * steps.mark + i128(heap_chunks) * steps.sweep
 }
 

@@ -27,9 +27,9 @@ fn sample_plan(length: Nanos, period: Nanos, heap_chunks: ChunkCount) -> Plan {
   Plan(sample, Slots { length, period }, heap_chunks)
 }
 
-test "a cycle has just enough slots to mark the roots and live data, and sweep the heap" {
-  expect sample_plan(100, 500, 24).cycle == 1500  // 12 * 10 + 24 * 5 <= 3 * 81
-  expect sample_plan(100, 500, 25).cycle == 2000
+test "a cycle has just enough slots to mark the roots, live data and a job, and sweep the heap" {
+  expect sample_plan(100, 500, 18).cycle == 1500  // (3 + 10 + 2) * 10 + 18 * 5 <= 3 * 81
+  expect sample_plan(100, 500, 19).cycle == 2000
 }
 
 test "a heap has to hold the live data and two cycles of allocation" {
@@ -40,8 +40,8 @@ test "a heap has to hold the live data and two cycles of allocation" {
 
 test "a larger heap can be refused, if sweeping it makes the cycle too long" {
   expect sample_plan(100, 1500, 8 + 16).refusals() == [:heap_too_small]
-  expect sample_plan(100, 1000, 24).refusals() == []
-  expect sample_plan(100, 1000, 25).refusals() == [:heap_too_small]
+  expect sample_plan(100, 1300, 34).refusals() == []
+  expect sample_plan(100, 1300, 35).refusals() == [:heap_too_small]
 }
 
 test "slots mustn't take too much of the processor" {
@@ -52,6 +52,6 @@ test "slots mustn't take too much of the processor" {
 
 test "slots that can't finish a cycle make no plan" {
   expect sample_plan(19, 500, 18) fails :slot_too_short
-  expect sample_plan(20, 500, 18).cycle == 210 * 500
+  expect sample_plan(20, 500, 18).cycle == 240 * 500
   expect sample_plan(100, max_nanos / 2, 18) fails :cycle_too_long
 }

@@ -87,7 +87,7 @@ pub proof fn cycle_has_time_for_all_that_is_held(plan: Plan, holdings: [Holding]
 
   spec collector = plan.controller.collector
   claim holdings.sum(holding => holding.marks(plan.controller.layout)) * collector.steps.mark
-    + plan.heap_chunks * collector.steps.sweep
+      + plan.heap_chunks * collector.steps.sweep
     <= plan.cycle / plan.slots.period * work_per_slot(collector, plan.slots.length)
 
   holdings_are_covered(plan.controller.layout, plan.controller.tasks, holdings)

@@ -6,7 +6,7 @@ import ./schedule { Slots }
 import ./search
 import ./tick_model { TickRun }
 
-// A cycle marks 2 roots and 4 chunks, in 60 ns, and sweeps each chunk in 5.
+// A cycle marks 3 roots, 4 live chunks and up to 2 of a job's, in 10 ns each. A sweep takes 5.
 const tiny = Controller {
   layout: Layout { chunk_words: 4 },
   collector: Collector {
@@ -32,19 +32,19 @@ fn run_tiny(slot_period: Nanos, heap_chunks: ChunkCount, duration: Nanos) -> Out
 }
 
 test "a run that's worked out by hand" {
-  chosen = Plan(tiny, Slots { length: 50, period: 100 }, 14)
-  expect chosen.cycle == 400 and chosen.refusals() == []
+  chosen = Plan(tiny, Slots { length: 50, period: 100 }, 16)
+  expect chosen.cycle == 500 and chosen.refusals() == []
 
   var pauses = List<(Int, Int)>()
-  outcome = run_watching(chosen, Settings { duration: 420, style: :heavy, seed: 0 }, pause => {
+  outcome = run_watching(chosen, Settings { duration: 520, style: :heavy, seed: 0 }, pause => {
     pauses.push((pause.start, pause.end))
   })
 
-  // 4 marks, then 2 marks and 5 sweeps, then 9 sweeps, an idle slot, and one that's cut short.
-  expect pauses == [(0, 43), (100, 148), (200, 248), (400, 420)]
-  expect outcome.failure is none and outcome.duration == 420 and outcome.cycles == 1
-  expect outcome.tasks == [TaskRecord { jobs: 2, longest_response: 191 }]
-  expect outcome.fewest_free == 14 - 4 - 2 * 2
+  // 4 marks, then 3 marks and 3 sweeps, 9 sweeps, 4 sweeps, an idle slot, and one that's cut short.
+  expect pauses == [(0, 43), (100, 148), (200, 248), (300, 323), (500, 520)]
+  expect outcome.failure is none and outcome.duration == 520 and outcome.cycles == 1
+  expect outcome.tasks == [TaskRecord { jobs: 3, longest_response: 191 }]
+  expect outcome.fewest_free == 16 - 4 - 3 * 2
   expect outcome.windows[0].least_left() == 150 - 2 * 48
 }
 
@@ -173,6 +173,6 @@ test "a slow collector doesn't make the default run billions of a fast task's pe
 }
 
 test "the default run is ten cycles, or twice the longest period or window" {
-  expect default_duration(Plan(tiny, Slots { length: 50, period: 100 }, 14)) == 10 * 400
+  expect default_duration(Plan(tiny, Slots { length: 50, period: 100 }, 16)) == 10 * 500
   expect default_duration(search.find_plan(samples.turbine(), none)) == 2_000_000_000
 }

@@ -4,7 +4,7 @@
 set -eu
 
 "$PROGRAM" run "$(dirname "$0")/../examples/turbine.json" --for 10m --workload varied > out
-grep -qF '(13,333 whole cycles)' out
+grep -qF '(12,000 whole cycles)' out
 
 # The smallest chunks give the deepest index.
 cat > array.json <<'END'

@@ -35,10 +35,10 @@ expect_text out 'Run failed: the heap had no room'
 # The bound is needed: this run fills its heap, and fails with one chunk fewer.
 tight="$(dirname "$0")/../examples/tight.json"
 expect_exit 0 "$PROGRAM" run "$tight"
-expect_text out 'Heap    332,352 bytes'
+expect_text out 'Heap    227,392 bytes'
 expect_text out 'Headroom  0 bytes'
 
-expect_exit 1 "$PROGRAM" run "$tight" --slot 100us --every 538us --heap 332288 --force
+expect_exit 1 "$PROGRAM" run "$tight" --slot 95us --every 500us --heap 227328 --force
 expect_text out 'Run failed: the heap had no room'
 
 expect_exit 3 sh -c '"$PROGRAM" plan "$1" > /dev/full' sh "$turbine"
