@@ -31,11 +31,12 @@ Part of what a run of the example prints:
     ...
     Headroom  163,392 bytes (2,553 chunks), 10.4% of the heap
     ...
-          Window         Least time left   Beginning at
-        4,000 us        3,012 us (75.3%)      36,494 us
-       10,000 us    8,024.240 us (80.2%)      30,494 us
+          Window         Least time left    Beginning at
+        4,000 us        3,012 us (75.3%)       36,494 us
+       10,000 us    8,024.220 us (80.2%)    1,085,494 us
 
 The default workload, `heavy`, reaches every declared limit in bursts, with wasteful array sizes.
+Each of its jobs holds all that it allocates until it ends, beside the task's whole live data.
 `steady` allocates evenly, and `varied` has random phases, running times and sizes.
 
 The bound allows for a job that allocates at its very deadline, just before the next one does. The

@@ -5,14 +5,20 @@ import ./plan { Plan }
 import ./simulation { Failure, Settings, TaskRecord }
 import ./workload { Workload }
 
-data TickTask { workload: Workload, first_release: Int = 0, begun: Int = 0 }
+data TickTask {
+  workload: Workload,
+  first_release: Int = 0,
+  begun: Int = 0,
+  job_chunks: Int = 0,  // The running job has allocated these.
+}
 
 pub type TickRun {
   pub readonly is_paused: List<Bool> = [],  // This has an item for each nanosecond of the run.
   pub readonly failure: Failure? = none,
   pub readonly cycles: Int = 0,
   pub readonly fewest_free: Int,
-  pub readonly most_live: Int = 0,  // This is the most that was reachable when a cycle began.
+  // This is the most that was reachable when a cycle began, less the running jobs' chunks.
+  pub readonly most_live: Int = 0,
   pub readonly records: List<TaskRecord>,
   plan: Plan,
   end: Int,
@@ -59,7 +65,7 @@ fn TickRun.run(edit self) {
   while @now() < @end {
     @count_free_chunks()
     if @now() % @plan.cycle == 0 {
-      @most_live = max(@most_live, reachable_chunks(@heap))
+      @most_live = max(@most_live, reachable_chunks(@heap) - @tasks.sum(task => task.job_chunks))
       @heap.begin_cycle()
     }
 
@@ -88,12 +94,15 @@ fn TickRun.pause(edit self) {
 fn TickRun.tick(edit self) {
   @is_paused.push(false)
   priority = @tasks.find_where(task => task.workload.time_owed() > 0) else return
+  free_before = @heap.free_chunks()
   @tasks[priority].workload.run_for(edit @heap, 1) catch _ {
     @run_until_preempted(@tasks[priority].workload.time_owed())
     fail Failure.exhausted(@plan.controller.tasks[priority].name)
   }
 
+  @tasks[priority].job_chunks += free_before - @heap.free_chunks()
   if @tasks[priority].workload.time_owed() > 0 { return }
+  @tasks[priority].job_chunks = 0
   response = @now() - (@tasks[priority].next_release() - @plan.controller.tasks[priority].period)
   edit record = @records[priority]
   record.jobs += 1

@@ -1,7 +1,8 @@
 // Stands in for a task's code: it allocates real arrays, and stays within the task's limits.
 //
 // Its live data is a queue, made of two linked lists on the heap. Moving arrays from one to the
-// other keeps changing references behind the collector's back.
+// other keeps changing references behind the collector's back. A heavy job's own arrays are in a
+// third list.
 import random
 import ./controller { NanosOrZero, Task, roots_per_task }
 import ./heap { ChunkHeap }
@@ -34,6 +35,7 @@ pub type Workload {
   rng: random.Rng,
   newest_root: Size,
   oldest_root: Size,
+  job_root: Size,
   receipts: Deque<Receipt> = Deque(),
   live_bytes: Size = 0,
   last_stamp: u8 = 0,
@@ -63,6 +65,7 @@ pub fn Workload.new(task: Task, priority: Size, style: Style, seed: Int) -> Work
     rng: random.stream(seed, priority),
     newest_root: priority * roots_per_task,
     oldest_root: priority * roots_per_task + 1,
+    job_root: priority * roots_per_task + 2,
   }
 }
 
@@ -123,6 +126,8 @@ pub fn Workload.run_for(edit self, edit heap: ChunkHeap, nanos: Size) {
     size = spend(edit @job.unspent, @style, edit @rng, heap.layout)
     @put_to_use(edit heap, split_array.allocate(edit heap, size))
   }
+
+  if @time_owed() == 0 { heap.set_root(@job_root, no_chunk) }
 }
 
 // Panics unless every live array is as the task left it.
@@ -161,12 +166,13 @@ fn spend(edit unspent: Budget, style: Style, edit rng: random.Rng, layout: Layou
   size
 }
 
-// A new array pushes out the oldest ones. But a heavy workload drops it, to keep its live data at
-// the limit, and so does any task that could never keep it.
+// A new array pushes out the oldest ones, unless the task could never keep it. But a heavy workload
+// holds it until the job ends, beside live data that stays at the limit.
 fn Workload.put_to_use(edit self, edit heap: ChunkHeap, array: Chunk) {
   proved require heap.may_refer_to(array)
 
   size = split_array.size(heap, array)
+  if @style == :heavy { push(edit heap, @job_root, array) }
   if @task.live.arrays == 0 { return }
   if @style == :heavy or size > @task.live.bytes { return @requeue_oldest(edit heap) }
 

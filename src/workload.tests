@@ -23,7 +23,7 @@ fn reachable_sizes(heap: ChunkHeap) -> List<Int> {
   sizes
 }
 
-test "a workload keeps to its task's limits" (
+test "a workload keeps to its task's limits, and only a heavy job holds arrays beside them" (
   style: Style,
   seed: u8,
   allocation: (Bytes, Arrays),
@@ -36,6 +36,7 @@ test "a workload keeps to its task's limits" (
 
   var heap = ChunkHeap.new(small, 1000, roots_per_task), workload = Workload(task, 0, style, seed)
   expect workload.start(edit heap) < task.period
+  live_chunks = heap.capacity() - heap.free_chunks()
   for _ in 0..10 {
     free_before = heap.free_chunks()
     workload.begin_job()
@@ -43,7 +44,12 @@ test "a workload keeps to its task's limits" (
     while workload.time_owed() > 0 {
       workload.run_for(edit heap, min(workload.time_owed(), 7))
       sizes = reachable_sizes(heap)
-      expect sizes.size <= task.live.arrays and sizes.sum() <= task.live.bytes
+      if style == :heavy and workload.time_owed() > 0 {
+        allocated = free_before - heap.free_chunks()
+        expect sizes.sum(size => small.array_chunks(size)) == live_chunks + allocated
+      } else {
+        expect sizes.size <= task.live.arrays and sizes.sum() <= task.live.bytes
+      }
     }
 
     expect free_before - heap.free_chunks() <= small.budget_chunks(task.allocation)
@@ -55,17 +61,18 @@ test "a workload keeps to its task's limits" (
 test "a heavy workload picks wasteful sizes, and allocates in back-to-back bursts" {
   task = task_with(Budget { bytes: 3 * 17, arrays: 3 }, Budget { bytes: 9 * 17, arrays: 9 })
   var heap = ChunkHeap.new(small, 1000, roots_per_task)
-  var workload = Workload(task, 0, :heavy, 0), used = List<Int>()
+  var workload = Workload(task, 0, :heavy, 0), used = List<Int>(), reachable = List<Int>()
   _ = workload.start(edit heap)
   for _ in 0..2 {
     workload.begin_job()
     for nanos in [1, 18, 1] {
       workload.run_for(edit heap, nanos)
       used.push(heap.capacity() - heap.free_chunks())
+      reachable.push(reachable_sizes(heap).size)
     }
   }
 
-  expect used == [27, 27, 36, 45, 45, 45]
+  expect used == [27, 27, 36, 45, 45, 45] and reachable == [9, 9, 9, 12, 12, 9]
   expect reachable_sizes(heap) == List.filled(9, 17)
 }
 
