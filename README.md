@@ -80,8 +80,9 @@ it, and the bound counts its header, its index and the unused end of its last ch
 The plan:
 - A cycle's slots have time to sweep the heap and to mark, for each task, three roots and any arrays
   within its limits for live data and for one job.
-- An accepted heap holds all that's live when a cycle begins, and all that's allocated until the next
-  one ends. That's so for any phases and array sizes within the limits, if jobs meet their deadlines.
+- An accepted heap holds all that's live when a cycle begins, all that the running jobs have allocated
+  by then, and all that's allocated until the next one ends. That's so for any phases and array sizes
+  within the limits, if jobs meet their deadlines.
 - In an accepted plan, each task has a span within its period that has time for its job and for all
   the slots and jobs that can preempt it. The slots leave what each window demands, wherever it begins.
 - The search never refuses the heap size that it offers as the smallest.
@@ -99,7 +100,7 @@ The collector, for a heap of any size and shape, and whatever the tasks do betwe
 - The heap's record of its headroom is the least that was ever free.
 
 A run, with any workload, seed and duration, provided that no cycle begins with more reachable chunks
-than the declared live data can take:
+than the declared live data can take, plus those that the running jobs have allocated:
 - Each cycle ends within its planned slots, even in a forced run.
 - An accepted heap is never exhausted.
 

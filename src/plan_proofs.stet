@@ -4,7 +4,9 @@ part of plan
 
 pub spec data Job { release: Int, arrays: List<ArrayBytes> }
 
-// What one task has live when a cycle begins, and its jobs that allocate in that cycle or the next.
+// What one task has live when a cycle begins, and its jobs that run in that cycle or the next. A
+// job that was already running has all its arrays here, including those that it held as the cycle
+// began.
 pub spec data Usage { live: List<ArrayBytes>, jobs: List<Job> }
 
 pub spec fn chunks_of(layout: Layout, arrays: [ArrayBytes]) -> Int {
@@ -26,8 +28,8 @@ pub spec fn Usage.is_allowed(self, task: Task, from: Int, to: Int) -> Bool {
     and every at in 1..@jobs.size { @jobs[at].release >= @jobs[at - 1].release + task.period }
 }
 
-// However the tasks are phased and whatever sizes they choose, an accepted heap holds all that's
-// live when a cycle begins, and all that's allocated until the next one ends.
+// However the tasks are phased and whatever sizes they choose, an accepted heap holds all that
+// they can reach when a cycle begins, and all that's allocated until the next one ends.
 pub proof fn accepted_heap_holds_two_cycles(plan: Plan, from: Int, usages: [Usage]) {
   require plan.refusals().is_empty()
   require usages.size == plan.controller.tasks.size

@@ -6,7 +6,7 @@ import ./heap { ChunkHeap, Exhausted }
 import ./layout { Layout }
 import ./meter { Pause, WindowMeter }
 import ./pacing
-import ./plan { Plan, live_chunks, most_in_use }
+import ./plan { Plan, job_chunks, live_chunks, most_in_use }
 import ./tags { ChunkCount }
 import ./workload { Style, Workload, allowance_is_within_limit }
 
@@ -24,7 +24,8 @@ pub data Outcome {
   fewest_free: ChunkCount,
   tasks: List<TaskRecord>,  // These are in order of priority.
   windows: List<WindowMeter>,
-  most_live: ProofOnly<Int>,  // This is the most chunks that were reachable when a cycle began.
+  // This is the most chunks that were reachable when a cycle began, less the running jobs' own.
+  most_live: ProofOnly<Int>,
 }
 
 type RunningTask { workload: Workload, next_release: Int = 0, record: TaskRecord = TaskRecord {} }
@@ -45,7 +46,7 @@ type Machine {
   claim @now <= @next_slot
   claim @next_cycle % @plan.cycle == 0 and @next_slot <= @next_cycle < @next_slot + @plan.cycle
   claim @heap.layout == @plan.controller.layout and are_running(@tasks, @plan.controller.tasks)
-  claim @heap.snapshot.reachable_count() <= @most_live
+  claim @heap.snapshot.reachable_count() <= @most_live + job_chunks(@plan.controller)
 
 // A cycle can take months while a task runs every millisecond, and each job takes time to simulate.
 const most_default_periods = 100_000_000
@@ -215,15 +216,21 @@ fn Machine.run_task(edit self) {
 fn Machine.run_slot(edit self) -> Pause? {
   proved require @has_room_for_two_cycles() and @has_released_all_jobs() and @now == @next_slot
   claim @has_room_for_two_cycles()
-  claim @most_live == max(old @most_live, @heap.snapshot.reachable_count())
+  claim @most_live
+    == if old @next_slot % @plan.cycle == 0 {
+      max(old @most_live, (old @heap).graph().reachable_count() - working(@tasks, @heap.layout))
+    } else {
+      old @most_live
+    }
 
   start = @next_slot
   proof slot_is_in_cycle(@plan, start, @next_cycle)
   proof two_cycles_cover(@plan, @tasks, start, start + 2 * @plan.cycle)
   length = pacing.run_slot(@plan, edit @heap, start)
   @next_slot += @plan.slots.period
+  spec live = @heap.snapshot.reachable_count() - working(@tasks, @heap.layout)
+  @most_live = proof_only(if start == @next_cycle { max(@most_live, live) } else { @most_live })
   @next_cycle = proof_only(if start == @next_cycle { start + @plan.cycle } else { @next_cycle })
-  @most_live = proof_only(max(@most_live, @heap.snapshot.reachable_count()))
 
   finish = start + try length
   if finish <= @end and not @heap.is_collecting() { @cycles += 1 }

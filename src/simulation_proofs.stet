@@ -50,6 +50,10 @@ spec fn pending(running: [RunningTask], layout: Layout, until: Int) -> Int {
   running.sum(task => task.pending(layout, until))
 }
 
+spec fn working(running: [RunningTask], layout: Layout) -> Int {
+  running.sum(task => task.workload.working_chunks(layout))
+}
+
 spec fn are_running(running: [RunningTask], tasks: [Task]) -> Bool {
   running.size == tasks.size and every at, task in tasks { running[at].workload.task == task }
 }
@@ -62,15 +66,18 @@ spec fn live_total(layout: Layout, tasks: [Task]) -> Int {
   tasks.sum(task => layout.budget_chunks(task.live))
 }
 
-// The plan's bound covers the live data, and all that's pending for up to two cycles from now.
+// The plan's bound covers the live data, what the running jobs hold, and all that's pending for up
+// to two cycles from now.
 proof fn two_cycles_cover(plan: Plan, running: [RunningTask], now: Int, until: Int) {
   require are_running(running, plan.controller.tasks), until <= now + 2 * plan.cycle
   require every task in running { task.is_up_to_date(now) }
 
-  claim live_chunks(plan.controller) + pending(running, plan.controller.layout, until)
+  spec layout = plan.controller.layout
+  claim 0 <= working(running, layout) <= job_chunks(plan.controller)
+  claim live_chunks(plan.controller) + working(running, layout) + pending(running, layout, until)
     <= needed(plan)
 
-  span_covers(plan.controller.layout, plan.controller.tasks, running, now, until, 2 * plan.cycle)
+  span_covers(layout, plan.controller.tasks, running, now, until, 2 * plan.cycle)
 }
 
 proof fn span_covers(
@@ -84,19 +91,21 @@ proof fn span_covers(
   require are_running(running, tasks), until <= now + span
   require every task in running { task.is_up_to_date(now) }
 
-  claim live_total(layout, tasks) + pending(running, layout, until)
+  claim 0 <= working(running, layout) <= tasks.sum(task => layout.budget_chunks(task.allocation))
+  claim live_total(layout, tasks) + working(running, layout) + pending(running, layout, until)
     <= most_in_use(layout, tasks, span)
 
   if tasks.is_empty() { return }
   last = tasks.size - 1
   span_covers(layout, tasks[..last], running[..last], now, until, span)
   span_covers_task(layout, running[last], now, until, span)
+  allowance_is_within_limit(running[last].workload, layout)
 }
 
 proof fn span_covers_task(layout: Layout, running: RunningTask, now: Int, until: Int, span: Size) {
   require running.is_up_to_date(now), until <= now + span
 
-  claim running.pending(layout, until)
+  claim running.workload.working_chunks(layout) + running.pending(layout, until)
     <= (span.ceil_div(running.workload.task.period) + 1)
       * layout.budget_chunks(running.workload.task.allocation)
 

@@ -50,6 +50,11 @@ pub spec fn Workload.allowance(self, layout: Layout) -> Int {
   if @job.elapsed == @job.running_time { 0 } else { layout.budget_chunks(@job.unspent) }
 }
 
+// The most chunks that the running job can have allocated so far, and so may still hold.
+pub spec fn Workload.working_chunks(self, layout: Layout) -> Int {
+  if @time_owed() == 0 { 0 } else { layout.budget_chunks(@task.allocation) - @allowance(layout) }
+}
+
 pub proof fn allowance_is_within_limit(workload: Workload, layout: Layout) {
   claim 0 <= workload.allowance(layout) <= layout.budget_chunks(workload.task.allocation)
 
@@ -116,6 +121,12 @@ pub fn Workload.run_for(edit self, edit heap: ChunkHeap, nanos: Size) {
   claim heap.fresh_chunks + @allowance(heap.layout)
     <= old heap.fresh_chunks + (old self).allowance(heap.layout)
   claim if (old heap).sure_room() >= (old self).allowance(heap.layout) { succeeds }
+
+  // Until the job ends, its working chunks count all that it allocates.
+  claim if @time_owed() > 0 {
+    heap.fresh_chunks - old heap.fresh_chunks
+      <= @working_chunks(heap.layout) - (old self).working_chunks(heap.layout)
+  }
 
   @job.elapsed += nanos
   still_to_come = @job.arrays - @job.arrays_due()
