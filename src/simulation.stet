@@ -48,6 +48,14 @@ type Machine {
   claim @heap.layout == @plan.controller.layout and are_running(@tasks, @plan.controller.tasks)
   claim @heap.snapshot.reachable_count() <= @most_live + job_chunks(@plan.controller)
 
+  // The clock never passes the deadline of a job that hasn't ended.
+  claim every task in @tasks { @now <= task.next_deadline() }
+
+// The deadline of the task's current job, or of its next if that has ended.
+fn RunningTask.next_deadline(self) -> Int {
+  if @workload.time_owed() > 0 { @next_release } else { @next_release + @workload.task.period }
+}
+
 // A cycle can take months while a task runs every millisecond, and each job takes time to simulate.
 const most_default_periods = 100_000_000
 
@@ -188,7 +196,7 @@ fn RunningTask.release_jobs(edit self, now: NanosOrZero, layout: ProofOnly<Layou
 
 // Runs the most urgent job until it ends or something may preempt it.
 fn Machine.run_task(edit self) {
-  proved require @has_room_for_two_cycles()
+  proved require @has_room_for_two_cycles() and @has_released_all_jobs()
   claim if @must_have_room() { succeeds }
   claim if succeeds { @has_room_for_two_cycles() }
   claim every at, task in @tasks { task.next_release == (old @tasks)[at].next_release }

@@ -162,6 +162,23 @@ test "the model is compared on runs that are accepted, forced, exhausted and lat
   expect endings.size == 4 and endings.all((_, count) => count >= 10)
 }
 
+test "a failed run ends at its first failure, and tells of nothing after it" (
+  seed: u32,
+  style: Style,
+) {
+  chosen = samples.tiny_plan(seed)
+  settings = Settings { duration: 5000, style, seed }
+  failed = run(chosen, settings)
+  if failed.failure is none or failed.duration < 2 { return }
+  expect run(chosen, Settings { ..settings, duration: failed.duration - 1 }).failure is none
+
+  // A run that's stopped at that instant can't know of anything later.
+  stopped = run(chosen, Settings { ..settings, duration: failed.duration })
+  expect failed.cycles == stopped.cycles and failed.tasks == stopped.tasks
+  expect failed.windows.map(meter => (meter.worst_start, meter.least_left()))
+    == stopped.windows.map(meter => (meter.worst_start, meter.least_left()))
+}
+
 test "a slow collector doesn't make the default run billions of a fast task's periods" {
   var controller = samples.tight()
   hourly = Task { ..controller.tasks[0], name: "log", period: 3600 * 1_000_000_000 }

@@ -86,9 +86,13 @@ fn TickRun.count_free_chunks(edit self) {
 fn TickRun.pause(edit self) {
   collector = @plan.controller.collector
   work = @heap.collect(collector.steps, @plan.slots.length - collector.switch_time)
-  @is_paused.grow_by(collector.switch_time + work, true)
-  if @now() <= @end and not @heap.is_collecting() { @cycles += 1 }
-  @is_paused.truncate(@end)
+  for _ in 0..collector.switch_time + work {
+    @release_jobs()
+    if @now() == @end { return }
+    @is_paused.push(true)
+  }
+
+  if not @heap.is_collecting() { @cycles += 1 }
 }
 
 fn TickRun.tick(edit self) {
@@ -96,7 +100,8 @@ fn TickRun.tick(edit self) {
   priority = @tasks.find_where(task => task.workload.time_owed() > 0) else return
   free_before = @heap.free_chunks()
   @tasks[priority].workload.run_for(edit @heap, 1) catch _ {
-    @run_until_preempted(@tasks[priority].workload.time_owed())
+    // An array at a job's start is due as this nanosecond begins, and any other as it ends.
+    if workload.allocates_at_start(@tasks[priority].workload) { _ = @is_paused.pop() }
     fail Failure.exhausted(@plan.controller.tasks[priority].name)
   }
 
@@ -107,15 +112,6 @@ fn TickRun.tick(edit self) {
   edit record = @records[priority]
   record.jobs += 1
   record.longest_response = max(record.longest_response, response)
-}
-
-// A run only sees that the heap had no room when the job ends, or something may preempt it.
-fn TickRun.run_until_preempted(edit self, time_owed: Int) {
-  for _ in 0..time_owed {
-    if @now() == @end or @now() % @plan.slots.period == 0 { return }
-    if @tasks.any(task => task.next_release() == @now()) { return }
-    @is_paused.push(false)
-  }
 }
 
 fn TickRun.release_jobs(edit self) {

@@ -9,6 +9,9 @@ fn task_with(allocation: Budget, live: Budget) -> Task {
   Task { name: "task", period: 100, running_time: 20, allocation, live }
 }
 
+// This is for the tick-by-tick model.
+pub fn allocates_at_start(workload: Workload) -> Bool { workload.job.timing == :at_start }
+
 // The size of each array that the first task can reach.
 fn reachable_sizes(heap: ChunkHeap) -> List<Int> {
   var sizes = List<Int>()
