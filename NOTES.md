@@ -9,8 +9,6 @@
   (shortest first), a deadline at the end of each period, and slots that preempt every task.
 - "Processor time left" is taken to be the time that the collector didn't take, whether or not a
   task used it.
-- Should a forced run give the exact time of its failure? It now ends when it sees the failure (see
-  below), so "Ran for" can be up to a slot's period later than the allocation that had no room.
 
 ## Rules that must always hold
 1. A plan is accepted only if its heap covers the live data and everything that can be allocated
@@ -21,6 +19,8 @@
 4. An array can be allocated whenever enough chunks are free, wherever they are.
 5. The collector never frees or changes data that a task can still reach.
 6. The reported worst window is exact for the run, wherever that window begins.
+7. A failed run reports nothing that happened after its first failure, and its worst windows are
+   exact for the time that it ran.
 
 ## Other rules
 - Of two tasks with the same period, the one that's listed first has priority.
@@ -41,12 +41,17 @@
 - A run lasts ten cycles or twice the longest period or window, whichever is longer, unless `--for`
   is given. But it then lasts at most 100 million periods of any task or of the slots, even if that
   leaves no whole cycle.
-- A run begins with each task's greatest live data already built, and stops at its first failure.
+- A run begins with each task's greatest live data already built.
 - In a run, an array is allocated at one instant, and whole or not at all. So a run that had no room
   for one can still report some headroom.
-- A run sees that the heap had no room when that job ends, or at the next release or slot. It sees a
-  deadline that's missed during a pause when the pause ends. If several were, it names the task with
-  the highest priority.
+- An array with no room fails at the instant that it's due. For a job that allocates at its start,
+  that's when it first gets the processor, and for one that allocates at its end, it's then, and the
+  job isn't counted as done. Of n arrays that are allocated evenly, the kth is due when the job has
+  run for k/n of its running time, rounded up to a nanosecond.
+- A deadline is missed at the deadline itself, even during a pause. If several are missed at that
+  instant, the run names the task with the highest priority.
+- If an array has no room at the very instant of a missed deadline, the run names the array, unless
+  its job was yet to get the processor. A cycle that ends at that instant is counted.
 - A refused plan exits with 1 even if a forced run of it passes. `--force` runs nothing if the
   search found no slots or no heap, or if the given slots can't finish a cycle.
 - The heap's size leaves out the collector's 8 bytes for each chunk, which are reported as "Tags".

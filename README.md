@@ -43,6 +43,9 @@ The bound allows for a job that allocates at its very deadline, just before the 
 turbine's jobs end well before their deadlines, which is most of why its runs leave a tenth of the
 heap. The task in [examples/tight.json](examples/tight.json) doesn't, and its run leaves no chunk free.
 
+A run that fails ends at that instant, so its time, cycles, jobs and windows cover only what happened
+until then.
+
 It exits with 0 if the plan is accepted and any run passed, 1 if it's refused or the run failed, 2
 for bad input, 3 if output was lost, and 102 if this machine can't hold the heap for a run.
 
@@ -104,6 +107,8 @@ than the declared live data can take, plus those that the running jobs have allo
 - Each cycle ends within its planned slots, even in a forced run.
 - An accepted heap is never exhausted.
 
+A run's clock never passes the deadline of a job that hasn't ended, even in a forced run.
+
 A run's default length is at most 100 million periods of any task or of the slots.
 
 The meter:
@@ -114,11 +119,14 @@ The meter:
 
 - The proviso above: that the workloads keep to their live limits, and that an array reaches only its
   own chunks and the array that it links to. Generated runs count what's reachable as each cycle begins.
+  That a `heavy` job holds all of its arrays is tested too.
 - That no job of an accepted plan is late. The span that's proved to fit is compared with a
   tick-by-tick schedule, and generated runs are compared with that span.
 - The simulated scheduler, passing its pauses to the meter, and printing the headroom and the windows.
   A tick-by-tick model counts the free chunks and every window for itself, and checks where each worst
   window begins. It covers plans that are accepted or forced, and runs that pass or fail.
+- That a failed run ends at the instant of its first failure, and reports nothing later. It's compared
+  with that model, and with a run that's stopped at that instant.
 - That the bound is needed. A run of tight.json fails with one chunk fewer, and the worst timing that
   the bound allows for comes within 1% of the turbine's heap. Other controllers can have more to spare.
 - The search's plan is checked against every limit each time, and it panics if that would be refused.

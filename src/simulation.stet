@@ -8,11 +8,11 @@ import ./meter { Pause, WindowMeter }
 import ./pacing
 import ./plan { Plan, job_chunks, live_chunks, most_in_use }
 import ./tags { ChunkCount }
-import ./workload { Style, Workload, allowance_is_within_limit }
+import ./workload { NoRoom, Style, Workload, allowance_is_within_limit }
 
 pub data Settings { duration: Nanos, style: Style, seed: Int }
 
-// A run stops at its first failure. Each names a task.
+// A run ends at the instant of its first failure. Each names a task.
 pub type Failure = exhausted(Text) | missed_deadline(Text)
 
 pub data TaskRecord { jobs: Size = 0, longest_response: Size = 0 }
@@ -49,7 +49,7 @@ type Machine {
   claim @heap.snapshot.reachable_count() <= @most_live + job_chunks(@plan.controller)
 
   // The clock never passes the deadline of a job that hasn't ended.
-  claim every task in @tasks { @now <= task.next_deadline() }
+  claim every task in @tasks { task.has_no_overdue_job(@now) }
 
 // The deadline of the task's current job, or of its next if that has ended.
 fn RunningTask.next_deadline(self) -> Int {
@@ -209,11 +209,12 @@ fn Machine.run_task(edit self) {
   }
 
   nanos = min(until - @now, task.workload.time_owed())
-  @now += nanos
-  task.workload.run_for(edit @heap, nanos) catch Exhausted(_) {
+  task.workload.run_for(edit @heap, nanos) catch NoRoom(no_room) {
+    @now += no_room.after
     fail Failure.exhausted(task.workload.task.name)
   }
 
+  @now += nanos
   if task.workload.time_owed() == 0 {
     release = task.next_release - task.workload.task.period
     task.record.jobs += 1
@@ -241,7 +242,15 @@ fn Machine.run_slot(edit self) -> Pause? {
   @next_cycle = proof_only(if start == @next_cycle { start + @plan.cycle } else { @next_cycle })
 
   finish = start + try length
-  if finish <= @end and not @heap.is_collecting() { @cycles += 1 }
-  @now = min(finish, @end)
+  var until = min(finish, @end)
+
+  // No job runs during a pause, so the first deadline in it is missed, and ends the run. There
+  // can't be one before the next release.
+  if @next_release < until {
+    for task in @tasks { until = min(until, task.next_deadline()) }
+  }
+
+  if until == finish and not @heap.is_collecting() { @cycles += 1 }
+  @now = until
   Pause { start, end: @now }
 }

@@ -55,6 +55,29 @@ test "a refused plan can run out of chunks, or make a task late" {
   expect run_tiny(60, 14, 1000).failure == :missed_deadline("pitch")
 }
 
+test "an array that has no room fails at the instant that it's due" {
+  // Pauses take 0 to 43 and 100 to 148. A heavy run's first job allocates at its end.
+  expect run_tiny(100, 5, 1000).duration == 191
+  expect run_tiny(100, 5, 1000).tasks == [TaskRecord {}]
+
+  // Of three even arrays, the first is due after a third of 100 ns, and the second after two.
+  var controller = tiny
+  controller.tasks[0].allocation.arrays = 3
+  for (heap_chunks, due) in [(4, 43 + 34), (5, 43 + 48 + 67)] {
+    chosen = Plan(controller, Slots { length: 50, period: 100 }, heap_chunks)
+    outcome = run(chosen, Settings { duration: 1000, style: :steady, seed: 0 })
+    expect outcome.failure == :exhausted("pitch") and outcome.duration == due
+  }
+}
+
+test "if two deadlines are missed at one instant of a pause, the higher priority is named" {
+  var controller = tiny
+  controller.tasks = ["first", "second"].map(name => Task { ..tiny.tasks[0], name, period: 30 })
+  chosen = Plan(controller, Slots { length: 50, period: 100 }, 16)
+  outcome = run(chosen, Settings { duration: 1000, style: :heavy, seed: 0 })
+  expect outcome.failure == :missed_deadline("first") and outcome.duration == 30
+}
+
 test "a heap that covers only one cycle of allocation isn't enough" {
   var controller = samples.turbine()
   controller.tasks.truncate(2)

@@ -38,6 +38,12 @@ spec fn RunningTask.is_up_to_date(self, now: Int) -> Bool {
   @next_release > now or (@next_release == now and @workload.time_owed() == 0)
 }
 
+// A job's deadline is its task's next release. One that's due may not have been released yet.
+spec fn RunningTask.has_no_overdue_job(self, now: Int) -> Bool {
+  now <= @next_release + @workload.task.period
+    and if @workload.time_owed() > 0 { now <= @next_release }
+}
+
 // The most chunks that a task may still allocate, in its current job and in those that are released
 // by the time `until`.
 spec fn RunningTask.pending(self, layout: Layout, until: Int) -> Int {

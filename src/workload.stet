@@ -5,7 +5,7 @@
 // third list.
 import random
 import ./controller { NanosOrZero, Task, roots_per_task }
-import ./heap { ChunkHeap }
+import ./heap { ChunkHeap, Exhausted }
 import ./layout { ArrayBytes, Budget, Layout, budget_pays_for_array, smaller_budget_takes_no_more }
 import ./split_array
 import ./tags { Chunk, no_chunk }
@@ -29,6 +29,9 @@ type Job {
 // What a live array should hold. It's kept outside the heap, to catch any damage by the collector.
 data Receipt { size: ArrayBytes, stamp: u8 }
 
+// An array had no room. It was due this long into the time that its job was given.
+pub data NoRoom { after: Size }
+
 pub type Workload {
   pub readonly task: Task,
   style: Style,
@@ -42,7 +45,7 @@ pub type Workload {
   job: Job = Job {},
 }
   claim @job.elapsed <= @job.running_time
-  claim @job.unspent.arrays <= @task.allocation.arrays
+  claim @job.unspent.arrays <= @job.arrays <= @task.allocation.arrays
   claim @job.unspent.bytes <= @task.allocation.bytes
 
 // The most chunks that the current job may still allocate.
@@ -128,6 +131,9 @@ pub fn Workload.run_for(edit self, edit heap: ChunkHeap, nanos: Size) {
       <= @working_chunks(heap.layout) - (old self).working_chunks(heap.layout)
   }
 
+  claim if fails NoRoom(no_room) { no_room.after <= nanos }
+
+  began = @job.elapsed
   @job.elapsed += nanos
   still_to_come = @job.arrays - @job.arrays_due()
   while @job.unspent.arrays > still_to_come {
@@ -135,7 +141,11 @@ pub fn Workload.run_for(edit self, edit heap: ChunkHeap, nanos: Size) {
       <= old heap.fresh_chunks + heap.layout.budget_chunks(old @job.unspent)
 
     size = spend(edit @job.unspent, @style, edit @rng, heap.layout)
-    @put_to_use(edit heap, split_array.allocate(edit heap, size))
+    array = split_array.allocate(edit heap, size) catch Exhausted(_) {
+      fail NoRoom { after: @job.time_due(@job.arrays - @job.unspent.arrays) - began }
+    }
+
+    @put_to_use(edit heap, array)
   }
 
   if @time_owed() == 0 { heap.set_root(@job_root, no_chunk) }
@@ -151,6 +161,18 @@ fn Job.arrays_due(self) -> Int {
     :at_start => @arrays
     :at_end => if @elapsed == @running_time { @arrays } else { 0 }
     :evenly => Int(i128(@arrays) * @elapsed / @running_time)
+  }
+}
+
+// How long the job has run when its array with this number is due. The first is number 1.
+fn Job.time_due(self, number: Int) -> Int {
+  require 1 <= number <= @arrays, 0 < @running_time, @elapsed <= @running_time
+  claim (result <= @elapsed) == (number <= @arrays_due())
+
+  match @timing {
+    :at_start => 0
+    :at_end => @running_time
+    :evenly => Int((i128(number) * @running_time + @arrays - 1) / @arrays)
   }
 }
 
