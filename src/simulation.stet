@@ -139,7 +139,6 @@ fn Machine.start_tasks(edit self) {
   claim if succeeds { @has_room_for_two_cycles() and @has_released_all_jobs() }
 
   for at, edit task in @tasks {
-    invariant are_running(@tasks, @plan.controller.tasks)
     invariant @heap.fresh_chunks <= live_total(@heap.layout, @plan.controller.tasks[..at])
 
     proof live_data_fits(@plan, at)

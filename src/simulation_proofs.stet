@@ -114,8 +114,6 @@ proof fn span_covers_task(layout: Layout, running: RunningTask, now: Int, until:
   claim running.workload.working_chunks(layout) + running.pending(layout, until)
     <= (span.ceil_div(running.workload.task.period) + 1)
       * layout.budget_chunks(running.workload.task.allocation)
-
-  allowance_is_within_limit(running.workload, layout)
 }
 
 proof fn live_data_fits(plan: Plan, last: Int) {
