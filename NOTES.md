@@ -8,8 +8,9 @@ None.
    during a whole collection cycle, and during the next one, which is when that garbage is freed.
 2. Under an accepted plan, a workload within the declared limits never makes a cycle overrun or
    exhausts the heap, even if each job holds all that it has allocated beside its task's whole live
-   data.
-3. Under an accepted plan, the collector never makes a task miss its deadline.
+   data, and though shorter deadlines make the heap smaller.
+3. Under an accepted plan, no job takes longer than its "Ends within", however phases, releases and
+   locks fall within the limits. So the collector never makes a task miss its deadline.
 4. An array can be allocated whenever enough chunks are free, wherever they are.
 5. The collector never frees or changes data that a task can still reach.
 6. The reported worst window is exact for the run, wherever that window begins.
@@ -21,10 +22,20 @@ None.
   since bytes alone don't say how many chunks are needed.
 - The file declares what the collector's steps cost, and a run uses a simulated clock with those
   costs, so its results are exact and repeat.
-- There's one processor, with preemptive priorities by period (shortest first), a deadline at the end
-  of each period, and slots that preempt every task.
+- There's one processor, with preemptive priorities, and slots that preempt every task. A job in a
+  locked stretch can't be preempted by another task, and resumes first after a slot.
+- A deadline, "Ends within" and "Slowest job" are all timed from the start of the job's period. A job
+  that ends exactly at its deadline is on time.
+- "Ends within" is the task's jitter plus the shortest span that has time for its job, the longest
+  lock of any lower task, ceil(span / slot interval) slots, and ceil((span + that task's jitter) /
+  that task's period) jobs of each higher task.
+- "Needed" counts ceil((two cycles + deadline) / period) jobs of each task.
+- Each deadline is a reported window. The plan's table has a "Deadline" column only if some deadline
+  is shorter than its period. Tasks are listed by priority.
 - "Processor time left" is the time that the collector didn't take, whether or not a task used it.
-- Of two tasks with the same period, the one that's listed first has priority.
+- If the file gives no priorities, a shorter deadline has priority, and then the task listed first.
+- Without `--slot`, tasks that may be late even with no slots are named, by priority, in place of
+  "no room for a slot", and nothing else is printed.
 - The smallest heap usually gives the collector all the time that the deadlines and `windows` allow.
   Of the slots that suit a heap, the search takes those with the least share, and then the shortest.
 - The search tries slots in whole microseconds. It covers every length up to 4,096 us above the
@@ -35,6 +46,7 @@ None.
 - If a response time or a heap size hasn't settled in 1,000 rounds, it's estimated from above. That
   can refuse a plan that leaves the processor almost no idle time, even if its jobs end well before
   their deadlines, or one whose collector only just keeps up. It can't accept one that doesn't work.
+  The same estimate decides which tasks "may miss" their deadlines with no collector.
 - A heap that's a little larger than the smallest can be refused, since it takes longer to sweep.
 - In a run, a slot that the collector didn't need counts as time left, and so does the end of one
   that it couldn't use.
@@ -43,6 +55,11 @@ None.
   is given. But it then lasts at most 100 million periods of any task or of the slots, even if that
   leaves no whole cycle.
 - A run begins with each task's greatest live data already built.
+- `heavy` releases a task's first, third, fifth (and so on) jobs late by the whole jitter, and the
+  others on time. Another task can preempt a job only when it has run for a whole multiple of its lock.
+- `steady` releases on time and never locks.
+- `varied` draws each job's delay, and one length for its back-to-back locked stretches, from 0 to
+  the limit. It draws nothing for a limit of 0, so a seed's run of a file without them doesn't change.
 - In a run, an array is allocated at one instant, and whole or not at all. So a run that had no room
   for one can still report some headroom.
 - An array with no room fails at the instant that it's due. For a job that allocates at its start,
@@ -60,4 +77,7 @@ None.
   bytes and arrays, and a heap fewer than 2^32 chunks, since sizes and references are 32-bit words.
 - The slots' share of the processor is rounded up to a tenth of a percent, and every other percentage
   is rounded down. Times aren't rounded.
-- The file can't have unknown fields, or two tasks with one name.
+- The file can't have unknown fields, or two tasks with one name. An optional field can't be null.
+- `deadline_us` is from 1 to the period, `jitter_us` is less than the deadline, and `lock_us` is at
+  most `run_us`. `priority` is from 1 to 1,000,000. Every task has one or none does, and no two are
+  equal. The message for anything else names the field.
