@@ -52,9 +52,9 @@ type JobArrays = dropped | held
 
 // Runs two cycles with the worst timing that the plan allows for, and returns the headroom. As the
 // first begins, each task has one job that allocates at its deadline, and every later job allocates
-// as it's released. The simulated scheduler ends most jobs too early to do that.
+// as its period begins. The simulated scheduler ends most jobs too early to do that.
 //
-// If jobs hold their arrays until the next release, that first one allocates just before the cycle
+// If jobs hold their arrays until the next period, that first one allocates just before the cycle
 // begins, so each cycle has a whole job to mark. If they drop them, it allocates just after.
 fn headroom_at_worst(chosen: Plan, job_arrays: JobArrays) -> Int {
   tasks = chosen.controller.tasks
@@ -66,7 +66,10 @@ fn headroom_at_worst(chosen: Plan, job_arrays: JobArrays) -> Int {
     for at, task in tasks { fill_root(edit heap, tasks.size + at, task.allocation) }
   }
 
-  var releases = tasks.map(task => if job_arrays == :held { 0 } else { -task.period })
+  var releases = tasks.map(task => {
+    if job_arrays == :held { task.period - task.deadline } else { -task.deadline }
+  })
+
   for start in 0..2 * chosen.cycle by chosen.slots.period {
     // Every cycle's slots are alike, and two cycles can outlast the year that a run is limited to.
     _ = pacing.run_slot(chosen, edit heap, start % chosen.cycle)

@@ -9,14 +9,15 @@ pub const max_nanos = 365 * 24 * 3600 * 1_000_000_000
 pub type Nanos = Int where 1 <= it <= max_nanos
 pub type NanosOrZero = Int where 0 <= it <= max_nanos
 
-// A task releases a job once in each period, and that job has to end within the period.
+// A task releases a job once in each period.
 pub data Task {
   name: Text,
   period: Nanos,
+  deadline: Nanos,  // A job has to end within this long of its period's start.
   running_time: Nanos,
   allocation: Budget,  // This is for each job.
   live: Budget,        // This is the most that it can reach, apart from its running job's arrays.
-}
+} where deadline <= period
 
 pub data Collector {
   steps: StepCosts,

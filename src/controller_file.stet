@@ -25,7 +25,8 @@ data TaskEntry {
   run_us: Micros,
   allocates: BudgetEntry,
   live: BudgetEntry,
-}
+  deadline_us: Micros?,
+} where (deadline_us else period_us) <= period_us, "deadline_us can't be longer than period_us"
 
 data CollectorEntry {
   mark_ns: StepNanos,
@@ -45,6 +46,7 @@ data File {
 } where have_distinct_names(tasks), "two tasks have the same name"
 
 File is Json
+TaskEntry is Json { null_is_none = false }
 
 fn is_name(text: Str) -> Bool {
   not text.is_blank() and not text.char_list().any(c => c.is_unsafe_to_print() or c is '\n' | '\t')
@@ -60,7 +62,7 @@ pub fn parse(source: [u8]) -> Controller {
   Controller {
     layout: Layout { chunk_words: file.chunk_bytes / word_bytes },
     collector: file.collector.to_collector(),
-    tasks: file.tasks.map(entry => entry.to_task()).sorted_by(task => task.period),
+    tasks: file.tasks.map(entry => entry.to_task()).sorted_by(task => task.deadline),
     windows: file.all_windows(),
   }
 }
@@ -73,19 +75,24 @@ fn CollectorEntry.to_collector(self) -> Collector {
   }
 }
 
+fn TaskEntry.deadline_micros(self) -> Micros { @deadline_us else @period_us }
+
 fn TaskEntry.to_task(self) -> Task {
   Task {
     name: @name,
     period: @period_us * nanos_per_micro,
+    deadline: @deadline_micros() * nanos_per_micro,
     running_time: @run_us * nanos_per_micro,
     allocation: Budget { bytes: @allocates.bytes, arrays: @allocates.arrays },
     live: Budget { bytes: @live.bytes, arrays: @live.arrays },
   }
 }
 
-// Each task's period is a window too. Of those with one length, the strictest is kept.
+// Each period and deadline is a window too. Of those with one length, the strictest is kept.
 fn File.all_windows(self) -> List<Window> {
-  var entries = @windows + @tasks.map(task => WindowEntry { length_us: task.period_us })
+  var entries = @windows
+    + @tasks.map(task => WindowEntry { length_us: task.period_us })
+    + @tasks.map(task => WindowEntry { length_us: task.deadline_micros() })
   entries.sort_by(entry => (entry.length_us, -entry.leave_us))
   entries.dedup_by(entry => entry.length_us)
   entries.map(entry => Window {

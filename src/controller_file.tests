@@ -13,6 +13,7 @@ test "tasks are put in order of priority, with their times in nanoseconds" {
   expect parsed.tasks[1] == Task {
     name: "pitch",
     period: 10_000_000,
+    deadline: 10_000_000,
     running_time: 2_500_000,
     allocation: Budget { bytes: 2048, arrays: 12 },
     live: Budget { bytes: 16_384, arrays: 64 },
@@ -22,6 +23,26 @@ test "tasks are put in order of priority, with their times in nanoseconds" {
 test "of two tasks with one period, the first listed has priority" {
   parsed = parse(turbine.replace(`"period_us": 4000`, `"period_us": 10000`))
   expect parsed.tasks[0].name == "pitch" and parsed.tasks[1].name == "torque"
+}
+
+// The example, with more fields for some of its tasks.
+fn turbine_with(extras: [(Str, Str)]) -> Text {
+  var source: Text = turbine
+  for (name, fields) in extras {
+    source = source.replace("\"{name}\",", "\"{name}\", {fields},")
+  }
+
+  source
+}
+
+fn order_with(extras: [(Str, Str)]) -> Text {
+  parse(turbine_with(extras)).tasks.map(task => task.name).join(" ")
+}
+
+test "a shorter deadline has priority, and then the task that's listed first" {
+  expect order_with([("yaw", `"deadline_us": 3999`)]) == "yaw torque pitch vibration telemetry"
+  expect order_with([("yaw", `"deadline_us": 4000`), ("pitch", `"deadline_us": 4000`)])
+    == "pitch torque yaw vibration telemetry"
 }
 
 test "each length of window appears once, with its strictest demand" {
@@ -47,4 +68,18 @@ test error_with {
   `"run_us": 600,`, ""                     => "tasks[1].run_us: is needed"
   `"yaw"`, `"pitch"`                       => ": two tasks have the same name"
   `"yaw"`, `"y\naw"`                       => "tasks[3].name: must be a line of text that isn't blank"
+}
+
+// The message for the example with more fields for pitch, which runs for 2,500 us in every 10,000.
+fn pitch_error(fields: Str) -> Text {
+  _ = parse(turbine_with([("pitch", fields)])) catch e { return "{e.path}: {e.reason}" }
+  "none"
+}
+
+test pitch_error {
+  `"deadline_us": 1`     => "none"
+  `"deadline_us": 10000` => "none"
+  `"deadline_us": 0`     => "tasks[0].deadline_us: must be 1 to 31536000000000"
+  `"deadline_us": 10001` => "tasks[0]: deadline_us can't be longer than period_us"
+  `"deadline_us": null`  => "tasks[0].deadline_us: is null"
 }

@@ -408,3 +408,56 @@ test "a deadline that's missed during a pause ends the run there" with scenarios
       == CommandResult { exit_code: 1, stdout: late_run }
   })
 }
+
+const ties = `
+  {
+    "chunk_bytes": 64,
+    "collector": { "mark_ns": 400, "sweep_ns": 60, "switch_ns": 5000, "longest_slot_us": 200 },
+    "tasks": [{
+      "name": "yaw", "period_us": 8000, "run_us": 700, "deadline_us": 2000,
+      "allocates": { "bytes": 4096, "arrays": 4 }, "live": { "bytes": 8192, "arrays": 8 }
+    }, {
+      "name": "torque", "period_us": 2000, "run_us": 400,
+      "allocates": { "bytes": 512, "arrays": 2 }, "live": { "bytes": 1024, "arrays": 4 }
+    }, {
+      "name": "logger", "period_us": 20000, "run_us": 1500, "deadline_us": 6000,
+      "allocates": { "bytes": 16384, "arrays": 4 }, "live": { "bytes": 32768, "arrays": 8 }
+    }]
+  }
+  `
+
+const ties_plan = """
+  Plan accepted.
+
+  Slots   185 us in every 2,333 us (8.0% of the processor)
+  Cycle   6,999 us (3 slots)
+  Heap    99,968 bytes (1,562 chunks)
+  Needed  1,255 chunks (737 live, and 518 allocated in two cycles)
+  Tags    12,496 bytes, which the collector keeps beside it
+
+  Task       Period  Deadline  Live chunks  Chunks per job  Ends within
+  yaw      8,000 us  2,000 us          152              75       885 us
+  torque   2,000 us  2,000 us           24              11     1,285 us
+  logger  20,000 us  6,000 us          561             280     3,370 us
+
+     Window  Must leave    Leaves at least
+   2,000 us           -   1,815 us (90.7%)
+   6,000 us           -   5,445 us (90.7%)
+   8,000 us           -   7,260 us (90.7%)
+  20,000 us           -  18,335 us (91.6%)
+
+  """
+
+test "deadlines order the tasks, and get a column and windows" with scenarios {
+  with_tool(() => {
+    write_file("ties.json", ties)
+    expect run_command("plan ties.json --heap 100000") == CommandResult { stdout: ties_plan }
+  })
+}
+
+test "a deadline that's the whole period changes nothing" with scenarios {
+  with_tool(() => {
+    write_file("turbine.json", turbine.replace(`"pitch",`, `"pitch", "deadline_us": 10000,`))
+    expect run_command("plan turbine.json") == CommandResult { stdout: turbine_plan }
+  })
+}

@@ -65,8 +65,8 @@ fn cycle_work(controller: Controller, heap_chunks: ChunkCount) -> i128 {
   marks * steps.mark + i128(heap_chunks) * steps.sweep
 }
 
-// The most jobs that can be active in a span of time, including one that was released before it.
-fn most_jobs(task: Task, span: Size) -> Int { span.ceil_div(task.period) + 1 }
+// The most jobs that can be active in a span of time, including one whose period began before it.
+fn most_jobs(task: Task, span: Size) -> Int { (span + task.deadline).ceil_div(task.period) }
 
 // The most chunks that can be allocated in a span of time, if every job meets its deadline.
 pub fn most_allocated(controller: Controller, span: Size) -> i128 {
@@ -134,10 +134,10 @@ pub fn Plan.refusals(self) -> List<Refusal> {
 }
 
 fn Plan.late_tasks(self) -> List<Task> {
-  // If none is late, each task has a time within its period that's enough for its job.
+  // If none is late, each task has a time within its deadline that's enough for its job.
   claim if result.is_empty() {
     every priority, task in @controller.tasks {
-      any time in 1..=task.period {
+      any time in 1..=task.deadline {
         schedule.fits_in(@slots, task, @controller.tasks[..priority], time)
       }
     }

@@ -5,6 +5,7 @@ import ./layout { Budget }
 const pitch = Task {
   name: "pitch",
   period: 1000,
+  deadline: 1000,
   running_time: 500,
   allocation: Budget { bytes: 0, arrays: 2 },
   live: Budget { bytes: 0, arrays: 10 },
@@ -36,6 +37,13 @@ test "a heap has to hold the live data and two cycles of allocation" {
   // Four jobs can be active in two cycles of 1500 ns.
   expect sample_plan(100, 500, 10 + 4 * 2).refusals() == []
   expect sample_plan(100, 500, 10 + 4 * 2 - 1).refusals() == [:heap_too_small]
+}
+
+test "a shorter deadline saves a job's chunks, once two cycles and it fit in fewer periods" {
+  for (deadline, jobs) in [(1000, 4), (701, 4), (700, 3)] {
+    controller = Controller { ..sample, tasks: [Task { ..pitch, deadline }] }
+    expect needed_chunks(controller, 1150) == 10 + jobs * 2
+  }
 }
 
 test "a larger heap can be refused, if sweeping it makes the cycle too long" {

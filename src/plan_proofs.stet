@@ -2,7 +2,7 @@
 // jobs and arrays of any workload, and not of the formulas that sized them.
 part of plan
 
-pub spec data Job { release: Int, arrays: List<ArrayBytes> }
+pub spec data Job { period_start: Int, arrays: List<ArrayBytes> }
 
 // What one task has live when a cycle begins, and its jobs that run in that cycle or the next. A
 // job that was already running has all its arrays here, including those that it held as the cycle
@@ -24,8 +24,12 @@ pub spec fn Usage.is_allowed(self, task: Task, from: Int, to: Int) -> Bool {
     and (every job in @jobs {
       job.arrays.size <= task.allocation.arrays and job.arrays.sum() <= task.allocation.bytes
     })
-    and (every job in @jobs { job.release + task.period >= from and job.release < to })
-    and every at in 1..@jobs.size { @jobs[at].release >= @jobs[at - 1].release + task.period }
+    and (every job in @jobs {
+      job.period_start + task.deadline >= from and job.period_start < to
+    })
+    and every at in 1..@jobs.size {
+      @jobs[at].period_start >= @jobs[at - 1].period_start + task.period
+    }
 }
 
 // However the tasks are phased and whatever sizes they choose, an accepted heap holds all that
@@ -138,17 +142,17 @@ proof fn task_is_covered(layout: Layout, task: Task, usage: Usage, from: Int, sp
 
   prove usage.jobs.sum(job => chunks_of(layout, job.arrays)) <= usage.jobs.size * per_job
   if not usage.jobs.is_empty() {
-    releases_are_spread(usage.jobs, task.period, usage.jobs.size - 1)
+    periods_are_spread(usage.jobs, task.period, usage.jobs.size - 1)
   }
 
   prove usage.jobs.size <= most_jobs(task, span)
 }
 
-proof fn releases_are_spread(jobs: [Job], period: Int, last: Int) {
+proof fn periods_are_spread(jobs: [Job], period: Int, last: Int) {
   require 0 <= last < jobs.size
-  require every at in 1..jobs.size { jobs[at].release >= jobs[at - 1].release + period }
+  require every at in 1..jobs.size { jobs[at].period_start >= jobs[at - 1].period_start + period }
 
-  claim jobs[last].release >= jobs[0].release + last * period
+  claim jobs[last].period_start >= jobs[0].period_start + last * period
 
-  if last > 0 { releases_are_spread(jobs, period, last - 1) }
+  if last > 0 { periods_are_spread(jobs, period, last - 1) }
 }

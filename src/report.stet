@@ -74,18 +74,26 @@ fn plan_summary(shown: Plan) -> Text {
 
 fn task_bounds(shown: Plan) -> Text {
   layout = shown.controller.layout
-  var rows: List<List<Text>> = [["Task", "Period", "Live chunks", "Chunks per job", "Ends within"]]
+  var rows: List<List<Text>> = [
+    ["Task", "Period", "Deadline", "Live chunks", "Chunks per job", "Ends within"],
+  ]
   for priority, task in shown.controller.tasks {
     rows.push([
       task.name,
       micros(task.period),
+      micros(task.deadline),
       commas(layout.budget_chunks(task.live)),
       commas(layout.budget_chunks(task.allocation)),
       shown.response_time(priority).map(time => micros(time)) else "may be late",
     ])
   }
 
-  unicode.format_table(rows, [:left, :right, :right, :right, :right])
+  // The deadlines are left out if they'd only repeat the periods.
+  if shown.controller.tasks.all(task => task.deadline == task.period) {
+    for edit row in rows { row.remove(2) }
+  }
+
+  unicode.format_table(rows, [:left, :right, :right, :right, :right, :right])
 }
 
 fn window_bounds(shown: Plan) -> Text {

@@ -20,6 +20,20 @@ fn random_budget(edit rng: random.Rng, most_arrays: Int) -> Budget {
   Budget { bytes: rng.below(arrays * 60 + 1), arrays }
 }
 
+// Half of the seeds keep plain tasks. The rest get any timing that's a whole number of units.
+fn with_random_timing(take tasks: List<Task>, seed: Int, unit: Int) -> List<Task> {
+  var rng = random.stream(seed, 2)
+  if rng.chance(0.5) { return tasks.sorted_by(task => task.period) }
+
+  for edit task in tasks {
+    if rng.chance(0.7) {
+      task.deadline = rng.between(task.running_time / unit, task.period / unit) * unit
+    }
+  }
+
+  tasks.sorted_by(task => task.deadline)
+}
+
 // A controller with short periods and little data, so that it's quick to plan and to run.
 pub fn small_controller(seed: Int) -> Controller {
   var rng = random.new(seed), tasks = List<Task>()
@@ -29,6 +43,7 @@ pub fn small_controller(seed: Int) -> Controller {
     tasks.push(Task {
       name: "task {number}",
       period: micros * 1000,
+      deadline: micros * 1000,
       running_time: (1 + rng.below(micros * 3 / 4 / count)) * 1000,
       allocation: random_budget(edit rng, 3),
       live: random_budget(edit rng, 10),
@@ -43,7 +58,7 @@ pub fn small_controller(seed: Int) -> Controller {
       switch_time: rng.below(1500),
       longest_slot: (1 + rng.below(8)) * 1000,
     },
-    tasks: tasks.sorted_by(task => task.period),
+    tasks: with_random_timing(tasks, seed, 1000),
     windows: [Window { length: window * 1000, reserved: rng.below(window * 3 / 4) * 1000 }],
   }
 }
@@ -61,6 +76,7 @@ pub fn slow_controller(seed: Int) -> Controller {
   collector.longest_slot *= 2 * slowdown
   for edit task in controller.tasks {
     task.period *= slowdown
+    task.deadline *= slowdown
     task.running_time *= slowdown
     task.allocation.bytes *= 1 + rng.below(30)
   }
@@ -83,6 +99,7 @@ pub fn tiny_plan(seed: Int) -> Plan {
     tasks.push(Task {
       name: "task {number}",
       period,
+      deadline: period,
       running_time: 1 + rng.below(period * 3 / 4 / count),
       allocation: random_budget(edit rng, 1 + rng.below(2)),
       live: random_budget(edit rng, 3),
@@ -95,7 +112,7 @@ pub fn tiny_plan(seed: Int) -> Plan {
   controller = Controller {
     layout: Layout { chunk_words: 4 + rng.below(30) },
     collector: Collector { steps, switch_time, longest_slot: 18 },
-    tasks: tasks.sorted_by(task => task.period),
+    tasks: with_random_timing(tasks, seed, 1),
     windows: [5, 30, 100, 700].map(most => Window { length: 1 + rng.below(most), reserved: 0 }),
   }
 

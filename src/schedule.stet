@@ -42,9 +42,9 @@ proof fn first_window_is_worst(slots: Slots, start: Int, window: Int) {
 // The longest that a job can take from its release to its end, or none if it may miss its deadline.
 // The worst case is a release together with a slot and a job of every task that has priority.
 pub fn response_time(slots: Slots, task: Task, higher: [Task]) -> Nanos? {
-  claim if result is some(time) { time <= task.period and fits_in(slots, task, higher, time) }
+  claim if result is some(time) { time <= task.deadline and fits_in(slots, task, higher, time) }
 
-  time = try fixed_point.find(task.period, span => demand(slots, task, higher, span))
+  time = try fixed_point.find(task.deadline, span => demand(slots, task, higher, span))
   time
 }
 

@@ -6,7 +6,7 @@ type Timings = List<(Small, Brief)> where 1 <= it.size <= 4
 
 fn task_with(period: Nanos, running_time: Nanos) -> Task {
   nothing = Budget { bytes: 0, arrays: 0 }
-  Task { name: "task", period, running_time, allocation: nothing, live: nothing }
+  Task { name: "task", period, deadline: period, running_time, allocation: nothing, live: nothing }
 }
 
 test "a window holds one more slot than its whole periods, or a part of one" {
@@ -18,6 +18,8 @@ test "a job may end exactly at its deadline" {
   slots = Slots { length: 1, period: 5 }
   expect response_time(slots, task_with(10, 8), []) == 10
   expect response_time(slots, task_with(10, 9), []) is none
+  expect response_time(slots, Task { ..task_with(20, 8), deadline: 10 }, []) == 10
+  expect response_time(slots, Task { ..task_with(20, 8), deadline: 9 }, []) is none
 }
 
 // Runs everything from a common release, a tick at a time, until the last task's first job ends.

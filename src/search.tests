@@ -134,7 +134,7 @@ test "it says why there's no plan" {
 test "if nothing is allocated, slots spread out until a cycle would be too long" {
   var idle = samples.turbine()
   for edit task in idle.tasks { task.allocation = Budget { bytes: 0, arrays: 0 } }
-  idle.tasks[4].period = max_nanos
+  idle.tasks[4] = Task { ..idle.tasks[4], period: max_nanos, deadline: max_nanos }
   found = find_plan(idle, none)
   expect found.heap_chunks == plan.live_chunks(idle)
   expect max_nanos / 2 < found.cycle <= max_nanos
@@ -146,11 +146,16 @@ fn costly_switch(switch_micros: Int, period_micros: Int) -> Controller {
   controller.collector.switch_time = switch_micros * 1000
   controller.collector.longest_slot = max_nanos
   controller.windows.clear()
-  edit task = controller.tasks[0]
-  task.period = period_micros * 1000
-  task.running_time = task.period / 4
-  task.allocation = Budget { bytes: 100, arrays: 1 }
-  task.live = Budget { bytes: 4096, arrays: 4 }
+  period = period_micros * 1000
+  controller.tasks[0] = Task {
+    name: "pitch",
+    period,
+    deadline: period,
+    running_time: period / 4,
+    allocation: Budget { bytes: 100, arrays: 1 },
+    live: Budget { bytes: 4096, arrays: 4 },
+  }
+
   controller
 }
 
@@ -192,6 +197,7 @@ test "the smallest heap has a plan even if the slots leave the processor almost 
     Task {
       name: "fast",
       period: 100_000_000,
+      deadline: 100_000_000,
       running_time: 84_036_000,
       allocation: one_array(3_300_000),
       live: one_array(818_698_094),
@@ -199,6 +205,7 @@ test "the smallest heap has a plan even if the slots leave the processor almost 
     Task {
       name: "slow",
       period: 188_461_049_000,
+      deadline: 188_461_049_000,
       running_time: 13_803_000,
       allocation: one_array(100),
       live: one_array(100),

@@ -28,7 +28,7 @@ pub data Outcome {
   most_live: ProofOnly<Int>,
 }
 
-type RunningTask { workload: Workload, next_release: Int = 0, record: TaskRecord = TaskRecord {} }
+type RunningTask { workload: Workload, next_period: Int = 0, record: TaskRecord = TaskRecord {} }
 
 type Machine {
   plan: read Plan,
@@ -37,7 +37,7 @@ type Machine {
   end: Nanos,
   now: NanosOrZero = 0,
   next_slot: Int = 0,
-  next_release: Int = 0,
+  next_event: Int = 0,  // No task has an event before this.
   cycles: Size = 0,
   next_cycle: ProofOnly<Int> = proof_only(0),
   most_live: ProofOnly<Int> = proof_only(0),
@@ -51,9 +51,18 @@ type Machine {
   // The clock never passes the deadline of a job that hasn't ended.
   claim every task in @tasks { task.has_no_overdue_job(@now) }
 
+// When the period of the task's latest job began.
+fn RunningTask.period_start(self) -> Int { @next_period - @workload.task.period }
+
 // The deadline of the task's current job, or of its next if that has ended.
 fn RunningTask.next_deadline(self) -> Int {
-  if @workload.time_owed() > 0 { @next_release } else { @next_release + @workload.task.period }
+  start = if @workload.time_owed() > 0 { @period_start() } else { @next_period }
+  start + @workload.task.deadline
+}
+
+// The next time that the scheduler has to look at this task.
+fn RunningTask.next_event(self) -> Int {
+  if @workload.time_owed() > 0 { @next_deadline() } else { @next_period }
 }
 
 // A cycle can take months while a task runs every millisecond, and each job takes time to simulate.
@@ -124,10 +133,10 @@ fn Machine.run(edit self, on_pause: fn(Pause)) {
   @start_tasks()
   while @now < @end {
     // Each step keeps this, and it's why no job can exhaust an accepted heap.
-    invariant @has_room_for_two_cycles() and @has_released_all_jobs()
+    invariant @has_room_for_two_cycles() and @is_up_to_date()
 
     if @now < @next_slot { @run_task() } else if @run_slot() is some(pause) { on_pause(pause) }
-    if @now >= @next_release { @release_jobs() }
+    if @now >= @next_event { @handle_events() }
   }
 
   for edit task in @tasks { task.workload.check_live_data(edit @heap) }
@@ -136,13 +145,13 @@ fn Machine.run(edit self, on_pause: fn(Pause)) {
 fn Machine.start_tasks(edit self) {
   proved require @is_unstarted()
   claim if @must_have_room() { succeeds }
-  claim if succeeds { @has_room_for_two_cycles() and @has_released_all_jobs() }
+  claim if succeeds { @has_room_for_two_cycles() and @is_up_to_date() }
 
   for at, edit task in @tasks {
     invariant @heap.fresh_chunks <= live_total(@heap.layout, @plan.controller.tasks[..at])
 
     proof live_data_fits(@plan, at)
-    task.next_release = task.workload.start(edit @heap) catch Exhausted(_) {
+    task.next_period = task.workload.start(edit @heap) catch Exhausted(_) {
       fail Failure.exhausted(task.workload.task.name)
     }
   }
@@ -151,57 +160,53 @@ fn Machine.start_tasks(edit self) {
   proof two_cycles_cover(@plan, @tasks, 0, @plan.cycle)
 }
 
-// A job that was due during a pause is released late, but its response is timed from when it was
-// due.
-fn Machine.release_jobs(edit self) {
+// Begins the jobs whose periods have begun, and fails if a deadline is missed. A job that was due
+// during a pause begins late, but its response is timed from its period's start.
+fn Machine.handle_events(edit self) {
   proved require @has_room_for_two_cycles()
   claim never fails Failure.exhausted(_)
-  claim if succeeds { @has_room_for_two_cycles() and @has_released_all_jobs() }
+  claim if succeeds { @has_room_for_two_cycles() and @is_up_to_date() }
 
   var earliest = Int.max_value()
   for edit task in @tasks {
-    // A release only turns a future job's chunks into the current job's.
+    // Beginning a job only turns a future job's chunks into the current job's.
     invariant pending(@tasks, @heap.layout, @next_cycle)
       <= pending(old @tasks, @heap.layout, @next_cycle)
     invariant pending(@tasks, @heap.layout, @next_cycle + @plan.cycle)
       <= pending(old @tasks, @heap.layout, @next_cycle + @plan.cycle)
 
-    task.release_jobs(@now, proof_only(@heap.layout))
-    earliest = min(earliest, task.next_release)
+    task.handle_events(@now, proof_only(@heap.layout))
+    earliest = min(earliest, task.next_event())
   }
 
-  @next_release = earliest
+  @next_event = earliest
 }
 
-fn RunningTask.release_jobs(edit self, now: NanosOrZero, layout: ProofOnly<Layout>) {
+fn RunningTask.handle_events(edit self, now: NanosOrZero, layout: ProofOnly<Layout>) {
   claim @workload.task == old @workload.task
   claim never fails Failure.exhausted(_)
-  claim if succeeds { now < @next_release }
+  claim if succeeds { @is_up_to_date(now) }
   claim every until: Int {
     if until >= now { @pending(layout, until) <= (old self).pending(layout, until) }
   }
 
-  while @next_release <= now {
-    invariant every until: Int {
-      if until >= now { @pending(layout, until) <= (old self).pending(layout, until) }
-    }
-
-    if @workload.time_owed() > 0 { fail Failure.missed_deadline(@workload.task.name) }
+  if @next_deadline() <= now { fail Failure.missed_deadline(@workload.task.name) }
+  if @next_period <= now {
     @workload.begin_job()
-    @next_release += @workload.task.period
+    @next_period += @workload.task.period
     proof allowance_is_within_limit(@workload, layout)
   }
 }
 
 // Runs the most urgent job until it ends or something may preempt it.
 fn Machine.run_task(edit self) {
-  proved require @has_room_for_two_cycles() and @has_released_all_jobs()
+  proved require @has_room_for_two_cycles() and @is_up_to_date()
   claim if @must_have_room() { succeeds }
   claim if succeeds { @has_room_for_two_cycles() }
-  claim every at, task in @tasks { task.next_release == (old @tasks)[at].next_release }
+  claim every at, task in @tasks { task.next_period == (old @tasks)[at].next_period }
 
   proof pending_covers_each_job(@tasks, @heap.layout, @next_cycle)
-  until = min(min(@next_slot, @next_release), @end)
+  until = min(min(@next_slot, @next_event), @end)
   edit task = @tasks.first_where(task => task.workload.time_owed() > 0) else {
     @now = until
     return
@@ -215,14 +220,13 @@ fn Machine.run_task(edit self) {
 
   @now += nanos
   if task.workload.time_owed() == 0 {
-    release = task.next_release - task.workload.task.period
     task.record.jobs += 1
-    task.record.longest_response = max(task.record.longest_response, @now - release)
+    task.record.longest_response = max(task.record.longest_response, @now - task.period_start())
   }
 }
 
 fn Machine.run_slot(edit self) -> Pause? {
-  proved require @has_room_for_two_cycles() and @has_released_all_jobs() and @now == @next_slot
+  proved require @has_room_for_two_cycles() and @is_up_to_date() and @now == @next_slot
   claim @has_room_for_two_cycles()
   claim @most_live
     == if old @next_slot % @plan.cycle == 0 {
@@ -244,8 +248,8 @@ fn Machine.run_slot(edit self) -> Pause? {
   var until = min(finish, @end)
 
   // No job runs during a pause, so the first deadline in it is missed, and ends the run. There
-  // can't be one before the next release.
-  if @next_release < until {
+  // can't be one before the next event.
+  if @next_event < until {
     for task in @tasks { until = min(until, task.next_deadline()) }
   }
 

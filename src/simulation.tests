@@ -18,6 +18,7 @@ const tiny = Controller {
     Task {
       name: "pitch",
       period: 200,
+      deadline: 200,
       running_time: 100,
       allocation: Budget { bytes: 0, arrays: 2 },
       live: Budget { bytes: 0, arrays: 4 },
@@ -72,10 +73,26 @@ test "an array that has no room fails at the instant that it's due" {
 
 test "if two deadlines are missed at one instant of a pause, the higher priority is named" {
   var controller = tiny
-  controller.tasks = ["first", "second"].map(name => Task { ..tiny.tasks[0], name, period: 30 })
+  controller.tasks =
+    ["first", "second"].map(name => Task { ..tiny.tasks[0], name, period: 30, deadline: 30 })
   chosen = Plan(controller, Slots { length: 50, period: 100 }, 16)
   outcome = run(chosen, Settings { duration: 1000, style: :heavy, seed: 0 })
   expect outcome.failure == :missed_deadline("first") and outcome.duration == 30
+}
+
+// A heavy run of these tasks, with a slot of 50 ns in every 100.
+fn run_tasks(tasks: List<Task>, duration: Nanos) -> Outcome {
+  chosen = Plan(Controller { ..tiny, tasks }, Slots { length: 50, period: 100 }, 16)
+  run(chosen, Settings { duration, style: :heavy, seed: 0 })
+}
+
+test "a job may end exactly at its deadline, and otherwise fails the run at that instant" {
+  // Pauses take 0 to 43 and 100 to 148, and the first job ends at 191.
+  expect run_tasks([Task { ..tiny.tasks[0], deadline: 191 }], 520).failure is none
+
+  deadline = each(1, 43, 44, 100, 120, 148, 190)
+  outcome = run_tasks([Task { ..tiny.tasks[0], deadline }], each(deadline, 520))
+  expect outcome.failure == :missed_deadline("pitch") and outcome.duration == deadline
 }
 
 test "a heap that covers only one cycle of allocation isn't enough" {
@@ -204,7 +221,8 @@ test "a failed run ends at its first failure, and tells of nothing after it" (
 
 test "a slow collector doesn't make the default run billions of a fast task's periods" {
   var controller = samples.tight()
-  hourly = Task { ..controller.tasks[0], name: "log", period: 3600 * 1_000_000_000 }
+  hour = 3600 * 1_000_000_000
+  hourly = Task { ..controller.tasks[0], name: "log", period: hour, deadline: hour }
   controller.tasks[0].allocation = Budget { bytes: 0, arrays: 0 }
   controller.tasks.push(hourly)
   chosen = search.find_plan(controller, 62_500)

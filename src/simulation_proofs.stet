@@ -19,37 +19,44 @@ spec fn Machine.has_room_for_two_cycles(self) -> Bool {
 
 spec fn Machine.is_unstarted(self) -> Bool {
   @now == 0
-    and @next_release == 0
+    and @next_event == 0
     and @next_cycle == 0
     and @heap.snapshot.reachable_count() == 0
     and @heap.kept_before == 0
     and @heap.fresh_chunks == 0
-    and every task in @tasks { task.workload.time_owed() == 0 and task.next_release == 0 }
+    and every task in @tasks { task.workload.time_owed() == 0 and task.next_period == 0 }
 }
 
-spec fn Machine.has_released_all_jobs(self) -> Bool {
+spec fn Machine.is_up_to_date(self) -> Bool {
   every task in @tasks {
-    task.is_up_to_date(@now) and @next_release <= task.next_release
+    task.is_up_to_date(@now) and @next_event <= task.quiet_until()
   }
 }
 
-// Before a run's first slot, a task's first job may be due but not yet released.
+// Before this time, the task neither begins a period nor misses a deadline.
+spec fn RunningTask.quiet_until(self) -> Int {
+  task = @workload.task
+  if @workload.time_owed() > 0 { @next_period - task.period + task.deadline } else { @next_period }
+}
+
+// Before a run's first slot, a task's first job may be due but not yet begun.
 spec fn RunningTask.is_up_to_date(self, now: Int) -> Bool {
-  @next_release > now or (@next_release == now and @workload.time_owed() == 0)
+  @quiet_until() > now or (@next_period == now and @workload.time_owed() == 0)
 }
 
-// A job's deadline is its task's next release. One that's due may not have been released yet.
+// A job that's due may not have begun yet, and its deadline counts too.
 spec fn RunningTask.has_no_overdue_job(self, now: Int) -> Bool {
-  now <= @next_release + @workload.task.period
-    and if @workload.time_owed() > 0 { now <= @next_release }
+  task = @workload.task
+  now <= @next_period + task.deadline
+    and if @workload.time_owed() > 0 { now <= @next_period - task.period + task.deadline }
 }
 
-// The most chunks that a task may still allocate, in its current job and in those that are released
-// by the time `until`.
+// The most chunks that a task may still allocate, in its current job and in those whose periods
+// begin by the time `until`.
 spec fn RunningTask.pending(self, layout: Layout, until: Int) -> Int {
   task = @workload.task
-  releases = if @next_release > until { 0 } else { (until - @next_release) / task.period + 1 }
-  @workload.allowance(layout) + releases * layout.budget_chunks(task.allocation)
+  periods = if @next_period > until { 0 } else { (until - @next_period) / task.period + 1 }
+  @workload.allowance(layout) + periods * layout.budget_chunks(task.allocation)
 }
 
 spec fn pending(running: [RunningTask], layout: Layout, until: Int) -> Int {
@@ -112,7 +119,7 @@ proof fn span_covers_task(layout: Layout, running: RunningTask, now: Int, until:
   require running.is_up_to_date(now), until <= now + span
 
   claim running.workload.working_chunks(layout) + running.pending(layout, until)
-    <= (span.ceil_div(running.workload.task.period) + 1)
+    <= (span + running.workload.task.deadline).ceil_div(running.workload.task.period)
       * layout.budget_chunks(running.workload.task.allocation)
 }
 

@@ -7,7 +7,7 @@ import ./workload { Workload }
 
 data TickTask {
   workload: Workload,
-  first_release: Int = 0,
+  phase: Int = 0,
   begun: Int = 0,
   job_chunks: Int = 0,  // The running job has allocated these.
 }
@@ -53,11 +53,12 @@ pub fn TickRun.time_left(self, length: Int) -> List<Int> {
 
 fn TickRun.now(self) -> Int { @is_paused.size }
 
-fn TickTask.next_release(self) -> Int { @first_release + @begun * @workload.task.period }
+// When the period of the job with this number begins. The first is number 1.
+fn TickTask.period_start(self, job: Int) -> Int { @phase + (job - 1) * @workload.task.period }
 
 fn TickRun.run(edit self) {
   for edit task in @tasks {
-    task.first_release = task.workload.start(edit @heap) catch _ {
+    task.phase = task.workload.start(edit @heap) catch _ {
       fail Failure.exhausted(task.workload.task.name)
     }
   }
@@ -108,7 +109,7 @@ fn TickRun.tick(edit self) {
   @tasks[priority].job_chunks += free_before - @heap.free_chunks()
   if @tasks[priority].workload.time_owed() > 0 { return }
   @tasks[priority].job_chunks = 0
-  response = @now() - (@tasks[priority].next_release() - @plan.controller.tasks[priority].period)
+  response = @now() - @tasks[priority].period_start(@tasks[priority].begun)
   edit record = @records[priority]
   record.jobs += 1
   record.longest_response = max(record.longest_response, response)
@@ -117,8 +118,12 @@ fn TickRun.tick(edit self) {
 fn TickRun.release_jobs(edit self) {
   now = @now()
   for edit task in @tasks {
-    while task.next_release() <= now {
-      if task.workload.time_owed() > 0 { fail Failure.missed_deadline(task.workload.task.name) }
+    deadline = task.period_start(task.begun) + task.workload.task.deadline
+    if now == deadline and task.workload.time_owed() > 0 {
+      fail Failure.missed_deadline(task.workload.task.name)
+    }
+
+    if task.period_start(task.begun + 1) <= now {
       task.workload.begin_job()
       task.begun += 1
     }

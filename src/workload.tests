@@ -6,7 +6,7 @@ type Arrays = Int where 0 <= it <= 6
 const small = Layout { chunk_words: 4 }
 
 fn task_with(allocation: Budget, live: Budget) -> Task {
-  Task { name: "task", period: 100, running_time: 20, allocation, live }
+  Task { name: "task", period: 100, deadline: 100, running_time: 20, allocation, live }
 }
 
 // This is for the tick-by-tick model.
