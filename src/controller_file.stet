@@ -8,6 +8,7 @@ const max_micros = max_nanos / nanos_per_micro
 
 type Micros = Int where 1 <= it <= max_micros
 type MicrosOrZero = Int where 0 <= it <= max_micros
+type Priority = Int where 1 <= it <= 1_000_000  // 1 is the highest.
 type SwitchNanos = Int where 0 <= it <= 1_000_000_000
 
 type ChunkBytes = Int
@@ -26,6 +27,7 @@ data TaskEntry {
   allocates: BudgetEntry,
   live: BudgetEntry,
   deadline_us: Micros?,
+  priority: Priority?,
 } where (deadline_us else period_us) <= period_us, "deadline_us can't be longer than period_us"
 
 data CollectorEntry {
@@ -43,7 +45,11 @@ data File {
   collector: CollectorEntry,
   tasks: TaskEntries,
   windows: List<WindowEntry> = [],
-} where have_distinct_names(tasks), "two tasks have the same name"
+}
+  where have_distinct_names(tasks), "two tasks have the same name",
+    priorities(tasks).size == 0 or priorities(tasks).size == tasks.size,
+    "either every task has a priority or none does",
+    Set.of(priorities(tasks)).size == priorities(tasks).size, "two tasks have the same priority"
 
 File is Json
 TaskEntry is Json { null_is_none = false }
@@ -56,13 +62,15 @@ fn have_distinct_names(tasks: [TaskEntry]) -> Bool {
   Set.of(tasks.map(task => task.name)).size == tasks.size
 }
 
+fn priorities(tasks: [TaskEntry]) -> List<Priority> { tasks.filter_map(task => task.priority) }
+
 // An unknown field is an error, since a misspelled limit would otherwise be ignored.
 pub fn parse(source: [u8]) -> Controller {
   file = json.decode_strict<File>(source)
   Controller {
     layout: Layout { chunk_words: file.chunk_bytes / word_bytes },
     collector: file.collector.to_collector(),
-    tasks: file.tasks.map(entry => entry.to_task()).sorted_by(task => task.deadline),
+    tasks: file.tasks.sorted_by(entry => entry.rank()).map(entry => entry.to_task()),
     windows: file.all_windows(),
   }
 }
@@ -76,6 +84,11 @@ fn CollectorEntry.to_collector(self) -> Collector {
 }
 
 fn TaskEntry.deadline_micros(self) -> Micros { @deadline_us else @period_us }
+
+// A lower rank has priority, and then the task that's listed first.
+fn TaskEntry.rank(self) -> Int {
+  if @priority is some(given) { given } else { @deadline_micros() }
+}
 
 fn TaskEntry.to_task(self) -> Task {
   Task {

@@ -45,6 +45,26 @@ test "a shorter deadline has priority, and then the task that's listed first" {
     == "pitch torque yaw vibration telemetry"
 }
 
+// The example, with a priority for each of its tasks, in the order that they're listed.
+fn with_priorities(numbers: [Int]) -> Text {
+  var source: Text = turbine
+  for at, name in ["pitch", "torque", "vibration", "yaw", "telemetry"] {
+    source = source.replace("\"{name}\",", "\"{name}\", \"priority\": {numbers[at]},")
+  }
+
+  source
+}
+
+test "priorities that are given decide the order, whatever the deadlines are" {
+  expect parse(with_priorities([7, 1_000_000, 30, 1, 8])).tasks.map(task => task.name).join(" ")
+    == "yaw pitch telemetry vibration torque"
+}
+
+test "no two tasks have the same priority" {
+  expect parse(with_priorities([1, 2, 3, 4, 2])) fails json.Error(e)
+    and "{e.reason}" == "two tasks have the same priority"
+}
+
 test "each length of window appears once, with its strictest demand" {
   more = `"windows": [{ "length_us": 10000, "leave_us": 10 }, { "length_us": 1 }, `
   windows = parse(turbine.replace(`"windows": [`, more)).windows
@@ -82,4 +102,8 @@ test pitch_error {
   `"deadline_us": 0`     => "tasks[0].deadline_us: must be 1 to 31536000000000"
   `"deadline_us": 10001` => "tasks[0]: deadline_us can't be longer than period_us"
   `"deadline_us": null`  => "tasks[0].deadline_us: is null"
+  `"priority": 0`        => "tasks[0].priority: must be 1 to 1000000"
+  `"priority": 1000001`  => "tasks[0].priority: must be 1 to 1000000"
+  `"priority": null`     => "tasks[0].priority: is null"
+  `"priority": 1`        => ": either every task has a priority or none does"
 }

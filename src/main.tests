@@ -153,6 +153,28 @@ test "bad input exits with 2" with scenarios {
   })
 }
 
+const some_priorities = `
+  {
+    "chunk_bytes": 64,
+    "collector": { "mark_ns": 400, "sweep_ns": 60, "switch_ns": 5000 },
+    "tasks": [{
+      "name": "pitch", "period_us": 2000, "run_us": 500, "priority": 1,
+      "allocates": { "bytes": 256, "arrays": 2 }, "live": { "bytes": 1024, "arrays": 4 }
+    }, {
+      "name": "logger", "period_us": 10000, "run_us": 4000,
+      "allocates": { "bytes": 1024, "arrays": 2 }, "live": { "bytes": 2048, "arrays": 4 }
+    }]
+  }
+  `
+
+test "a priority for only some of the tasks is bad input" with scenarios {
+  with_tool(() => {
+    write_file("some.json", some_priorities)
+    expect complaint_about("plan some.json")
+      == "some.json: either every task has a priority or none does"
+  })
+}
+
 const logger = `
   {
     "chunk_bytes": 64,

@@ -31,7 +31,8 @@ fn with_random_timing(take tasks: List<Task>, seed: Int, unit: Int) -> List<Task
     }
   }
 
-  tasks.sorted_by(task => task.deadline)
+  // Assigned priorities can put the tasks in any order.
+  if rng.chance(0.3) { tasks } else { tasks.sorted_by(task => task.deadline) }
 }
 
 // A controller with short periods and little data, so that it's quick to plan and to run.
