@@ -13,11 +13,12 @@ pub type NanosOrZero = Int where 0 <= it <= max_nanos
 pub data Task {
   name: Text,
   period: Nanos,
-  deadline: Nanos,  // A job has to end within this long of its period's start.
+  deadline: Nanos,          // A job has to end within this long of its period's start.
+  jitter: NanosOrZero = 0,  // A job is released at most this long after its period starts.
   running_time: Nanos,
   allocation: Budget,  // This is for each job.
   live: Budget,        // This is the most that it can reach, apart from its running job's arrays.
-} where deadline <= period
+} where jitter < deadline <= period
 
 pub data Collector {
   steps: StepCosts,

@@ -27,8 +27,11 @@ data TaskEntry {
   allocates: BudgetEntry,
   live: BudgetEntry,
   deadline_us: Micros?,
+  jitter_us: MicrosOrZero = 0,
   priority: Priority?,
-} where (deadline_us else period_us) <= period_us, "deadline_us can't be longer than period_us"
+}
+  where (deadline_us else period_us) <= period_us, "deadline_us can't be longer than period_us",
+    jitter_us < (deadline_us else period_us), "jitter_us must be less than the deadline"
 
 data CollectorEntry {
   mark_ns: StepNanos,
@@ -95,6 +98,7 @@ fn TaskEntry.to_task(self) -> Task {
     name: @name,
     period: @period_us * nanos_per_micro,
     deadline: @deadline_micros() * nanos_per_micro,
+    jitter: @jitter_us * nanos_per_micro,
     running_time: @run_us * nanos_per_micro,
     allocation: Budget { bytes: @allocates.bytes, arrays: @allocates.arrays },
     live: Budget { bytes: @live.bytes, arrays: @live.arrays },

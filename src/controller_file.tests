@@ -102,6 +102,10 @@ test pitch_error {
   `"deadline_us": 0`     => "tasks[0].deadline_us: must be 1 to 31536000000000"
   `"deadline_us": 10001` => "tasks[0]: deadline_us can't be longer than period_us"
   `"deadline_us": null`  => "tasks[0].deadline_us: is null"
+  `"jitter_us": 0`       => "none"
+  `"jitter_us": 9999`    => "none"
+  `"jitter_us": -1`      => "tasks[0].jitter_us: must be 0 to 31536000000000"
+  `"jitter_us": 10000`   => "tasks[0]: jitter_us must be less than the deadline"
   `"priority": 0`        => "tasks[0].priority: must be 1 to 1000000"
   `"priority": 1000001`  => "tasks[0].priority: must be 1 to 1000000"
   `"priority": null`     => "tasks[0].priority: is null"

@@ -175,6 +175,25 @@ test "a priority for only some of the tasks is bad input" with scenarios {
   })
 }
 
+const too_much_jitter = `
+  {
+    "chunk_bytes": 64,
+    "collector": { "mark_ns": 400, "sweep_ns": 60, "switch_ns": 5000 },
+    "tasks": [{
+      "name": "pitch", "period_us": 2000, "run_us": 500, "deadline_us": 1500, "jitter_us": 1500,
+      "allocates": { "bytes": 256, "arrays": 2 }, "live": { "bytes": 1024, "arrays": 4 }
+    }]
+  }
+  `
+
+test "jitter that reaches the deadline is bad input" with scenarios {
+  with_tool(() => {
+    write_file("late.json", too_much_jitter)
+    expect complaint_about("plan late.json")
+      == `late.json: "tasks[0]": jitter_us must be less than the deadline`
+  })
+}
+
 const logger = `
   {
     "chunk_bytes": 64,

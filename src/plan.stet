@@ -134,11 +134,11 @@ pub fn Plan.refusals(self) -> List<Refusal> {
 }
 
 fn Plan.late_tasks(self) -> List<Task> {
-  // If none is late, each task has a time within its deadline that's enough for its job.
+  // If none is late, each task has a span from its latest release that's enough for its job.
   claim if result.is_empty() {
     every priority, task in @controller.tasks {
-      any time in 1..=task.deadline {
-        schedule.fits_in(@slots, task, @controller.tasks[..priority], time)
+      any span in 1..=task.deadline - task.jitter {
+        schedule.fits_in(@slots, task, @controller.tasks[..priority], span)
       }
     }
   }

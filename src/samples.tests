@@ -29,6 +29,9 @@ fn with_random_timing(take tasks: List<Task>, seed: Int, unit: Int) -> List<Task
     if rng.chance(0.7) {
       task.deadline = rng.between(task.running_time / unit, task.period / unit) * unit
     }
+
+    slack = (task.deadline - task.running_time) / unit
+    if rng.chance(0.5) { task.jitter = rng.below(slack / 2 + 1) * unit }
   }
 
   // Assigned priorities can put the tasks in any order.
@@ -78,6 +81,7 @@ pub fn slow_controller(seed: Int) -> Controller {
   for edit task in controller.tasks {
     task.period *= slowdown
     task.deadline *= slowdown
+    task.jitter *= slowdown
     task.running_time *= slowdown
     task.allocation.bytes *= 1 + rng.below(30)
   }

@@ -39,13 +39,16 @@ proof fn first_window_is_worst(slots: Slots, start: Int, window: Int) {
   prove (start + window) / period == start / period + window / period + carry
 }
 
-// The longest that a job can take from its release to its end, or none if it may miss its deadline.
-// The worst case is a release together with a slot and a job of every task that has priority.
+// The longest that a job can take from its period's start to its end, or none if it may miss its
+// deadline. The worst case is its latest release, together with a slot and with the latest release
+// of every task that has priority, whose next jobs then come on time.
 pub fn response_time(slots: Slots, task: Task, higher: [Task]) -> Nanos? {
-  claim if result is some(time) { time <= task.deadline and fits_in(slots, task, higher, time) }
+  claim if result is some(time) {
+    task.jitter < time <= task.deadline and fits_in(slots, task, higher, time - task.jitter)
+  }
 
-  time = try fixed_point.find(task.deadline, span => demand(slots, task, higher, span))
-  time
+  limit = task.deadline - task.jitter
+  task.jitter + try fixed_point.find(limit, span => demand(slots, task, higher, span))
 }
 
 // Whether there's time in `span` for a job, and for all that can begin then and preempt it.
@@ -53,11 +56,11 @@ pub spec fn fits_in(slots: Slots, task: Task, higher: [Task], span: Int) -> Bool
   span
     >= task.running_time
       + span.ceil_div(slots.period) * slots.length
-      + higher.sum(other => span.ceil_div(other.period) * other.running_time)
+      + higher.sum(other => (span + other.jitter).ceil_div(other.period) * other.running_time)
 }
 
 fn demand(slots: Slots, task: Task, higher: [Task], span: Size) -> i128 {
   i128(task.running_time)
     + i128(span.ceil_div(slots.period)) * slots.length
-    + higher.sum(other => i128(span.ceil_div(other.period)) * other.running_time)
+    + higher.sum(other => i128((span + other.jitter).ceil_div(other.period)) * other.running_time)
 }

@@ -2,7 +2,9 @@ import ./layout { Budget }
 
 type Small = Int where 1 <= it <= 40
 type Brief = Int where 1 <= it <= 4
-type Timings = List<(Small, Brief)> where 1 <= it.size <= 4
+type Extra = Int where 0 <= it <= 10
+data Timing { period: Small, running_time: Brief, slack: Extra, jitter: Extra }
+type Timings = List<Timing> where 1 <= it.size <= 4
 
 fn task_with(period: Nanos, running_time: Nanos) -> Task {
   nothing = Budget { bytes: 0, arrays: 0 }
@@ -23,20 +25,26 @@ test "a job may end exactly at its deadline" {
 }
 
 // Runs everything from a common release, a tick at a time, until the last task's first job ends.
+// Each task's first job is as late as it may be, and the rest are on time.
 fn first_response(slots: Slots, tasks: [Task]) -> Int? {
   last = tasks.size - 1
   var owed = List.filled(tasks.size, 0)
-  for tick in 0..tasks[last].period {
+  for tick in 0..tasks[last].deadline - tasks[last].jitter {
     for at, task in tasks {
-      if tick % task.period == 0 { owed[at] += task.running_time }
+      if tick == 0 or (tick + task.jitter) % task.period == 0 { owed[at] += task.running_time }
     }
 
     if tick % slots.period < slots.length { continue }
     if owed.find_where(time => time > 0) is some(at) { owed[at] -= 1 }
-    if owed[last] == 0 { return tick + 1 }
+    if owed[last] == 0 { return tasks[last].jitter + tick + 1 }
   }
 
   none
+}
+
+fn Timing.to_task(self) -> Task {
+  deadline = @period - @slack % @period
+  Task { ..task_with(@period, @running_time), deadline, jitter: @jitter % deadline }
 }
 
 test "a response time is what a tick-by-tick schedule gives" (
@@ -45,7 +53,7 @@ test "a response time is what a tick-by-tick schedule gives" (
   timings: Timings,
 ) {
   slots = Slots { length, period: length + gap - 1 }
-  tasks = timings.map(((period, running_time)) => task_with(period, running_time))
+  tasks = timings.map(timing => timing.to_task())
   last = tasks.size - 1
   expect response_time(slots, tasks[last], tasks[..last]) == first_response(slots, tasks)
 }

@@ -93,7 +93,9 @@ const exact_lengths = 4096
 // Whole microseconds, from the shortest slot that can take a step to the longest that could work.
 fn slot_lengths(controller: Controller) -> List<Nanos> {
   var longest: Int = controller.collector.longest_slot
-  for task in controller.tasks { longest = min(longest, task.deadline - task.running_time) }
+  for task in controller.tasks {
+    longest = min(longest, task.deadline - task.jitter - task.running_time)
+  }
 
   shortest = controller.collector.shortest_slot().ceil_div(nanos_per_micro)
   var lengths = List<Nanos>(), micros = shortest

@@ -60,9 +60,14 @@ fn RunningTask.next_deadline(self) -> Int {
   start + @workload.task.deadline
 }
 
+fn RunningTask.release(self) -> Int { @period_start() + @workload.release_delay() }
+
+fn RunningTask.is_ready(self, now: Int) -> Bool { @workload.time_owed() > 0 and @release() <= now }
+
 // The next time that the scheduler has to look at this task.
-fn RunningTask.next_event(self) -> Int {
-  if @workload.time_owed() > 0 { @next_deadline() } else { @next_period }
+fn RunningTask.next_event(self, now: Int) -> Int {
+  if @workload.time_owed() == 0 { return @next_period }
+  if now < @release() { @release() } else { @next_deadline() }
 }
 
 // A cycle can take months while a task runs every millisecond, and each job takes time to simulate.
@@ -176,7 +181,7 @@ fn Machine.handle_events(edit self) {
       <= pending(old @tasks, @heap.layout, @next_cycle + @plan.cycle)
 
     task.handle_events(@now, proof_only(@heap.layout))
-    earliest = min(earliest, task.next_event())
+    earliest = min(earliest, task.next_event(@now))
   }
 
   @next_event = earliest
@@ -207,7 +212,7 @@ fn Machine.run_task(edit self) {
 
   proof pending_covers_each_job(@tasks, @heap.layout, @next_cycle)
   until = min(min(@next_slot, @next_event), @end)
-  edit task = @tasks.first_where(task => task.workload.time_owed() > 0) else {
+  edit task = @tasks.first_where(task => task.is_ready(@now)) else {
     @now = until
     return
   }

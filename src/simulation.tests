@@ -95,6 +95,15 @@ test "a job may end exactly at its deadline, and otherwise fails the run at that
   expect outcome.failure == :missed_deadline("pitch") and outcome.duration == deadline
 }
 
+test "a late job waits for its release, and is timed from its period's start" {
+  // The first job runs from 60 to 70. The second is on time, and runs from 248 to 258.
+  late = Task { ..tiny.tasks[0], running_time: 10, jitter: 60 }
+  expect run_tasks([late], 69).tasks == [TaskRecord {}]
+  expect run_tasks([late], 70).tasks == [TaskRecord { jobs: 1, longest_response: 70 }]
+  expect run_tasks([late], 258).tasks == [TaskRecord { jobs: 2, longest_response: 70 }]
+  expect run_tasks([Task { ..late, deadline: 69 }], 258).duration == 69
+}
+
 test "a heap that covers only one cycle of allocation isn't enough" {
   var controller = samples.turbine()
   controller.tasks.truncate(2)

@@ -3,7 +3,7 @@
 import ./heap { ChunkHeap, StepCosts }
 import ./plan { Plan }
 import ./simulation { Failure, Settings, TaskRecord }
-import ./workload { Workload }
+import ./workload { Style, Workload }
 
 data TickTask {
   workload: Workload,
@@ -22,6 +22,7 @@ pub type TickRun {
   pub readonly records: List<TaskRecord>,
   plan: Plan,
   end: Int,
+  style: Style,
   heap: ChunkHeap,
   tasks: List<TickTask>,
 }
@@ -33,6 +34,7 @@ pub fn TickRun.new(chosen: Plan, settings: Settings) -> TickRun {
     records: controller.tasks.map(_ => TaskRecord {}),
     plan: chosen,
     end: settings.duration,
+    style: settings.style,
     heap: ChunkHeap(controller.layout, chosen.heap_chunks, controller.root_count()),
     tasks: List.filled_by(controller.tasks.size, priority => TickTask {
       workload: Workload(controller.tasks[priority], priority, settings.style, settings.seed),
@@ -56,6 +58,17 @@ fn TickRun.now(self) -> Int { @is_paused.size }
 // When the period of the job with this number begins. The first is number 1.
 fn TickTask.period_start(self, job: Int) -> Int { @phase + (job - 1) * @workload.task.period }
 
+// Only a varied job's delay is taken from the workload.
+fn TickTask.release(self, style: Style) -> Int {
+  delay = match style {
+    :heavy => if @begun % 2 == 1 { @workload.task.jitter } else { 0 }
+    :steady => 0
+    :varied => @workload.release_delay()
+  }
+
+  @period_start(@begun) + delay
+}
+
 fn TickRun.run(edit self) {
   for edit task in @tasks {
     task.phase = task.workload.start(edit @heap) catch _ {
@@ -71,7 +84,7 @@ fn TickRun.run(edit self) {
     }
 
     if @now() % @plan.slots.period == 0 and @heap.is_collecting() { @pause() } else { @tick() }
-    @release_jobs()
+    @begin_jobs()
   }
 }
 
@@ -88,7 +101,7 @@ fn TickRun.pause(edit self) {
   collector = @plan.controller.collector
   work = @heap.collect(collector.steps, @plan.slots.length - collector.switch_time)
   for _ in 0..collector.switch_time + work {
-    @release_jobs()
+    @begin_jobs()
     if @now() == @end { return }
     @is_paused.push(true)
   }
@@ -97,8 +110,11 @@ fn TickRun.pause(edit self) {
 }
 
 fn TickRun.tick(edit self) {
+  now = @now()
   @is_paused.push(false)
-  priority = @tasks.find_where(task => task.workload.time_owed() > 0) else return
+  priority = @tasks.find_where(
+    task => task.workload.time_owed() > 0 and task.release(@style) <= now
+  ) else return
   free_before = @heap.free_chunks()
   @tasks[priority].workload.run_for(edit @heap, 1) catch _ {
     // An array at a job's start is due as this nanosecond begins, and any other as it ends.
@@ -115,7 +131,7 @@ fn TickRun.tick(edit self) {
   record.longest_response = max(record.longest_response, response)
 }
 
-fn TickRun.release_jobs(edit self) {
+fn TickRun.begin_jobs(edit self) {
   now = @now()
   for edit task in @tasks {
     deadline = task.period_start(task.begun) + task.workload.task.deadline

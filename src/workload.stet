@@ -13,12 +13,13 @@ import ./tags { Chunk, no_chunk }
 pub type Style =
   | heavy   // every limit is reached, in bursts, with the sizes that waste most of their chunks
   | steady  // every job takes all that it may, in equal arrays at an even pace
-  | varied  // phases, running times, sizes and bursts are random
+  | varied  // phases, releases, running times, sizes and bursts are random
 
 // When in its running time a job allocates.
 type Timing = at_start | at_end | evenly
 
 type Job {
+  delay: NanosOrZero = 0,  // It's released this long after its period starts.
   running_time: NanosOrZero = 0,
   elapsed: NanosOrZero = 0,
   timing: Timing = :evenly,
@@ -44,7 +45,7 @@ pub type Workload {
   last_stamp: u8 = 0,
   job: Job = Job {},
 }
-  claim @job.elapsed <= @job.running_time
+  claim @job.elapsed <= @job.running_time and @job.delay <= @task.jitter
   claim @job.unspent.arrays <= @job.arrays <= @task.allocation.arrays
   claim @job.unspent.bytes <= @task.allocation.bytes
 
@@ -97,6 +98,9 @@ pub fn Workload.start(edit self, edit heap: ChunkHeap) -> NanosOrZero {
 
 pub fn Workload.time_owed(self) -> Size { @job.running_time - @job.elapsed }
 
+pub fn Workload.release_delay(self) -> NanosOrZero { @job.delay }
+
+// Begins the job of a period that has just started. It mustn't run before its release.
 pub fn Workload.begin_job(edit self) {
   require @time_owed() == 0
 
@@ -113,7 +117,19 @@ pub fn Workload.begin_job(edit self) {
     :varied => Timing.all[@rng.below(Timing.all.size)]
   }
 
-  @job = Job { running_time, timing, arrays: budget.arrays, unspent: budget }
+  delay = match @style {
+    // That's the first, third and so on.
+    :heavy => if timing == :at_end { @task.jitter } else { 0 }
+    :steady => 0
+    :varied => draw_up_to(@task.jitter, edit @rng)
+  }
+
+  @job = Job { delay, running_time, timing, arrays: budget.arrays, unspent: budget }
+}
+
+// A limit of 0 uses no random number, so that it leaves the rest of a seed's run alone.
+fn draw_up_to(limit: NanosOrZero, edit rng: random.Rng) -> NanosOrZero {
+  if limit == 0 { 0 } else { rng.below(limit + 1) }
 }
 
 // Runs the current job for a while, and makes the allocations that fall in that time.

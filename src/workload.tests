@@ -79,6 +79,30 @@ test "a heavy workload picks wasteful sizes, and allocates in back-to-back burst
   expect reachable_sizes(heap) == List.filled(9, 17)
 }
 
+// What this reads from each of a task's first hundred jobs, as it begins.
+fn from_each_job(task: Task, style: Style, read_job: fn(Workload) -> Int) -> List<Int> {
+  var heap = ChunkHeap.new(small, 0, roots_per_task), workload = Workload(task, 0, style, 1)
+  List.filled_by(100, _ => {
+    workload.begin_job()
+    value = read_job(workload)
+    workload.run_for(edit heap, workload.time_owed())
+    value
+  })
+}
+
+const nothing = Budget { bytes: 0, arrays: 0 }
+
+fn delays(style: Style) -> List<Int> {
+  task = Task { ..task_with(nothing, nothing), jitter: 3 }
+  from_each_job(task, style, workload => workload.release_delay())
+}
+
+test "every other heavy job is as late as it may be, no steady one is, and varied ones vary" {
+  expect delays(:heavy)[..5] == [3, 0, 3, 0, 3]
+  expect Set.of(delays(:steady)) == Set.of([0])
+  expect Set.of(delays(:varied)) == Set.of([0, 1, 2, 3])
+}
+
 test "a changed byte doesn't match its receipt" {
   task = task_with(Budget { bytes: 0, arrays: 0 }, Budget { bytes: 100, arrays: 1 })
   var heap = ChunkHeap.new(small, 100, roots_per_task), workload = Workload(task, 0, :steady, 0)
