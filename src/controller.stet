@@ -16,9 +16,11 @@ pub data Task {
   deadline: Nanos,          // A job has to end within this long of its period's start.
   jitter: NanosOrZero = 0,  // A job is released at most this long after its period starts.
   running_time: Nanos,
+  // No other task can preempt a job for up to this much of its running time.
+  lock: NanosOrZero = 0,
   allocation: Budget,  // This is for each job.
   live: Budget,        // This is the most that it can reach, apart from its running job's arrays.
-} where jitter < deadline <= period
+} where jitter < deadline <= period and lock <= running_time
 
 pub data Collector {
   steps: StepCosts,

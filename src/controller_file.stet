@@ -28,10 +28,12 @@ data TaskEntry {
   live: BudgetEntry,
   deadline_us: Micros?,
   jitter_us: MicrosOrZero = 0,
+  lock_us: MicrosOrZero = 0,
   priority: Priority?,
 }
   where (deadline_us else period_us) <= period_us, "deadline_us can't be longer than period_us",
-    jitter_us < (deadline_us else period_us), "jitter_us must be less than the deadline"
+    jitter_us < (deadline_us else period_us), "jitter_us must be less than the deadline",
+    lock_us <= run_us, "lock_us can't be longer than run_us"
 
 data CollectorEntry {
   mark_ns: StepNanos,
@@ -100,6 +102,7 @@ fn TaskEntry.to_task(self) -> Task {
     deadline: @deadline_micros() * nanos_per_micro,
     jitter: @jitter_us * nanos_per_micro,
     running_time: @run_us * nanos_per_micro,
+    lock: @lock_us * nanos_per_micro,
     allocation: Budget { bytes: @allocates.bytes, arrays: @allocates.arrays },
     live: Budget { bytes: @live.bytes, arrays: @live.arrays },
   }

@@ -106,6 +106,10 @@ test pitch_error {
   `"jitter_us": 9999`    => "none"
   `"jitter_us": -1`      => "tasks[0].jitter_us: must be 0 to 31536000000000"
   `"jitter_us": 10000`   => "tasks[0]: jitter_us must be less than the deadline"
+  `"lock_us": 0`         => "none"
+  `"lock_us": 2500`      => "none"
+  `"lock_us": -1`        => "tasks[0].lock_us: must be 0 to 31536000000000"
+  `"lock_us": 2501`      => "tasks[0]: lock_us can't be longer than run_us"
   `"priority": 0`        => "tasks[0].priority: must be 1 to 1000000"
   `"priority": 1000001`  => "tasks[0].priority: must be 1 to 1000000"
   `"priority": null`     => "tasks[0].priority: is null"

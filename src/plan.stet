@@ -112,7 +112,7 @@ pub fn Plan.new(controller: Controller, slots: Slots, heap_chunks: ChunkCount) -
 // The longest that a job of the task with this priority can take, if it's sure to meet its
 // deadline.
 pub fn Plan.response_time(self, priority: Size) -> Nanos? {
-  schedule.response_time(@slots, @controller.tasks[priority], @controller.tasks[..priority])
+  schedule.response_time(@slots, @controller.tasks, priority)
 }
 
 // Every reason to refuse the plan. It's accepted if there are none.
@@ -134,11 +134,11 @@ pub fn Plan.refusals(self) -> List<Refusal> {
 }
 
 fn Plan.late_tasks(self) -> List<Task> {
-  // If none is late, each task has a span from its latest release that's enough for its job.
+  // If none is late, each task has a time within its deadline that's enough for its job.
   claim if result.is_empty() {
     every priority, task in @controller.tasks {
-      any span in 1..=task.deadline - task.jitter {
-        schedule.fits_in(@slots, task, @controller.tasks[..priority], span)
+      any time in 1..=task.deadline {
+        schedule.ends_within(@slots, @controller.tasks, priority, time)
       }
     }
   }

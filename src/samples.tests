@@ -32,6 +32,7 @@ fn with_random_timing(take tasks: List<Task>, seed: Int, unit: Int) -> List<Task
 
     slack = (task.deadline - task.running_time) / unit
     if rng.chance(0.5) { task.jitter = rng.below(slack / 2 + 1) * unit }
+    if rng.chance(0.5) { task.lock = rng.below(task.running_time / unit + 1) * unit }
   }
 
   // Assigned priorities can put the tasks in any order.
@@ -83,6 +84,7 @@ pub fn slow_controller(seed: Int) -> Controller {
     task.deadline *= slowdown
     task.jitter *= slowdown
     task.running_time *= slowdown
+    task.lock *= slowdown
     task.allocation.bytes *= 1 + rng.below(30)
   }
 

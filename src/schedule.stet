@@ -1,5 +1,5 @@
 // What the collector's slots leave for the tasks, at worst.
-import ./controller { Nanos, Task }
+import ./controller { Nanos, NanosOrZero, Task }
 import ./fixed_point
 
 // A slot begins at each multiple of `period`, and preempts every task.
@@ -39,28 +39,47 @@ proof fn first_window_is_worst(slots: Slots, start: Int, window: Int) {
   prove (start + window) / period == start / period + window / period + carry
 }
 
-// The longest that a job can take from its period's start to its end, or none if it may miss its
-// deadline. The worst case is its latest release, together with a slot and with the latest release
-// of every task that has priority, whose next jobs then come on time.
-pub fn response_time(slots: Slots, task: Task, higher: [Task]) -> Nanos? {
-  claim if result is some(time) {
-    task.jitter < time <= task.deadline and fits_in(slots, task, higher, time - task.jitter)
-  }
+// The longest that a job of the task with this priority can take from its period's start to its
+// end, or none if it may miss its deadline. The worst case is its latest release, just after a
+// lower task has locked, together with a slot and the latest release of every higher task, whose
+// next jobs then come on time.
+pub fn response_time(slots: Slots, tasks: [Task], priority: Size) -> Nanos? {
+  require priority < tasks.size
+  claim if result is some(time) { ends_within(slots, tasks, priority, time) }
 
-  limit = task.deadline - task.jitter
-  task.jitter + try fixed_point.find(limit, span => demand(slots, task, higher, span))
+  task = tasks[priority]
+  blocking = longest_lock(tasks[priority + 1..])
+  span = try fixed_point.find(task.deadline - task.jitter, span => {
+    i128(task.running_time) + blocking + preemption(slots, tasks[..priority], span)
+  })
+
+  task.jitter + span
 }
 
-// Whether there's time in `span` for a job, and for all that can begin then and preempt it.
-pub spec fn fits_in(slots: Slots, task: Task, higher: [Task], span: Int) -> Bool {
-  span
-    >= task.running_time
-      + span.ceil_div(slots.period) * slots.length
-      + higher.sum(other => (span + other.jitter).ceil_div(other.period) * other.running_time)
+// Whether `time` is within the deadline, and the span that it leaves after the latest release has
+// time for a job, for any lower task's lock, and for all that can preempt it.
+pub spec fn ends_within(slots: Slots, tasks: [Task], priority: Int, time: Int) -> Bool {
+  task = tasks.get(priority) else return false
+  span = time - task.jitter
+  spare = span
+    - task.running_time
+    - span.ceil_div(slots.period) * slots.length
+    - tasks[..priority].sum(other => {
+      (span + other.jitter).ceil_div(other.period) * other.running_time
+    })
+
+  task.jitter < time <= task.deadline
+    and spare >= 0
+    and every lower in tasks[priority + 1..] { lower.lock <= spare }
 }
 
-fn demand(slots: Slots, task: Task, higher: [Task], span: Size) -> i128 {
-  i128(task.running_time)
-    + i128(span.ceil_div(slots.period)) * slots.length
+fn longest_lock(tasks: [Task]) -> NanosOrZero {
+  var longest: NanosOrZero = 0
+  for task in tasks { longest = max(longest, task.lock) }
+  longest
+}
+
+fn preemption(slots: Slots, higher: [Task], span: Size) -> i128 {
+  i128(span.ceil_div(slots.period)) * slots.length
     + higher.sum(other => i128((span + other.jitter).ceil_div(other.period)) * other.running_time)
 }

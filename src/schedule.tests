@@ -3,7 +3,7 @@ import ./layout { Budget }
 type Small = Int where 1 <= it <= 40
 type Brief = Int where 1 <= it <= 4
 type Extra = Int where 0 <= it <= 10
-data Timing { period: Small, running_time: Brief, slack: Extra, jitter: Extra }
+data Timing { period: Small, running_time: Brief, slack: Extra, jitter: Extra, lock: Extra }
 type Timings = List<Timing> where 1 <= it.size <= 4
 
 fn task_with(period: Nanos, running_time: Nanos) -> Task {
@@ -18,25 +18,31 @@ test "a window holds one more slot than its whole periods, or a part of one" {
 
 test "a job may end exactly at its deadline" {
   slots = Slots { length: 1, period: 5 }
-  expect response_time(slots, task_with(10, 8), []) == 10
-  expect response_time(slots, task_with(10, 9), []) is none
-  expect response_time(slots, Task { ..task_with(20, 8), deadline: 10 }, []) == 10
-  expect response_time(slots, Task { ..task_with(20, 8), deadline: 9 }, []) is none
+  expect response_time(slots, [task_with(10, 8)], 0) == 10
+  expect response_time(slots, [task_with(10, 9)], 0) is none
+  expect response_time(slots, [Task { ..task_with(20, 8), deadline: 10 }], 0) == 10
+  expect response_time(slots, [Task { ..task_with(20, 8), deadline: 9 }], 0) is none
 }
 
-// Runs everything from a common release, a tick at a time, until the last task's first job ends.
-// Each task's first job is as late as it may be, and the rest are on time.
-fn first_response(slots: Slots, tasks: [Task]) -> Int? {
-  last = tasks.size - 1
+// Runs everything from a common release, a tick at a time, until one task's first job ends.
+// Each task's first job is as late as it may be, and the rest are on time. The longest lock below
+// that task has just begun.
+fn first_response(slots: Slots, tasks: [Task], priority: Size) -> Int? {
   var owed = List.filled(tasks.size, 0)
-  for tick in 0..tasks[last].deadline - tasks[last].jitter {
+  var lock_left = tasks[priority + 1..].map(task => task.lock).max() else 0
+  for tick in 0..tasks[priority].deadline - tasks[priority].jitter {
     for at, task in tasks {
       if tick == 0 or (tick + task.jitter) % task.period == 0 { owed[at] += task.running_time }
     }
 
     if tick % slots.period < slots.length { continue }
-    if owed.find_where(time => time > 0) is some(at) { owed[at] -= 1 }
-    if owed[last] == 0 { return tasks[last].jitter + tick + 1 }
+    if lock_left > 0 {
+      lock_left -= 1
+    } else if owed.find_where(time => time > 0) is some(at) {
+      owed[at] -= 1
+    }
+
+    if owed[priority] == 0 { return tasks[priority].jitter + tick + 1 }
   }
 
   none
@@ -44,7 +50,8 @@ fn first_response(slots: Slots, tasks: [Task]) -> Int? {
 
 fn Timing.to_task(self) -> Task {
   deadline = @period - @slack % @period
-  Task { ..task_with(@period, @running_time), deadline, jitter: @jitter % deadline }
+  lock = @lock % (@running_time + 1)
+  Task { ..task_with(@period, @running_time), deadline, jitter: @jitter % deadline, lock }
 }
 
 test "a response time is what a tick-by-tick schedule gives" (
@@ -54,6 +61,7 @@ test "a response time is what a tick-by-tick schedule gives" (
 ) {
   slots = Slots { length, period: length + gap - 1 }
   tasks = timings.map(timing => timing.to_task())
-  last = tasks.size - 1
-  expect response_time(slots, tasks[last], tasks[..last]) == first_response(slots, tasks)
+  for priority in 0..tasks.size {
+    expect response_time(slots, tasks, priority) == first_response(slots, tasks, priority)
+  }
 }

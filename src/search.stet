@@ -199,8 +199,7 @@ fn suits_every_task(controller: Controller, slots: Slots) -> Bool {
 }
 
 fn suits_deadline(controller: Controller, slots: Slots, priority: Size) -> Bool {
-  schedule.response_time(slots, controller.tasks[priority], controller.tasks[..priority])
-    is not none
+  schedule.response_time(slots, controller.tasks, priority) is not none
 }
 
 // The first time from `low` to `high`, in steps of a microsecond, that passes a test. Every later

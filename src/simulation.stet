@@ -37,7 +37,8 @@ type Machine {
   end: Nanos,
   now: NanosOrZero = 0,
   next_slot: Int = 0,
-  next_event: Int = 0,  // No task has an event before this.
+  next_event: Int = 0,    // No task has an event before this.
+  last_to_run: Size = 0,  // Only the task with this priority can be in a locked stretch.
   cycles: Size = 0,
   next_cycle: ProofOnly<Int> = proof_only(0),
   most_live: ProofOnly<Int> = proof_only(0),
@@ -203,7 +204,8 @@ fn RunningTask.handle_events(edit self, now: NanosOrZero, layout: ProofOnly<Layo
   }
 }
 
-// Runs the most urgent job until it ends or something may preempt it.
+// Runs the most urgent job until it ends or something may preempt it. A job that's in a locked
+// stretch finishes that first.
 fn Machine.run_task(edit self) {
   proved require @has_room_for_two_cycles() and @is_up_to_date()
   claim if @must_have_room() { succeeds }
@@ -212,12 +214,17 @@ fn Machine.run_task(edit self) {
 
   proof pending_covers_each_job(@tasks, @heap.layout, @next_cycle)
   until = min(min(@next_slot, @next_event), @end)
-  edit task = @tasks.first_where(task => task.is_ready(@now)) else {
+  most_urgent = @tasks.find_where(task => task.is_ready(@now)) else {
     @now = until
     return
   }
 
-  nanos = min(until - @now, task.workload.time_owed())
+  lock_left = @tasks[@last_to_run].workload.lock_left()
+  is_blocked = most_urgent != @last_to_run and lock_left > 0
+  if not is_blocked { @last_to_run = most_urgent }
+
+  edit task = @tasks[@last_to_run]
+  nanos = min(until - @now, if is_blocked { lock_left } else { task.workload.time_owed() })
   task.workload.run_for(edit @heap, nanos) catch NoRoom(no_room) {
     @now += no_room.after
     fail Failure.exhausted(task.workload.task.name)

@@ -104,6 +104,33 @@ test "a late job waits for its release, and is timed from its period's start" {
   expect run_tasks([Task { ..late, deadline: 69 }], 258).duration == 69
 }
 
+test "a lock holds off a higher task until its stretch ends, and resumes first after a slot" {
+  nothing = Budget { bytes: 0, arrays: 0 }
+  logger = Task {
+    ..tiny.tasks[0],
+    name: "logger",
+    running_time: 70,
+    allocation: nothing,
+    live: nothing,
+  }
+
+  urgent = Task { ..logger, name: "urgent", running_time: 5 }
+
+  // Pauses take 0 to 43 and 100 to 148, so the logger has run for 57 ns when the second begins.
+  (jitter, lock, urgent_end) = each(
+    (43, 20, 43 + 5),  // The logger has yet to run.
+    (44, 20, 63 + 5),
+    (63, 20, 63 + 5),
+    (64, 20, 83 + 5),
+    (84, 20, 148 + 3 + 5),
+    (120, 19, 148 + 5),       // A stretch ends just as the slot begins.
+    (149, 50, 148 + 13 + 5),  // The job's end cuts its last stretch short.
+  )
+
+  outcome = run_tasks([Task { ..urgent, jitter }, Task { ..logger, lock }], 199)
+  expect outcome.tasks[0] == TaskRecord { jobs: 1, longest_response: urgent_end }
+}
+
 test "a heap that covers only one cycle of allocation isn't enough" {
   var controller = samples.turbine()
   controller.tasks.truncate(2)

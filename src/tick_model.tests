@@ -9,6 +9,7 @@ data TickTask {
   workload: Workload,
   phase: Int = 0,
   begun: Int = 0,
+  ticks: Int = 0,       // The running job has had these.
   job_chunks: Int = 0,  // The running job has allocated these.
 }
 
@@ -69,6 +70,17 @@ fn TickTask.release(self, style: Style) -> Int {
   @period_start(@begun) + delay
 }
 
+// A job can be preempted only when it has run for a whole multiple of its lock.
+fn TickTask.is_locked(self, style: Style) -> Bool {
+  lock = match style {
+    :heavy => @workload.task.lock
+    :steady => 0
+    :varied => workload.job_lock(@workload)
+  }
+
+  lock > 0 and @ticks % lock != 0
+}
+
 fn TickRun.run(edit self) {
   for edit task in @tasks {
     task.phase = task.workload.start(edit @heap) catch _ {
@@ -112,9 +124,9 @@ fn TickRun.pause(edit self) {
 fn TickRun.tick(edit self) {
   now = @now()
   @is_paused.push(false)
-  priority = @tasks.find_where(
-    task => task.workload.time_owed() > 0 and task.release(@style) <= now
-  ) else return
+  locked = @tasks.find_where(task => task.is_locked(@style))
+  ready = @tasks.find_where(task => task.workload.time_owed() > 0 and task.release(@style) <= now)
+  priority = (locked else ready) else return
   free_before = @heap.free_chunks()
   @tasks[priority].workload.run_for(edit @heap, 1) catch _ {
     // An array at a job's start is due as this nanosecond begins, and any other as it ends.
@@ -123,7 +135,9 @@ fn TickRun.tick(edit self) {
   }
 
   @tasks[priority].job_chunks += free_before - @heap.free_chunks()
+  @tasks[priority].ticks += 1
   if @tasks[priority].workload.time_owed() > 0 { return }
+  @tasks[priority].ticks = 0
   @tasks[priority].job_chunks = 0
   response = @now() - @tasks[priority].period_start(@tasks[priority].begun)
   edit record = @records[priority]

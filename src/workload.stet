@@ -13,7 +13,7 @@ import ./tags { Chunk, no_chunk }
 pub type Style =
   | heavy   // every limit is reached, in bursts, with the sizes that waste most of their chunks
   | steady  // every job takes all that it may, in equal arrays at an even pace
-  | varied  // phases, releases, running times, sizes and bursts are random
+  | varied  // phases, releases, locks, running times, sizes and bursts are random
 
 // When in its running time a job allocates.
 type Timing = at_start | at_end | evenly
@@ -21,6 +21,7 @@ type Timing = at_start | at_end | evenly
 type Job {
   delay: NanosOrZero = 0,  // It's released this long after its period starts.
   running_time: NanosOrZero = 0,
+  lock: NanosOrZero = 0,  // It runs in locked stretches of this length, back to back.
   elapsed: NanosOrZero = 0,
   timing: Timing = :evenly,
   arrays: Size = 0,
@@ -45,7 +46,8 @@ pub type Workload {
   last_stamp: u8 = 0,
   job: Job = Job {},
 }
-  claim @job.elapsed <= @job.running_time and @job.delay <= @task.jitter
+  claim @job.elapsed <= @job.running_time
+  claim @job.delay <= @task.jitter and @job.lock <= @task.lock
   claim @job.unspent.arrays <= @job.arrays <= @task.allocation.arrays
   claim @job.unspent.bytes <= @task.allocation.bytes
 
@@ -100,6 +102,14 @@ pub fn Workload.time_owed(self) -> Size { @job.running_time - @job.elapsed }
 
 pub fn Workload.release_delay(self) -> NanosOrZero { @job.delay }
 
+// How much longer the job has to run before another task can preempt it.
+pub fn Workload.lock_left(self) -> Size {
+  claim result <= @time_owed() and result <= @task.lock
+
+  if @job.lock == 0 or @job.elapsed % @job.lock == 0 { return 0 }
+  min(@job.lock - @job.elapsed % @job.lock, @time_owed())
+}
+
 // Begins the job of a period that has just started. It mustn't run before its release.
 pub fn Workload.begin_job(edit self) {
   require @time_owed() == 0
@@ -124,7 +134,13 @@ pub fn Workload.begin_job(edit self) {
     :varied => draw_up_to(@task.jitter, edit @rng)
   }
 
-  @job = Job { delay, running_time, timing, arrays: budget.arrays, unspent: budget }
+  lock = match @style {
+    :heavy => @task.lock
+    :steady => 0
+    :varied => draw_up_to(@task.lock, edit @rng)
+  }
+
+  @job = Job { delay, running_time, lock, timing, arrays: budget.arrays, unspent: budget }
 }
 
 // A limit of 0 uses no random number, so that it leaves the rest of a seed's run alone.

@@ -9,8 +9,9 @@ fn task_with(allocation: Budget, live: Budget) -> Task {
   Task { name: "task", period: 100, deadline: 100, running_time: 20, allocation, live }
 }
 
-// This is for the tick-by-tick model.
+// These are for the tick-by-tick model.
 pub fn allocates_at_start(workload: Workload) -> Bool { workload.job.timing == :at_start }
+pub fn job_lock(workload: Workload) -> Int { workload.job.lock }
 
 // The size of each array that the first task can reach.
 fn reachable_sizes(heap: ChunkHeap) -> List<Int> {
@@ -101,6 +102,15 @@ test "every other heavy job is as late as it may be, no steady one is, and varie
   expect delays(:heavy)[..5] == [3, 0, 3, 0, 3]
   expect Set.of(delays(:steady)) == Set.of([0])
   expect Set.of(delays(:varied)) == Set.of([0, 1, 2, 3])
+}
+
+fn locks(style: Style) -> Set<Int> {
+  Set.of(from_each_job(Task { ..task_with(nothing, nothing), lock: 3 }, style, job_lock))
+}
+
+test "heavy jobs lock for as long as they may, steady ones never do, and varied ones vary" {
+  expect locks(:heavy) == Set.of([3]) and locks(:steady) == Set.of([0])
+  expect locks(:varied) == Set.of([0, 1, 2, 3])
 }
 
 test "a changed byte doesn't match its receipt" {
