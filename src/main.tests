@@ -502,3 +502,43 @@ test "a deadline that's the whole period changes nothing" with scenarios {
     expect run_command("plan turbine.json") == CommandResult { stdout: turbine_plan }
   })
 }
+
+const overloaded = `
+  {
+    "chunk_bytes": 64,
+    "collector": { "mark_ns": 400, "sweep_ns": 60, "switch_ns": 5000 },
+    "tasks": [{
+      "name": "logger", "period_us": 10000, "run_us": 3000, "lock_us": 700,
+      "allocates": { "bytes": 1024, "arrays": 2 }, "live": { "bytes": 2048, "arrays": 4 }
+    }, {
+      "name": "torque", "period_us": 4000, "run_us": 600, "deadline_us": 2000, "jitter_us": 201,
+      "allocates": { "bytes": 256, "arrays": 2 }, "live": { "bytes": 1024, "arrays": 4 }
+    }, {
+      "name": "pitch", "period_us": 2000, "run_us": 500, "deadline_us": 1199,
+      "allocates": { "bytes": 256, "arrays": 2 }, "live": { "bytes": 1024, "arrays": 4 }
+    }, {
+      "name": "yaw", "period_us": 5000, "run_us": 100,
+      "allocates": { "bytes": 64, "arrays": 1 }, "live": { "bytes": 256, "arrays": 2 }
+    }]
+  }
+  `
+
+const overloaded_refusal = """
+  Plan refused: pitch may miss its deadline even with no collector.
+  Plan refused: torque may miss its deadline even with no collector.
+
+  """
+
+test "tasks that may be late with no collector are named, unless slots are given" with scenarios {
+  with_tool(() => {
+    write_file("overloaded.json", overloaded)
+    for command in ["plan", "plan --heap 100000", "run --force"] {
+      expect run_command("{command} overloaded.json")
+        == CommandResult { exit_code: 1, stdout: overloaded_refusal }
+    }
+
+    by_hand = run_command("plan overloaded.json --slot 100us --every 1000us")
+    expect by_hand.exit_code == 1
+    expect by_hand.stdout.starts_with("Plan refused: pitch may miss its deadline.\n")
+  })
+}

@@ -133,20 +133,4 @@ pub fn Plan.refusals(self) -> List<Refusal> {
   refusals + starved.map(window => Refusal.starved_window(window))
 }
 
-fn Plan.late_tasks(self) -> List<Task> {
-  // If none is late, each task has a time within its deadline that's enough for its job.
-  claim if result.is_empty() {
-    every priority, task in @controller.tasks {
-      any time in 1..=task.deadline {
-        schedule.ends_within(@slots, @controller.tasks, priority, time)
-      }
-    }
-  }
-
-  var late = List<Task>()
-  for priority, task in @controller.tasks {
-    if @response_time(priority) is none { late.push(task) }
-  }
-
-  late
-}
+fn Plan.late_tasks(self) -> List<Task> { schedule.late_tasks(@slots, @controller.tasks) }

@@ -21,13 +21,21 @@ pub fn describe_unworkable(controller: Controller, reason: Unworkable) -> Text {
 }
 
 pub fn describe_no_plan(controller: Controller, reason: NoPlan) -> Text {
-  refused(match reason {
-    :no_time_for_slots => "the deadlines, the windows and the longest slot leave no room for a slot"
-    :cannot_keep_up => "the collector can't keep up with any heap of up to "
-      + "{commas(max_chunks)} chunks and a cycle of up to a year"
-    :unsuitable_heap(smallest) => "no slots were found for a heap of that size. "
-      + "The smallest that has a plan is {heap_size(controller, smallest)}"
-  })
+  match reason {
+    :late_without_slots(tasks) => tasks
+      .map(task => refused("{task.name} may miss its deadline even with no collector"))
+      .join("")
+    :no_time_for_slots =>
+      refused("the deadlines, the windows and the longest slot leave no room for a slot")
+    :cannot_keep_up => refused(
+      "the collector can't keep up with any heap of up to "
+        + "{commas(max_chunks)} chunks and a cycle of up to a year"
+    )
+    :unsuitable_heap(smallest) => refused(
+      "no slots were found for a heap of that size. "
+        + "The smallest that has a plan is {heap_size(controller, smallest)}"
+    )
+  }
 }
 
 pub fn describe_run(shown: Plan, settings: Settings, outcome: Outcome) -> Text {

@@ -43,7 +43,7 @@ proof fn first_window_is_worst(slots: Slots, start: Int, window: Int) {
 // end, or none if it may miss its deadline. The worst case is its latest release, just after a
 // lower task has locked, together with a slot and the latest release of every higher task, whose
 // next jobs then come on time.
-pub fn response_time(slots: Slots, tasks: [Task], priority: Size) -> Nanos? {
+pub fn response_time(slots: Slots?, tasks: [Task], priority: Size) -> Nanos? {
   require priority < tasks.size
   claim if result is some(time) { ends_within(slots, tasks, priority, time) }
 
@@ -56,14 +56,31 @@ pub fn response_time(slots: Slots, tasks: [Task], priority: Size) -> Nanos? {
   task.jitter + span
 }
 
+// The tasks that may miss their deadlines, with these slots or with none, by priority.
+pub fn late_tasks(slots: Slots?, tasks: [Task]) -> List<Task> {
+  // If none is late, each task has a time within its deadline that's enough for its job.
+  claim if result.is_empty() {
+    every priority, task in tasks {
+      any time in 1..=task.deadline { ends_within(slots, tasks, priority, time) }
+    }
+  }
+
+  var late = List<Task>()
+  for priority, task in tasks {
+    if response_time(slots, tasks, priority) is none { late.push(task) }
+  }
+
+  late
+}
+
 // Whether `time` is within the deadline, and the span that it leaves after the latest release has
 // time for a job, for any lower task's lock, and for all that can preempt it.
-pub spec fn ends_within(slots: Slots, tasks: [Task], priority: Int, time: Int) -> Bool {
+pub spec fn ends_within(slots: Slots?, tasks: [Task], priority: Int, time: Int) -> Bool {
   task = tasks.get(priority) else return false
   span = time - task.jitter
   spare = span
     - task.running_time
-    - span.ceil_div(slots.period) * slots.length
+    - (if slots is some(given) { span.ceil_div(given.period) * given.length } else { 0 })
     - tasks[..priority].sum(other => {
       (span + other.jitter).ceil_div(other.period) * other.running_time
     })
@@ -79,7 +96,8 @@ fn longest_lock(tasks: [Task]) -> NanosOrZero {
   longest
 }
 
-fn preemption(slots: Slots, higher: [Task], span: Size) -> i128 {
-  i128(span.ceil_div(slots.period)) * slots.length
+fn preemption(slots: Slots?, higher: [Task], span: Size) -> i128 {
+  in_slots = if slots is some(given) { i128(span.ceil_div(given.period)) * given.length } else { 0 }
+  in_slots
     + higher.sum(other => i128((span + other.jitter).ceil_div(other.period)) * other.running_time)
 }

@@ -27,7 +27,7 @@ test "a job may end exactly at its deadline" {
 // Runs everything from a common release, a tick at a time, until one task's first job ends.
 // Each task's first job is as late as it may be, and the rest are on time. The longest lock below
 // that task has just begun.
-fn first_response(slots: Slots, tasks: [Task], priority: Size) -> Int? {
+fn first_response(slots: Slots?, tasks: [Task], priority: Size) -> Int? {
   var owed = List.filled(tasks.size, 0)
   var lock_left = tasks[priority + 1..].map(task => task.lock).max() else 0
   for tick in 0..tasks[priority].deadline - tasks[priority].jitter {
@@ -35,7 +35,7 @@ fn first_response(slots: Slots, tasks: [Task], priority: Size) -> Int? {
       if tick == 0 or (tick + task.jitter) % task.period == 0 { owed[at] += task.running_time }
     }
 
-    if tick % slots.period < slots.length { continue }
+    if slots is some(given) and tick % given.period < given.length { continue }
     if lock_left > 0 {
       lock_left -= 1
     } else if owed.find_where(time => time > 0) is some(at) {
@@ -59,7 +59,7 @@ test "a response time is what a tick-by-tick schedule gives" (
   gap: Small,
   timings: Timings,
 ) {
-  slots = Slots { length, period: length + gap - 1 }
+  slots: Slots? = each(some(Slots { length, period: length + gap - 1 }), none)
   tasks = timings.map(timing => timing.to_task())
   for priority in 0..tasks.size {
     expect response_time(slots, tasks, priority) == first_response(slots, tasks, priority)

@@ -3,13 +3,17 @@
 // Slots that are longer or closer together are better for the heap, and worse for the deadlines and
 // windows. So no length in a range can beat slots that work as its longest does, but take only the
 // time of its shortest. That rules out most lengths without trying them.
-import ./controller { Controller, Nanos, max_nanos, nanos_per_micro }
+import ./controller { Controller, Nanos, Task, max_nanos, nanos_per_micro }
 import ./fixed_point
 import ./plan { Plan }
 import ./schedule { Slots }
 import ./tags { ChunkCount, max_chunks }
 
-pub type NoPlan = no_time_for_slots | cannot_keep_up | unsuitable_heap(smallest: ChunkCount)
+pub type NoPlan =
+  | late_without_slots(List<Task>)
+  | no_time_for_slots
+  | cannot_keep_up
+  | unsuitable_heap(smallest: ChunkCount)
 
 // Finds the slots that take the least of the processor while keeping a heap of this size safe. If
 // there's no size, it uses the smallest that any slots allow.
@@ -27,6 +31,8 @@ pub fn find_plan(controller: Controller, heap_chunks: ChunkCount?) -> Plan {
 
   lengths = slot_lengths(controller)
   if lengths.is_empty() or densest_slots(controller, lengths[0]) is none {
+    late = schedule.late_tasks(none, controller.tasks)
+    if not late.is_empty() { fail NoPlan.late_without_slots(late) }
     fail NoPlan.no_time_for_slots
   }
 

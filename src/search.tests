@@ -96,7 +96,13 @@ test "with long slots too, no length allows a smaller heap or share, or a plan t
 
   best = find_plan(controller, none) catch reason {
     expect heaps == []
-    expect reason == if options.is_empty() { :no_time_for_slots } else { :cannot_keep_up }
+    late = schedule.late_tasks(none, controller.tasks)
+    if late.is_empty() {
+      expect reason == if options.is_empty() { :no_time_for_slots } else { :cannot_keep_up }
+    } else {
+      expect reason == :late_without_slots(late) and options.is_empty()
+    }
+
     return
   }
 
@@ -124,7 +130,13 @@ test "it says why there's no plan" {
 
   var overloaded = samples.turbine()
   overloaded.tasks[1].running_time = 7_000_000
-  expect find_plan(overloaded, none) fails :no_time_for_slots
+  expect find_plan(overloaded, none) fails :late_without_slots(late)
+    and late.map(task => task.name) == ["vibration", "yaw", "telemetry"]
+
+  // This job only just meets its deadline with no collector.
+  var full = samples.tight()
+  full.tasks[0].running_time = full.tasks[0].period
+  expect find_plan(full, none) fails :no_time_for_slots
 
   var wasteful = samples.turbine()
   wasteful.tasks[0].allocation.bytes = 1_000_000
