@@ -98,6 +98,19 @@ test "the worst timing and wasteful sizes come within 1% of the example's bound"
   expect headroom_at_worst(smaller, job_arrays) fails Exhausted {}
 }
 
+test "with a short deadline, the worst timing fills an accepted heap to its last chunk" {
+  var controller = samples.tight()
+  controller.tasks[0].running_time = 300_000
+  controller.tasks[0].deadline = each(500_000, 900_000, 1_500_000)
+  accepted = search.find_plan(controller, none)
+  job_arrays = each(JobArrays.all)
+  expect headroom_at_worst(accepted, job_arrays) == 0
+
+  smaller = Plan(controller, accepted.slots, accepted.heap_chunks - 1)
+  expect smaller.refusals() == [:heap_too_small]
+  expect headroom_at_worst(smaller, job_arrays) fails Exhausted {}
+}
+
 test "the worst timing and wasteful sizes never overrun a cycle or exhaust an accepted heap" (
   seed: u32,
 ) {

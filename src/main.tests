@@ -2,6 +2,7 @@
 import server/scenarios { CommandResult, run_command, write_file }
 
 const turbine: Str = embed "../examples/turbine.json"
+const timed: Str = embed "../examples/timed.json"
 
 fn with_tool(scene: fn()) {
   scenarios.run(main, autostart: false, files: [("turbine.json", turbine)], scene)
@@ -82,6 +83,37 @@ test "a seed repeats a varied run" with scenarios {
     expect first.exit_code == 0 and first.stdout.contains("Workload  varied, seed 7\n")
     expect run_command("{command} 7") == first
     expect run_command("{command} 8").stdout.replace("seed 8", "seed 7") != first.stdout
+  })
+}
+
+const varied_run = """
+  Run passed: the heap never ran out, and no deadline was missed.
+
+  Workload  varied, seed 7
+  Ran for   100,000 us (2 whole cycles)
+  Peak use  1,133,504 bytes (17,711 chunks)
+  Headroom  432,576 bytes (6,759 chunks), 27.6% of the heap
+
+  Task       Jobs done    Slowest job
+  torque            25       1,094 us
+  pitch              9   3,823.118 us
+  vibration          1  16,445.606 us
+  yaw                1  14,131.955 us
+  telemetry          0              -
+
+        Window        Least time left   Beginning at
+      4,000 us       3,012 us (75.3%)      33,994 us
+     10,000 us   8,024.220 us (80.2%)      77,994 us
+     50,000 us  41,802.380 us (83.6%)  32,993.980 us
+    200,000 us    longer than the run              -
+  1,000,000 us    longer than the run              -
+
+  """
+
+test "a varied run draws nothing for tasks that have no jitter and no lock" with scenarios {
+  with_tool(() => {
+    expect run_command("run turbine.json --for 100ms --workload varied --seed 7")
+      == CommandResult { stdout: "{turbine_plan}\n{varied_run}" }
   })
 }
 
@@ -540,5 +572,189 @@ test "tasks that may be late with no collector are named, unless slots are given
     by_hand = run_command("plan overloaded.json --slot 100us --every 1000us")
     expect by_hand.exit_code == 1
     expect by_hand.stdout.starts_with("Plan refused: pitch may miss its deadline.\n")
+  })
+}
+
+const timed_plan = """
+  Plan accepted.
+
+  Slots   300 us in every 2,000 us (15.0% of the processor)
+  Cycle   66,000 us (33 slots)
+  Heap    1,526,080 bytes (23,845 chunks)
+  Needed  23,845 chunks (18,472 live, and 5,373 allocated in two cycles)
+  Tags    190,760 bytes, which the collector keeps beside it
+
+  Task             Period    Deadline  Live chunks  Chunks per job  Ends within
+  torque         4,000 us    4,000 us          116              19     1,200 us
+  pitch         10,000 us    4,500 us          404              57     4,100 us
+  vibration     50,000 us   50,000 us        4,434             553    24,000 us
+  yaw          200,000 us  200,000 us        1,706             108    39,300 us
+  telemetry  1,000,000 us  400,000 us       11,812           1,501   289,800 us
+
+        Window  Must leave     Leaves at least
+      4,000 us           -    3,400 us (85.0%)
+      4,500 us           -    3,600 us (80.0%)
+     10,000 us    8,000 us    8,500 us (85.0%)
+     50,000 us           -   42,500 us (85.0%)
+    200,000 us           -  170,000 us (85.0%)
+    400,000 us           -  340,000 us (85.0%)
+  1,000,000 us           -  850,000 us (85.0%)
+
+  """
+
+test "the pitch command gets out within 4,500 us, despite jitter and a lock" with scenarios {
+  with_tool(() => {
+    write_file("timed.json", timed)
+    expect run_command("plan timed.json") == CommandResult { stdout: timed_plan }
+  })
+}
+
+const nacelle = `
+  {
+    "chunk_bytes": 64,
+    "collector": { "mark_ns": 400, "sweep_ns": 60, "switch_ns": 5000 },
+    "tasks": [{
+      "name": "logger", "period_us": 10000, "run_us": 4000, "priority": 30, "lock_us": 350,
+      "allocates": { "bytes": 1024, "arrays": 2 }, "live": { "bytes": 2048, "arrays": 4 }
+    }, {
+      "name": "pitch", "period_us": 2000, "run_us": 500, "priority": 20,
+      "deadline_us": 1500, "jitter_us": 200,
+      "allocates": { "bytes": 256, "arrays": 2 }, "live": { "bytes": 1024, "arrays": 4 }
+    }, {
+      "name": "brake", "period_us": 5000, "run_us": 150, "priority": 10,
+      "allocates": { "bytes": 64, "arrays": 1 }, "live": { "bytes": 256, "arrays": 2 }
+    }]
+  }
+  `
+
+const nacelle_plan = """
+  Plan accepted.
+
+  Slots   100 us in every 1,000 us (10.0% of the processor)
+  Cycle   1,000 us (1 slot)
+  Heap    8,320 bytes (130 chunks)
+  Needed  130 chunks (72 live, and 58 allocated in two cycles)
+  Tags    1,040 bytes, which the collector keeps beside it
+
+  Task       Period   Deadline  Live chunks  Chunks per job  Ends within
+  brake    5,000 us   5,000 us            7               2       600 us
+  pitch    2,000 us   1,500 us           24               7     1,400 us
+  logger  10,000 us  10,000 us           41              20     7,000 us
+
+     Window  Must leave   Leaves at least
+   1,500 us           -  1,300 us (86.6%)
+   2,000 us           -  1,800 us (90.0%)
+   5,000 us           -  4,500 us (90.0%)
+  10,000 us           -  9,000 us (90.0%)
+
+  """
+
+const nacelle_heavy_run = """
+  Run passed: the heap never ran out, and no deadline was missed.
+
+  Workload  heavy
+  Ran for   20,000 us (20 whole cycles)
+  Peak use  6,336 bytes (99 chunks)
+  Headroom  1,984 bytes (31 chunks), 23.8% of the heap
+
+  Task    Jobs done   Slowest job
+  brake           4    256.400 us
+  pitch          10  1,216.400 us
+  logger          2  6,158.800 us
+
+     Window       Least time left   Beginning at
+   1,500 us  1,395.200 us (93.0%)  10,552.400 us
+   2,000 us  1,895.200 us (94.7%)  10,052.400 us
+   5,000 us      4,738 us (94.7%)  10,052.400 us
+  10,000 us      9,508 us (95.0%)   6,052.400 us
+
+  """
+
+const nacelle_steady_run = """
+  Run passed: the heap never ran out, and no deadline was missed.
+
+  Workload  steady
+  Ran for   20,000 us (20 whole cycles)
+  Peak use  4,480 bytes (70 chunks)
+  Headroom  3,840 bytes (60 chunks), 46.1% of the heap
+
+  Task    Jobs done   Slowest job
+  brake           4    191.200 us
+  pitch          10    691.200 us
+  logger          2  6,569.600 us
+
+     Window       Least time left  Beginning at
+   1,500 us  1,419.600 us (94.6%)          0 us
+   2,000 us  1,919.600 us (95.9%)          0 us
+   5,000 us  4,805.200 us (96.1%)          0 us
+  10,000 us  9,618.800 us (96.1%)          0 us
+
+  """
+
+test "a heavy run has late releases and locks, and a steady one has neither" with scenarios {
+  with_tool(() => {
+    write_file("nacelle.json", nacelle)
+    command = "run nacelle.json --slot 100us --every 1000us --for 20000us"
+    expect run_command(command) == CommandResult { stdout: "{nacelle_plan}\n{nacelle_heavy_run}" }
+    expect run_command("{command} --workload steady")
+      == CommandResult { stdout: "{nacelle_plan}\n{nacelle_steady_run}" }
+  })
+}
+
+const locked = `
+  {
+    "chunk_bytes": 64,
+    "collector": { "mark_ns": 400, "sweep_ns": 60, "switch_ns": 5000 },
+    "tasks": [{
+      "name": "pitch", "period_us": 2000, "run_us": 500, "deadline_us": 1100, "jitter_us": 300,
+      "allocates": { "bytes": 256, "arrays": 2 }, "live": { "bytes": 1024, "arrays": 4 }
+    }, {
+      "name": "logger", "period_us": 10000, "run_us": 4000, "lock_us": 600,
+      "allocates": { "bytes": 1024, "arrays": 2 }, "live": { "bytes": 2048, "arrays": 4 }
+    }]
+  }
+  `
+
+const locked_run = """
+  Plan refused: pitch may miss its deadline.
+
+  Slots   100 us in every 1,000 us (10.0% of the processor)
+  Cycle   1,000 us (1 slot)
+  Heap    7,616 bytes (119 chunks)
+  Needed  119 chunks (65 live, and 54 allocated in two cycles)
+  Tags    952 bytes, which the collector keeps beside it
+
+  Task       Period   Deadline  Live chunks  Chunks per job  Ends within
+  pitch    2,000 us   1,100 us           24               7  may be late
+  logger  10,000 us  10,000 us           41              20     6,700 us
+
+     Window  Must leave   Leaves at least
+   1,100 us           -    900 us (81.8%)
+   2,000 us           -  1,800 us (90.0%)
+  10,000 us           -  9,000 us (90.0%)
+
+  Run failed: pitch missed its deadline.
+
+  Workload  heavy
+  Ran for   1,100 us (2 whole cycles)
+  Peak use  4,032 bytes (63 chunks)
+  Headroom  3,584 bytes (56 chunks), 47.0% of the heap
+
+  Task    Jobs done  Slowest job
+  pitch           0            -
+  logger          0            -
+
+     Window       Least time left  Beginning at
+   1,100 us  1,020.520 us (92.7%)          0 us
+   2,000 us   longer than the run             -
+  10,000 us   longer than the run             -
+
+  """
+
+test "a lower task's lock can make a late job miss its deadline" with scenarios {
+  with_tool(() => {
+    write_file("locked.json", locked)
+    expect run_command("run locked.json --slot 100us --every 1000us --for 20000us --force")
+      == CommandResult { exit_code: 1, stdout: locked_run }
   })
 }

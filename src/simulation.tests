@@ -200,6 +200,9 @@ fn check_against_model(chosen: Plan, settings: Settings) -> Outcome {
   expect outcome.fewest_free == model.fewest_free
   expect model.most_live <= plan.live_chunks(chosen.controller)
   expect model.failure is none or not chosen.refusals().is_empty()
+  for priority, record in model.records {
+    if chosen.response_time(priority) is some(bound) { expect record.longest_response <= bound }
+  }
 
   lengths = chosen.controller.windows.map(window => window.length)
   expect outcome.windows.map(meter => meter.length) == lengths

@@ -6,6 +6,11 @@ set -eu
 "$PROGRAM" run "$(dirname "$0")/../examples/turbine.json" --for 10m --workload varied > out
 grep -qF '(12,000 whole cycles)' out
 
+for workload in heavy varied; do
+  "$PROGRAM" run "$(dirname "$0")/../examples/timed.json" --for 66s --workload $workload > out
+  grep -qF '(1,000 whole cycles)' out
+done
+
 # The smallest chunks give the deepest index.
 cat > array.json <<'END'
 {
@@ -49,4 +54,10 @@ grep -q '^Ran for  *100,000,000,000 us' out
   echo ']}'
 } > tasks.json
 "$PROGRAM" run tasks.json --workload steady > out
+test "$(grep -c '^task ' out)" = 600
+
+# The same tasks all have a short deadline, jitter and a lock.
+sed 's/"run_us"/"deadline_us": 10000, "jitter_us": 500, "lock_us": 10, &/' tasks.json |
+  sed 's/"run_us": [0-9]*/"run_us": 20/' > timed_tasks.json
+"$PROGRAM" run timed_tasks.json > out
 test "$(grep -c '^task ' out)" = 600
