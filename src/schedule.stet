@@ -78,25 +78,31 @@ pub fn late_tasks(slots: Slots?, tasks: [Task]) -> List<Task> {
 pub spec fn ends_within(slots: Slots?, tasks: [Task], priority: Int, time: Int) -> Bool {
   task = tasks.get(priority) else return false
   span = time - task.jitter
-  spare = span
-    - task.running_time
-    - (if slots is some(given) { span.ceil_div(given.period) * given.length } else { 0 })
-    - tasks[..priority].sum(other => {
-      (span + other.jitter).ceil_div(other.period) * other.running_time
-    })
-
+  spare = span - task.running_time - slot_time(slots, span) - job_time(tasks[..priority], span)
   task.jitter < time <= task.deadline
     and spare >= 0
     and every lower in tasks[priority + 1..] { lower.lock <= spare }
 }
 
+spec fn slot_time(slots: Slots?, span: Int) -> Int {
+  if slots is some(given) { span.ceil_div(given.period) * given.length } else { 0 }
+}
+
+spec fn job_time(tasks: [Task], span: Int) -> Int {
+  tasks.sum(task => (span + task.jitter).ceil_div(task.period) * task.running_time)
+}
+
 fn longest_lock(tasks: [Task]) -> NanosOrZero {
+  claim every task in tasks { task.lock <= result }
+
   var longest: NanosOrZero = 0
   for task in tasks { longest = max(longest, task.lock) }
   longest
 }
 
 fn preemption(slots: Slots?, higher: [Task], span: Size) -> i128 {
+  claim result == slot_time(slots, span) + job_time(higher, span)
+
   in_slots = if slots is some(given) { i128(span.ceil_div(given.period)) * given.length } else { 0 }
   in_slots
     + higher.sum(other => i128((span + other.jitter).ceil_div(other.period)) * other.running_time)
