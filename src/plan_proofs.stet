@@ -1,5 +1,5 @@
-// Shows that a cycle is long enough and an accepted heap is large enough, in terms of the actual
-// jobs and arrays of any workload, and not of the formulas that sized them.
+// Shows that a cycle is long enough, an accepted heap is large enough and no job is late, in terms
+// of the actual jobs and arrays of any workload, and not of the formulas that sized them.
 part of plan
 
 pub spec data Job { period_start: Int, arrays: List<ArrayBytes> }
@@ -97,6 +97,25 @@ pub proof fn cycle_has_time_for_all_that_is_held(plan: Plan, holdings: [Holding]
     <= plan.cycle / plan.slots.period * work_per_slot(collector, plan.slots.length)
 
   holdings_are_covered(plan.controller.layout, plan.controller.tasks, holdings)
+}
+
+// However phases, releases and locks fall, a job ends within the response time that's reported, and
+// so by its deadline. The claims of `late_tasks` show that an accepted plan has one for every task.
+pub proof fn job_ends_within_its_response_time(
+  plan: Plan,
+  history: schedule.History,
+  priority: Size,
+  job: schedule.Job,
+  time: Nanos,
+) {
+  require history.is_allowed(plan.slots, plan.controller.tasks)
+  require priority < history.jobs.size and history.jobs[priority].has(job)
+  require plan.response_time(priority) == time and job.period_start + time <= history.ticks.size
+
+  claim history.has_ended(priority, job, job.period_start + time)
+  claim time <= plan.controller.tasks[priority].deadline
+
+  schedule.job_ends_in_time(plan.slots, plan.controller.tasks, history, priority, time, job)
 }
 
 proof fn holdings_are_covered(layout: Layout, tasks: [Task], holdings: [Holding]) {

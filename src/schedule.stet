@@ -1,4 +1,6 @@
 // What the collector's slots leave for the tasks, at worst.
+part schedule_proofs
+
 import ./controller { Nanos, NanosOrZero, Task }
 import ./fixed_point
 
@@ -58,6 +60,9 @@ pub fn response_time(slots: Slots?, tasks: [Task], priority: Size) -> Nanos? {
 
 // The tasks that may miss their deadlines, with these slots or with none, by priority.
 pub fn late_tasks(slots: Slots?, tasks: [Task]) -> List<Task> {
+  claim result.is_empty()
+    == every priority in 0..tasks.size { response_time(slots, tasks, priority) is not none }
+
   // If none is late, each task has a time within its deadline that's enough for its job.
   claim if result.is_empty() {
     every priority, task in tasks {
