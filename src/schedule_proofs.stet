@@ -102,12 +102,9 @@ pub proof fn job_ends_in_time(
   end = job.period_start + time
   caught_up = history.last_caught_up(priority + 1, end)
   work_runs_out(slots, tasks, history, priority, time, end)
-  prove job.release < caught_up
-  none_is_owed(slots, tasks, history, priority + 1, caught_up)
+  prove job.release < caught_up  // So this job was among the work that ran out.
   none_is_owed(slots, tasks, history, priority, caught_up)
-  prove history.owed(priority, caught_up) <= 0
   ran_only_grows(history, priority, caught_up, end)
-  released_only_grows(history.jobs[priority], job.release + 1, caught_up)
 }
 
 // The rules above aren't so strict that they rule out the cases that matter. Here a lower task
@@ -134,12 +131,6 @@ pub proof fn a_blocked_job_is_allowed(urgent: Task, logger: Task) {
   claim history.is_allowed(Slots { length: 1, period: 3 }, [urgent, logger])
   claim not history.has_ended(0, history.jobs[0][0], 5)
     and history.has_ended(0, history.jobs[0][0], 6)
-
-  prove every priority in 0..2 {
-    every time in 0..=6 {
-      history.ran(priority, time) == [[0, 0, 0, 0, 0, 0, 1], [0, 0, 1, 2, 2, 3, 3]][priority][time]
-    }
-  }
 }
 
 // These are totals for the highest `count` tasks.
@@ -190,13 +181,9 @@ proof fn work_runs_out(
   first_window_is_worst(slots, start, span)
   prove slots.time_before(span) <= slot_time(slots, span)
   releases_fit(slots, tasks, history, count, start, span)
+
+  // The span ends by the deadline, so it has only one of the task's own jobs.
   prove (span + tasks[priority].jitter).ceil_div(tasks[priority].period) == 1
-  prove job_time(tasks[..count], span)
-    == job_time(tasks[..priority], span) + tasks[priority].running_time
-  prove history.is_allowed_at(slots, tasks, start)
-  prove history.blocking(count, start) + slot_time(slots, span) + job_time(tasks[..count], span)
-    <= span
-  prove history.blocking(count, now) >= 0
 }
 
 // Since the tasks were last caught up, every nanosecond has gone to them, a slot or that one lock.
@@ -217,7 +204,6 @@ proof fn time_is_accounted_for(
 
   if start == now { return }
   time_is_accounted_for(slots, tasks, history, count, now - 1)
-  prove history.is_allowed_at(slots, tasks, now - 1) and history.is_allowed_at(slots, tasks, now)
   one_tick_passes(history, count, now - 1)
   one_slot_tick_passes(slots, now - 1)
 }
@@ -288,8 +274,6 @@ proof fn task_releases_fit(jobs: [Job], task: Task, start: Int, end: Int, limit:
   earlier = jobs[..jobs.size - 1]
   if start <= job.release < end {
     task_releases_fit(earlier, task, start, end, job.period_start + 1 - task.period)
-    prove (job.period_start + 1 - task.period - start + task.jitter).ceil_div(task.period) + 1
-      <= (limit - start + task.jitter).ceil_div(task.period)
   } else {
     task_releases_fit(earlier, task, start, end, limit)
   }
@@ -301,10 +285,4 @@ proof fn ran_only_grows(history: History, priority: Int, start: Int, end: Int) {
   claim history.ran(priority, start) <= history.ran(priority, end)
 
   if start < end { ran_only_grows(history, priority, start, end - 1) }
-}
-
-proof fn released_only_grows(jobs: [Job], start: Int, end: Int) {
-  require start <= end, every job in jobs { job.running_time >= 0 }
-
-  claim released(jobs, start) <= released(jobs, end)
 }
