@@ -1,9 +1,10 @@
 # slotplan
 
 Shows that garbage collection won't starve a periodic control loop. From each task's period, running
-time, allocation and greatest live data, it works out time slots for a clock-driven collector and a
-safe heap size. It can then run a real incremental collector under that plan, on a heap of equal
-chunks, and report the memory headroom and the least processor time left in any window.
+time, allocation and greatest live data, and any deadline, priority, jitter or lock, it works out time
+slots for a clock-driven collector and a safe heap size. It can then run a real incremental collector
+under that plan, on a heap of equal chunks, and report the memory headroom and the least processor
+time left in any window.
 
 ## Running it
 
@@ -11,6 +12,9 @@ chunks, and report the memory headroom and the least processor time left in any 
 
     # The smallest safe heap, and the slots for it.
     tmp/slotplan plan examples/turbine.json
+
+    # The same, where the pitch command has to be out within 4,500 us.
+    tmp/slotplan plan examples/timed.json
 
     # The slots that take the least of the processor, given 4 MB of heap.
     tmp/slotplan plan examples/turbine.json --heap 4000000
@@ -37,11 +41,14 @@ Part of what a run of the example prints:
 
 The default workload, `heavy`, reaches every declared limit in bursts, with wasteful array sizes.
 Each of its jobs holds all that it allocates until it ends, beside the task's whole live data.
-`steady` allocates evenly, and `varied` has random phases, running times and sizes.
+Every other job is released as late as it may be, and each runs in locked stretches back to back.
+`steady` allocates evenly, releases on time and never locks. `varied` has random phases, releases,
+locks, running times and sizes.
 
-The bound allows for a job that allocates at its very deadline, just before the next one does. The
-turbine's jobs end well before their deadlines, which is most of why its runs leave a tenth of the
-heap. The task in [examples/tight.json](examples/tight.json) doesn't, and its run leaves no chunk free.
+The bound allows for a job that allocates at its very deadline, and a next one that allocates as its
+period starts. The turbine's jobs end well before their deadlines, which is most of why its runs leave
+a tenth of the heap. The task in [examples/tight.json](examples/tight.json) doesn't, and its run leaves
+no chunk free.
 
 A run that fails ends at that instant, so its time, cycles, jobs and windows cover only what happened
 until then.
@@ -51,7 +58,8 @@ for bad input, 3 if output was lost, and 102 if this machine can't hold the heap
 
 ## The file
 
-See [examples/turbine.json](examples/turbine.json). Every number is a whole number.
+See [examples/turbine.json](examples/turbine.json) and [examples/timed.json](examples/timed.json).
+Every number is a whole number.
 
 | Field | Meaning |
 |-|-|
@@ -60,8 +68,12 @@ See [examples/turbine.json](examples/turbine.json). Every number is a whole numb
 | `collector.sweep_ns` | The most time that it takes to sweep one chunk |
 | `collector.switch_ns` | The time that each slot spends entering and leaving the collector |
 | `collector.longest_slot_us` | Optional: the longest pause that you allow |
-| `windows` | Optional: the collector has to leave `leave_us` of any `length_us`. Each task's period is reported as a window too |
-| `tasks[].name`, `period_us`, `run_us` | A job is released in each period, runs for at most `run_us`, and has to end within the period. `run_us` includes allocation and write barriers |
+| `windows` | Optional: the collector has to leave `leave_us` of any `length_us`. Each task's period and deadline are reported as windows too |
+| `tasks[].name`, `period_us`, `run_us` | A job is released in each period, and runs for at most `run_us`, which includes allocation and write barriers |
+| `tasks[].deadline_us` | Optional: a job has to end within this long of its period's start. It's from 1 to the period, which is the default |
+| `tasks[].jitter_us` | Optional: a job may be released up to this long after its period starts. It's less than the deadline, and 0 by default |
+| `tasks[].lock_us` | Optional: the longest stretch of a job's running time in which no other task can preempt it. Slots still do. It's at most `run_us`, and 0 by default |
+| `tasks[].priority` | Optional: from 1 (highest) to 1,000,000. Every task has one or none does, and no two are equal. Without them, a shorter deadline has priority, and then the task listed first |
 | `tasks[].allocates` | The most that one job allocates: `bytes` in all, in at most this many `arrays`. A record counts as an array |
 | `tasks[].live` | The most that the task can reach at any instant, apart from the arrays that its running job has allocated, in the same form. Counting those too is safe |
 
@@ -71,12 +83,17 @@ every cycle the time to scan it, and also adds to the heap.
 
 ## How a plan works
 
-Slots preempt every task, and among tasks a shorter period has priority. A cycle begins at fixed
-intervals. It has enough slots to sweep the whole heap and, for each task, to mark three roots, the
-greatest live data and all that one job allocates. What's allocated during a cycle is only freed by
-the next, so the heap has to hold the live data and two cycles of allocation, which counts all of any
-job that's running as they begin. A large array is a tree of chunks, so any free chunks will do for
-it, and the bound counts its header, its index and the unused end of its last chunk.
+Slots preempt every task. A task's "Ends within" is its jitter, plus the shortest span that has time
+for its job, the longest lock of any lower task, and all the slots and higher jobs that can fall in
+it. The plan is refused if that exceeds the deadline. Without `--slot`, any tasks that may be late
+even with no collector are named.
+
+A cycle begins at fixed intervals. It has enough slots to sweep the whole heap and, for each task, to
+mark three roots, the greatest live data and all that one job allocates. What's allocated during a
+cycle is only freed by the next, so the heap has to hold the live data and two cycles of allocation,
+which counts all of any job that may be running as they begin. So a shorter deadline saves memory. A
+large array is a tree of chunks, so any free chunks will do for it, and the bound counts its header,
+its index and the unused end of its last chunk.
 
 ## What's proved
 
@@ -86,8 +103,10 @@ The plan:
 - An accepted heap holds all that's live when a cycle begins, all that the running jobs have allocated
   by then, and all that's allocated until the next one ends. That's so for any phases and array sizes
   within the limits, if jobs meet their deadlines.
-- In an accepted plan, each task has a span within its period that has time for its job and for all
-  the slots and jobs that can preempt it. The slots leave what each window demands, wherever it begins.
+- In an accepted plan, each task has an "Ends within" that's no later than its deadline, and no job
+  takes longer, however phases, releases, running times and locks fall within the limits. That's so on
+  any processor that keeps to the priorities, locks and slots, and switches tasks at no cost.
+- An accepted plan's slots leave what each window demands, wherever it begins.
 - The search never refuses the heap size that it offers as the smallest.
 
 The collector, for a heap of any size and shape, and whatever the tasks do between its steps:
@@ -120,15 +139,18 @@ The meter:
 - The proviso above: that the workloads keep to their live limits, and that an array reaches only its
   own chunks and the array that it links to. Generated runs count what's reachable as each cycle begins.
   That a `heavy` job holds all of its arrays is tested too.
-- That no job of an accepted plan is late. The span that's proved to fit is compared with a
-  tick-by-tick schedule, and generated runs are compared with that span.
+- That the simulated processor keeps to the priorities, locks and slots, and so that no job in a run of
+  an accepted plan is late. Generated runs are compared with each "Ends within".
+- That "Ends within" is no longer than it has to be, and which tasks may be late with no collector. Each
+  response time is compared with a tick-by-tick schedule of its worst case, with slots and without.
 - The simulated scheduler, passing its pauses to the meter, and printing the headroom and the windows.
   A tick-by-tick model counts the free chunks and every window for itself, and checks where each worst
   window begins. It covers plans that are accepted or forced, and runs that pass or fail.
 - That a failed run ends at the instant of its first failure, and reports nothing later. It's compared
   with that model, and with a run that's stopped at that instant.
 - That the bound is needed. A run of tight.json fails with one chunk fewer, and the worst timing that
-  the bound allows for comes within 1% of the turbine's heap. Other controllers can have more to spare.
+  the bound allows for comes within 1% of the turbine's heap. With short deadlines, that timing fills
+  the heap of a task like tight.json's. Other controllers can have more to spare.
 - The search's plan is checked against every limit each time, and it panics if that would be refused.
 - That the search finds a plan if there is one, with the smallest heap and then the least share. Its
   choice is compared with every alternative on generated controllers, with slots of up to about 2 ms.
