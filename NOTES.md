@@ -1,7 +1,13 @@
 # Notes
 
 ## Open questions about the spec
-None.
+1. What should happen if the next whole block isn't safe? The ticket for `block_bytes` rounds the heap
+   up to the next block, and wants an accepted plan to stay accepted. But a larger heap takes longer to
+   sweep, so its cycle can be longer, and let in more allocation than the rounding adds. With
+   `--slot 300us --every 10ms`, the example needs 2,461,568 bytes, but the next block of 16,384 gives
+   2,473,984, which breaks rule 1 below. For now, such a plan gets the smallest whole number of blocks
+   that's accepted, here 2,490,368 bytes, and is refused only if there's none. The other choice is to
+   refuse it at once.
 
 ## Rules that must always hold
 1. A plan is accepted only if its heap covers the live data and everything that can be allocated
@@ -16,6 +22,7 @@ None.
 6. The reported worst window is exact for the run, wherever that window begins.
 7. A failed run reports nothing that happened after its first failure, and its worst windows are
    exact for the time that it ran.
+8. With `block_bytes`, every heap that's reported, offered or run is a whole number of blocks.
 
 ## Other rules
 - A task's allocation and its live data are each a number of bytes in at most a number of arrays,
@@ -48,6 +55,17 @@ None.
   their deadlines, or one whose collector only just keeps up. It can't accept one that doesn't work.
   The same estimate decides which tasks "may miss" their deadlines with no collector.
 - A heap that's a little larger than the smallest can be refused, since it takes longer to sweep.
+- `block_bytes` is a multiple of `chunk_bytes`, from one chunk to 1,073,741,824 bytes. The message for
+  anything else names the field.
+- Without `--heap`, the smallest heap is rounded up to whole blocks, and the search chooses slots as if
+  that were given by `--heap`. It's also the heap that's offered in place of one that has no plan.
+- More blocks are added only if that gets the plan accepted. So given slots that are refused for
+  another reason keep the next whole block, and their refusal says if it's too small as well.
+- A heap that would round up to 2^32 chunks or more gets the "can't keep up" refusal. A plan is also
+  refused if sweeping whole blocks would make its cycle longer than a year.
+- `--heap` is rounded down to whole blocks before anything else is checked.
+- "Heap" and "Tags" are for the rounded heap, and "Needed" isn't rounded. A run uses the whole heap,
+  so the extra chunks count as headroom.
 - In a run, a slot that the collector didn't need counts as time left, and so does the end of one
   that it couldn't use.
 - Only windows that lie wholly within the run count. One that's longer than the run has no result.
@@ -73,6 +91,7 @@ None.
 - A refused plan exits with 1 even if a forced run of it passes. `--force` runs nothing if the
   search found no slots or no heap, or if the given slots can't finish a cycle.
 - The heap's size leaves out the collector's 8 bytes for each chunk, which are reported as "Tags".
+  They stay outside its blocks.
 - Times are at most a year, and a step or a switch at most a second. A budget has fewer than 2^32
   bytes and arrays, and a heap fewer than 2^32 chunks, since sizes and references are 32-bit words.
 - The slots' share of the processor is rounded up to a tenth of a percent, and every other percentage
