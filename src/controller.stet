@@ -1,6 +1,7 @@
 // What a team declares about its controller. Every time here is in nanoseconds.
 import ./heap { StepCosts }
 import ./layout { Budget, Layout }
+import ./tags { max_chunks }
 
 pub const nanos_per_micro = 1000
 
@@ -34,8 +35,11 @@ pub fn Collector.shortest_slot(self) -> Int { @switch_time + max(@steps.mark, @s
 // The collector has to leave `reserved` of every stretch of time that has this length.
 pub data Window { length: Nanos, reserved: NanosOrZero }
 
+pub type BlockChunks = Int where 1 <= it <= max_chunks
+
 pub data Controller {
   layout: Layout,
+  block_chunks: BlockChunks = 1,  // The heap is a whole number of blocks of this many chunks.
   collector: Collector,
   tasks: List<Task>,  // The highest priority comes first.
   windows: List<Window>,

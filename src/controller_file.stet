@@ -14,6 +14,7 @@ type SwitchNanos = Int where 0 <= it <= 1_000_000_000
 type ChunkBytes = Int
   where 16 <= it <= 65_536 and it % 4 == 0, "must be a multiple of 4 from 16 to 65536"
 
+type BlockBytes = Int where 1 <= it <= 1 << 30
 type Name = Text where is_name(it), "must be a line of text that isn't blank"
 type TaskEntries = List<TaskEntry> where it.size > 0, "must list a task"
 
@@ -47,16 +48,19 @@ data WindowEntry { length_us: Micros, leave_us: MicrosOrZero = 0 }
 
 data File {
   chunk_bytes: ChunkBytes,
+  block_bytes: BlockBytes?,
   collector: CollectorEntry,
   tasks: TaskEntries,
   windows: List<WindowEntry> = [],
 }
-  where have_distinct_names(tasks), "two tasks have the same name",
+  where (block_bytes else chunk_bytes) % chunk_bytes == 0,
+    "block_bytes must be a multiple of chunk_bytes",
+    have_distinct_names(tasks), "two tasks have the same name",
     priorities(tasks).size == 0 or priorities(tasks).size == tasks.size,
     "either every task has a priority or none does",
     Set.of(priorities(tasks)).size == priorities(tasks).size, "two tasks have the same priority"
 
-File is Json
+File is Json { null_is_none = false }
 TaskEntry is Json { null_is_none = false }
 
 fn is_name(text: Str) -> Bool {
@@ -74,6 +78,7 @@ pub fn parse(source: [u8]) -> Controller {
   file = json.decode_strict<File>(source)
   Controller {
     layout: Layout { chunk_words: file.chunk_bytes / word_bytes },
+    block_chunks: (file.block_bytes else file.chunk_bytes) / file.chunk_bytes,
     collector: file.collector.to_collector(),
     tasks: file.tasks.sorted_by(entry => entry.rank()).map(entry => entry.to_task()),
     windows: file.all_windows(),

@@ -2,7 +2,7 @@ const turbine: Str = embed "../examples/turbine.json"
 
 test "tasks are put in order of priority, with their times in nanoseconds" {
   parsed = parse(turbine)
-  expect parsed.layout.chunk_bytes() == 64
+  expect parsed.layout.chunk_bytes() == 64 and parsed.block_chunks == 1
   expect parsed.collector == Collector {
     steps: StepCosts { mark: 400, sweep: 60 },
     switch_time: 5000,
@@ -114,4 +114,23 @@ test pitch_error {
   `"priority": 1000001`  => "tasks[0].priority: must be 1 to 1000000"
   `"priority": null`     => "tasks[0].priority: is null"
   `"priority": 1`        => ": either every task has a priority or none does"
+}
+
+// The chunks in a block, or else the message, if the example has this `block_bytes`.
+fn read_block(value: Str) -> Text {
+  source = turbine.replace(`"chunk_bytes": 64,`, "\"chunk_bytes\": 64, \"block_bytes\": {value},")
+  parsed = parse(source) catch e { return "{e.path}: {e.reason}" }
+  "{parsed.block_chunks}"
+}
+
+test read_block {
+  "64"         => "1"
+  "640"        => "10"
+  "1073741824" => "16777216"
+  "1073741888" => "block_bytes: must be 1 to 1073741824"
+  "0"          => "block_bytes: must be 1 to 1073741824"
+  "-64"        => "block_bytes: must be 1 to 1073741824"
+  "32"         => ": block_bytes must be a multiple of chunk_bytes"
+  "96"         => ": block_bytes must be a multiple of chunk_bytes"
+  "null"       => "block_bytes: is null"
 }

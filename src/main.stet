@@ -20,7 +20,7 @@ data Options {
   command: Command,
   slot: Span?,         // use slots of this length, such as 200us
   slot_period: Span?,  // begin a slot at this interval, such as 1ms
-  heap: Bytes?,        // use a heap of this size, rounded down to whole chunks
+  heap: Bytes?,        // use a heap of this size, rounded down to whole chunks and blocks
 }
   where (slot is none) == (slot_period is none), "--slot and --every go together",
     (slot else 0s) <= (slot_period else 0s), "--slot can't be longer than --every"
@@ -62,7 +62,8 @@ fn read_controller(file: cli.File) -> Controller {
 fn to_nanos(span: Span) -> Nanos { span.micros() * nanos_per_micro }
 
 fn to_chunks(controller: Controller, bytes: Bytes) -> ChunkCount {
-  ChunkCount.of(bytes / controller.layout.chunk_bytes())
+  blocks = bytes / controller.layout.chunk_bytes() / controller.block_chunks
+  ChunkCount.of(blocks * controller.block_chunks)
     else fail BadInput { message: "--heap has more chunks than a 32-bit reference can name" }
 }
 

@@ -758,3 +758,68 @@ test "a lower task's lock can make a late job miss its deadline" with scenarios 
       == CommandResult { exit_code: 1, stdout: locked_run }
   })
 }
+
+// Writes blocks.json, which is a file that has chunks of 64 bytes, with a `block_bytes` added.
+fn write_with_blocks(source: Str, block_bytes: Int) {
+  chunk = `"chunk_bytes": 64,`
+  write_file("blocks.json", source.replace(chunk, "{chunk} \"block_bytes\": {block_bytes},"))
+}
+
+test "a block that isn't a whole number of chunks is bad input" with scenarios {
+  with_tool(() => {
+    write_with_blocks(turbine, 1000)
+    expect complaint_about("plan blocks.json")
+      == "blocks.json: block_bytes must be a multiple of chunk_bytes"
+  })
+}
+
+const rounded_down_plan = """
+  Plan accepted.
+
+  Slots   487 us in every 35,000 us (1.4% of the processor)
+  Cycle   875,000 us (25 slots)
+  Heap    3,997,696 bytes (62,464 chunks)
+  Needed  62,336 chunks (18,472 live, and 43,864 allocated in two cycles)
+  Tags    499,712 bytes, which the collector keeps beside it
+
+  Task             Period  Live chunks  Chunks per job  Ends within
+  torque         4,000 us          116              19     1,087 us
+  pitch         10,000 us          404              57     3,587 us
+  vibration     50,000 us        4,434             553    17,487 us
+  yaw          200,000 us        1,706             108    29,787 us
+  telemetry  1,000,000 us       11,812           1,501   178,922 us
+
+        Window  Must leave     Leaves at least
+      4,000 us           -    3,513 us (87.8%)
+     10,000 us    8,000 us    9,513 us (95.1%)
+     50,000 us           -   49,026 us (98.0%)
+    200,000 us           -  197,078 us (98.5%)
+  1,000,000 us           -  985,877 us (98.5%)
+
+  """
+
+test "--heap is rounded down to whole blocks" with scenarios {
+  with_tool(() => {
+    write_with_blocks(turbine, 65_536)
+    for bytes in [3_997_696, 4_000_000, 4_063_231] {
+      expect run_command("plan blocks.json --heap {bytes}")
+        == CommandResult { stdout: rounded_down_plan }
+    }
+
+    // These slots would be accepted with all of the 1,570,000 bytes.
+    slots = "--slot 494us --every 2500us"
+    by_hand = run_command("plan blocks.json {slots} --heap 1570000")
+    expect by_hand.exit_code == 1
+    expect by_hand == run_command("plan turbine.json {slots} --heap 1507328")
+  })
+}
+
+test "--heap is rounded down before its chunks are found to be too many" with scenarios {
+  with_tool(() => {
+    write_with_blocks(turbine, 640)
+    command = "plan blocks.json --slot 494us --every 2500us --heap"
+    expect run_command("{command} 274877907199").stdout.contains("(4,294,967,290 chunks)")
+    expect complaint_about("{command} 274877907200")
+      == "--heap has more chunks than a 32-bit reference can name"
+  })
+}
