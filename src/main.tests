@@ -823,3 +823,55 @@ test "--heap is rounded down before its chunks are found to be too many" with sc
       == "--heap has more chunks than a 32-bit reference can name"
   })
 }
+
+const rounded_slots_plan = """
+  Plan accepted.
+
+  Slots   200 us in every 2,000 us (10.0% of the processor)
+  Cycle   104,000 us (52 slots)
+  Heap    1,753,088 bytes (27,392 chunks)
+  Needed  27,377 chunks (18,472 live, and 8,905 allocated in two cycles)
+  Tags    219,136 bytes, which the collector keeps beside it
+
+  Task             Period  Live chunks  Chunks per job  Ends within
+  torque         4,000 us          116              19       800 us
+  pitch         10,000 us          404              57     3,500 us
+  vibration     50,000 us        4,434             553    19,000 us
+  yaw          200,000 us        1,706             108    36,000 us
+  telemetry  1,000,000 us       11,812           1,501   245,300 us
+
+        Window  Must leave     Leaves at least
+      4,000 us           -    3,600 us (90.0%)
+     10,000 us    8,000 us    9,000 us (90.0%)
+     50,000 us           -   45,000 us (90.0%)
+    200,000 us           -  180,000 us (90.0%)
+  1,000,000 us           -  900,000 us (90.0%)
+
+  """
+
+test "given slots are kept, and their heap is rounded up to whole blocks" with scenarios {
+  with_tool(() => {
+    write_with_blocks(turbine, 4096)
+    expect run_command("plan blocks.json --slot 200us --every 2ms")
+      == CommandResult { stdout: rounded_slots_plan }
+  })
+}
+
+test "given slots get another block if the next one takes too long to sweep" with scenarios {
+  with_tool(() => {
+    write_with_blocks(turbine, 16_384)
+    slots = "--slot 300us --every 10ms"
+    expect run_command("plan turbine.json {slots}").stdout.contains("Heap    2,461,568 bytes")
+    expect refusals_with("{slots} --heap 2473984")
+      == ["the heap doesn't cover the live data and two cycles of allocation."]
+
+    found = run_command("plan blocks.json {slots}")
+    expect found.exit_code == 0
+    expect found == run_command("plan turbine.json {slots} --heap 2490368")
+
+    // No block is added for slots that would be refused anyway.
+    write_with_blocks(turbine.replace(`"longest_slot_us": 500`, `"longest_slot_us": 299`), 16_384)
+    refused = run_command("plan blocks.json {slots}")
+    expect refused.exit_code == 1 and refused.stdout.contains("Heap    2,473,984 bytes")
+  })
+}

@@ -3,7 +3,7 @@
 // Slots that are longer or closer together are better for the heap, and worse for the deadlines and
 // windows. So no length in a range can beat slots that work as its longest does, but take only the
 // time of its shortest. That rules out most lengths without trying them.
-import ./controller { Controller, Nanos, Task, max_nanos, nanos_per_micro }
+import ./controller { BlockChunks, Controller, Nanos, Task, max_nanos, nanos_per_micro }
 import ./fixed_point
 import ./plan { Plan }
 import ./schedule { Slots }
@@ -66,18 +66,42 @@ pub fn plan_with_slots(controller: Controller, slots: Slots, heap_chunks: ChunkC
 
   // If no cycle can finish even with nothing to sweep, that's the failure to report.
   _ = plan.shortest_cycle(controller, slots.length, slots.period, 0)
-  size = smallest_heap(controller, slots.length, slots.period) else fail NoPlan.cannot_keep_up
-  Plan(controller, slots, size)
+  least = smallest_heap(controller, slots.length, slots.period) else fail NoPlan.cannot_keep_up
+  size = round_up_to_blocks(controller, least) else fail NoPlan.cannot_keep_up
+  rounded = Plan(controller, slots, size)
+  if size == least or rounded.refusals() != [:heap_too_small] { return rounded }
+
+  // Sweeping the extra chunks has made the cycle too long for them, and only more blocks can help.
+  sizes = HeapSizes { least: size, step: controller.block_chunks }
+  larger =
+    smallest_heap(controller, slots.length, slots.period, sizes) else fail NoPlan.cannot_keep_up
+  Plan(controller, slots, larger)
 }
+
+// Returns none if that would be too many chunks.
+fn round_up_to_blocks(controller: Controller, chunks: ChunkCount) -> ChunkCount? {
+  ChunkCount.of(chunks.round_up(controller.block_chunks))
+}
+
+// The multiples of `step` chunks, from `least` on.
+data HeapSizes { least: ChunkCount, step: BlockChunks }
+
+const any_size = HeapSizes { least: 1, step: 1 }
 
 // A larger heap takes longer to sweep, and so has to hold more allocation. If that never settles,
 // the collector can't keep up.
-fn smallest_heap(controller: Controller, length: Nanos, period: Nanos) -> ChunkCount? {
-  size = try fixed_point.find(max_chunks, size => {
-    needed_with(controller, length, period, size) else i128(max_chunks) + 1
+fn smallest_heap(
+  controller: Controller,
+  length: Nanos,
+  period: Nanos,
+  sizes: HeapSizes = any_size,
+) -> ChunkCount? {
+  steps = try fixed_point.find(max_chunks / sizes.step, steps => {
+    needed = needed_with(controller, length, period, steps * sizes.step) else i128(max_chunks) + 1
+    (max(needed, i128(sizes.least)) + sizes.step - 1) / sizes.step
   })
 
-  size
+  steps * sizes.step
 }
 
 // The chunks that are needed if the heap has this many, or none if a cycle wouldn't finish.
