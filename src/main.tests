@@ -2,6 +2,7 @@
 import server/scenarios { CommandResult, run_command, write_file }
 
 const turbine: Str = embed "../examples/turbine.json"
+const tight: Str = embed "../examples/tight.json"
 const timed: Str = embed "../examples/timed.json"
 
 fn with_tool(scene: fn()) {
@@ -873,5 +874,139 @@ test "given slots get another block if the next one takes too long to sweep" wit
     write_with_blocks(turbine.replace(`"longest_slot_us": 500`, `"longest_slot_us": 299`), 16_384)
     refused = run_command("plan blocks.json {slots}")
     expect refused.exit_code == 1 and refused.stdout.contains("Heap    2,473,984 bytes")
+  })
+}
+
+const small_blocks_plan = """
+  Plan accepted.
+
+  Slots   494 us in every 2,500 us (19.8% of the processor)
+  Cycle   50,000 us (20 slots)
+  Heap    1,572,864 bytes (24,576 chunks)
+  Needed  24,470 chunks (18,472 live, and 5,998 allocated in two cycles)
+  Tags    196,608 bytes, which the collector keeps beside it
+
+  Task             Period  Live chunks  Chunks per job  Ends within
+  torque         4,000 us          116              19     1,094 us
+  pitch         10,000 us          404              57     4,688 us
+  vibration     50,000 us        4,434             553    26,134 us
+  yaw          200,000 us        1,706             108    46,086 us
+  telemetry  1,000,000 us       11,812           1,501   347,366 us
+
+        Window  Must leave     Leaves at least
+      4,000 us           -    3,012 us (75.3%)
+     10,000 us    8,000 us    8,024 us (80.2%)
+     50,000 us           -   40,120 us (80.2%)
+    200,000 us           -  160,480 us (80.2%)
+  1,000,000 us           -  802,400 us (80.2%)
+
+  """
+
+const large_blocks_plan = """
+  Plan accepted.
+
+  Slots   494 us in every 10,714 us (4.7% of the processor)
+  Cycle   224,994 us (21 slots)
+  Heap    2,097,152 bytes (32,768 chunks)
+  Needed  32,224 chunks (18,472 live, and 13,752 allocated in two cycles)
+  Tags    262,144 bytes, which the collector keeps beside it
+
+  Task             Period  Live chunks  Chunks per job  Ends within
+  torque         4,000 us          116              19     1,094 us
+  pitch         10,000 us          404              57     3,594 us
+  vibration     50,000 us        4,434             553    17,988 us
+  yaw          200,000 us        1,706             108    34,376 us
+  telemetry  1,000,000 us       11,812           1,501   189,192 us
+
+        Window  Must leave     Leaves at least
+      4,000 us           -    3,506 us (87.6%)
+     10,000 us    8,000 us    9,506 us (95.0%)
+     50,000 us           -   47,530 us (95.0%)
+    200,000 us           -  190,614 us (95.3%)
+  1,000,000 us           -  953,564 us (95.3%)
+
+  """
+
+test "the smallest heap is rounded up to whole blocks, and its slots are chosen for that"
+    with scenarios {
+  with_tool(() => {
+    for (block_bytes, stdout) in [
+      (64, turbine_plan),
+      (640, turbine_plan),
+      (65_536, small_blocks_plan),
+      (1_048_576, large_blocks_plan),
+    ] {
+      write_with_blocks(turbine, block_bytes)
+      expect run_command("plan blocks.json") == CommandResult { stdout }
+    }
+  })
+}
+
+test "the heap that's offered is a whole number of blocks" with scenarios {
+  with_tool(() => {
+    write_with_blocks(turbine, 65_536)
+    refusal = "Plan refused: no slots were found for a heap of that size. "
+      + "The smallest that has a plan is 1,572,864 bytes (24,576 chunks).\n"
+    for bytes in [0, 65_535, 1_570_000] {
+      expect run_command("plan blocks.json --heap {bytes}")
+        == CommandResult { exit_code: 1, stdout: refusal }
+    }
+
+    expect run_command("plan blocks.json --heap 1572864")
+      == CommandResult { stdout: small_blocks_plan }
+  })
+}
+
+const tight_blocks_run = """
+  Plan accepted.
+
+  Slots   95 us in every 500 us (19.0% of the processor)
+  Cycle   7,000 us (14 slots)
+  Heap    229,376 bytes (3,584 chunks)
+  Needed  3,553 chunks (3,001 live, and 552 allocated in two cycles)
+  Tags    28,672 bytes, which the collector keeps beside it
+
+  Task     Period  Live chunks  Chunks per job  Ends within
+  pitch  2,000 us        3,001              69     1,930 us
+
+    Window  Must leave   Leaves at least
+  1,000 us      800 us    810 us (81.0%)
+  2,000 us           -  1,620 us (81.0%)
+
+  Run passed: the heap never ran out, and no deadline was missed.
+
+  Workload  heavy
+  Ran for   40,000 us (5 whole cycles)
+  Peak use  227,392 bytes (3,553 chunks)
+  Headroom  1,984 bytes (31 chunks), 0.8% of the heap
+
+  Task   Jobs done  Slowest job
+  pitch         20     1,930 us
+
+    Window   Least time left  Beginning at
+  1,000 us    810 us (81.0%)          0 us
+  2,000 us  1,620 us (81.0%)          0 us
+
+  """
+
+test "a run has the chunks that rounding adds as headroom" with scenarios {
+  with_tool(() => {
+    write_with_blocks(tight, 4096)
+    expect run_command("run blocks.json --for 40ms") == CommandResult { stdout: tight_blocks_run }
+  })
+}
+
+test "the search takes another block if no slots can sweep the next one in time" with scenarios {
+  with_tool(() => {
+    slow_sweep = tight.replace(`"sweep_ns": 5,`, `"sweep_ns": 350,`)
+    write_file("plain.json", slow_sweep)
+    expect run_command("plan plain.json").stdout.contains("Heap    258,304 bytes")
+    expect run_command("plan plain.json --heap 262144").exit_code == 1
+
+    write_with_blocks(slow_sweep, 4096)
+    found = run_command("run blocks.json")
+    expect found.exit_code == 0 and found == run_command("run plain.json --heap 266240")
+    expect run_command("plan blocks.json --heap 262144").stdout
+      .ends_with("The smallest that has a plan is 266,240 bytes (4,160 chunks).\n")
   })
 }

@@ -16,7 +16,7 @@ pub type NoPlan =
   | unsuitable_heap(smallest: ChunkCount)
 
 // Finds the slots that take the least of the processor while keeping a heap of this size safe. If
-// there's no size, it uses the smallest that any slots allow.
+// there's no size, it uses the smallest of whole blocks that any slots allow.
 pub fn find_plan(controller: Controller, heap_chunks: ChunkCount?) -> Plan {
   claim if succeeds {
     result.refusals().is_empty() and result.controller == controller
@@ -36,28 +36,54 @@ pub fn find_plan(controller: Controller, heap_chunks: ChunkCount?) -> Plan {
     fail NoPlan.no_time_for_slots
   }
 
-  tightest = cheapest_answer(
-    lengths,
-    (shortest, longest) => best_case_heap(controller, shortest, longest),
-    fit => F64(fit.heap_chunks),
-  ) else fail NoPlan.cannot_keep_up
-
-  size = heap_chunks else tightest.heap_chunks
-  sparsest = cheapest_answer(
-    lengths,
-    (shortest, longest) => best_case_slots(controller, shortest, longest, size),
-    share,
-  )
-
-  // If a response time is estimated, it can refuse slots that leave more time than the tightest do.
-  if sparsest is none and size != tightest.heap_chunks {
-    fail NoPlan.unsuitable_heap(tightest.heap_chunks)
+  tightest = tightest_fit(controller, lengths, any_size) else fail NoPlan.cannot_keep_up
+  if heap_chunks is some(size) and sparsest_slots(controller, lengths, size) is some(slots) {
+    return checked_plan(controller, slots, size)
   }
 
-  slots = sparsest else tightest.slots
-  found = Plan(controller, slots, size) catch _ { panic("the search found its cycle") }
+  smallest = fit_to_blocks(controller, lengths, tightest) else fail NoPlan.cannot_keep_up
+  if heap_chunks is some(size) and size != smallest.heap_chunks {
+    fail NoPlan.unsuitable_heap(smallest.heap_chunks)
+  }
+
+  // If a response time is estimated, it can refuse slots that leave more time than the tightest do.
+  slots = sparsest_slots(controller, lengths, smallest.heap_chunks) else smallest.slots
+  checked_plan(controller, slots, smallest.heap_chunks)
+}
+
+fn checked_plan(controller: Controller, slots: Slots, heap_chunks: ChunkCount) -> Plan {
+  found = Plan(controller, slots, heap_chunks) catch _ { panic("the search found its cycle") }
   if not found.refusals().is_empty() { panic("the search keeps to every limit") }
   found
+}
+
+// The smallest of these sizes that any slots allow, and some slots that do.
+fn tightest_fit(controller: Controller, lengths: [Nanos], sizes: HeapSizes) -> Fit? {
+  cheapest_answer(
+    lengths,
+    (shortest, longest) => best_case_heap(controller, shortest, longest, sizes),
+    fit => F64(fit.heap_chunks),
+  )
+}
+
+fn sparsest_slots(controller: Controller, lengths: [Nanos], heap_chunks: ChunkCount) -> Slots? {
+  cheapest_answer(
+    lengths,
+    (shortest, longest) => best_case_slots(controller, shortest, longest, heap_chunks),
+    share,
+  )
+}
+
+// Rounds the tightest heap up to whole blocks. If no slots can sweep the extra chunks in time, it
+// takes the fewest further blocks that have a plan.
+fn fit_to_blocks(controller: Controller, lengths: [Nanos], tightest: Fit) -> Fit? {
+  size = try round_up_to_blocks(controller, tightest.heap_chunks)
+  if size == tightest.heap_chunks { return tightest }
+  if sparsest_slots(controller, lengths, size) is some(slots) {
+    return Fit { slots, heap_chunks: size }
+  }
+
+  tightest_fit(controller, lengths, HeapSizes { least: size, step: controller.block_chunks })
 }
 
 // Completes a plan whose slots were chosen by hand. It may have refusals.
@@ -167,12 +193,17 @@ fn cheapest_answer<T: Plain>(
 data Fit { slots: Slots, heap_chunks: ChunkCount }
 
 // The densest slots of the shortest length, and the heap that they'd need if they had the longest.
-fn best_case_heap(controller: Controller, shortest: Nanos, longest: Nanos) -> Fit? {
+fn best_case_heap(
+  controller: Controller,
+  shortest: Nanos,
+  longest: Nanos,
+  sizes: HeapSizes,
+) -> Fit? {
   slots = try densest_slots(controller, shortest)
 
   // An estimated response time can fail after a later task has moved the slots further apart.
   if shortest == longest and not suits_every_task(controller, slots) { return none }
-  Fit { slots, heap_chunks: try smallest_heap(controller, longest, slots.period) }
+  Fit { slots, heap_chunks: try smallest_heap(controller, longest, slots.period, sizes) }
 }
 
 // Slots of the shortest length, as far apart as the heap allows for those of the longest. Returns

@@ -274,3 +274,35 @@ test "given slots are refused if a block would take them more than a year to swe
     none,
   ) fails plan.Unworkable.cycle_too_long
 }
+
+fn has_plan(controller: Controller, heap_chunks: ChunkCount) -> Bool {
+  closest_slots(controller).any(slots => is_accepted(controller, slots, heap_chunks))
+}
+
+fn check_fewest_blocks(controller: Controller, block: BlockChunks) {
+  plain = find_plan(controller, none) catch _ { return }
+  var expected = plain.heap_chunks.round_up(block)
+  while not has_plan(controller, expected) { expected += block }
+
+  blocked = with_blocks(controller, block)
+  found = find_plan(blocked, none)
+  expect found.heap_chunks == expected and found.slots == find_plan(controller, expected).slots
+  expect find_plan(blocked, expected).slots == found.slots
+  expect find_plan(blocked, expected - block) fails :unsuitable_heap(offered)
+    and offered == expected
+}
+
+test "a plan stays accepted with the fewest whole blocks that have one, and offers those" (
+  seed: u32,
+  block: SmallBlock,
+) {
+  check_fewest_blocks(samples.small_controller(seed), block)
+  check_fewest_blocks(samples.slow_controller(seed), block)
+}
+
+test "the search can't keep up with a heap that rounds up to 2^32 chunks" {
+  huge = holding(max_chunks - 1)
+  expect find_plan(with_blocks(huge, 3), none).heap_chunks == max_chunks
+  expect find_plan(with_blocks(huge, 4), none) fails :cannot_keep_up
+  expect find_plan(with_blocks(huge, 4), 4) fails :cannot_keep_up
+}
