@@ -45,6 +45,8 @@ pub data Controller {
   windows: List<Window>,
 }
 
+pub spec fn Controller.is_whole_blocks(self, chunks: Int) -> Bool { chunks % @block_chunks == 0 }
+
 // A task reaches all of its live data, and its running job's arrays, from this many roots.
 pub const roots_per_task = 3
 

@@ -62,6 +62,13 @@ fn read_controller(file: cli.File) -> Controller {
 fn to_nanos(span: Span) -> Nanos { span.micros() * nanos_per_micro }
 
 fn to_chunks(controller: Controller, bytes: Bytes) -> ChunkCount {
+  // It's the most whole blocks that fit in that many bytes.
+  spec chunk_bytes = controller.layout.chunk_bytes()
+  claim if succeeds {
+    controller.is_whole_blocks(result)
+      and result * chunk_bytes <= bytes < (result + controller.block_chunks) * chunk_bytes
+  }
+
   blocks = bytes / controller.layout.chunk_bytes() / controller.block_chunks
   ChunkCount.of(blocks * controller.block_chunks)
     else fail BadInput { message: "--heap has more chunks than a 32-bit reference can name" }

@@ -18,6 +18,8 @@ pub type Plan {
   pub readonly heap_chunks: ChunkCount,
   pub readonly cycle: Nanos,
 }
+  claim @controller.is_whole_blocks(@heap_chunks)
+
   // A cycle begins with a slot, and has enough of them to mark all it can reach and sweep the heap.
   claim @cycle % @slots.period == 0 and work_per_slot(@controller.collector, @slots.length) > 0
   claim @cycle / @slots.period * work_per_slot(@controller.collector, @slots.length)
@@ -101,6 +103,7 @@ pub fn shortest_cycle(
 }
 
 pub fn Plan.new(controller: Controller, slots: Slots, heap_chunks: ChunkCount) -> Plan {
+  proved require controller.is_whole_blocks(heap_chunks)
   claim if succeeds {
     result.controller == controller and result.slots == slots and result.heap_chunks == heap_chunks
   }

@@ -18,6 +18,7 @@ pub type NoPlan =
 // Finds the slots that take the least of the processor while keeping a heap of this size safe. If
 // there's no size, it uses the smallest of whole blocks that any slots allow.
 pub fn find_plan(controller: Controller, heap_chunks: ChunkCount?) -> Plan {
+  proved require if heap_chunks is some(chosen) { controller.is_whole_blocks(chosen) }
   claim if succeeds {
     result.refusals().is_empty() and result.controller == controller
   }
@@ -28,6 +29,8 @@ pub fn find_plan(controller: Controller, heap_chunks: ChunkCount?) -> Plan {
   claim if fails NoPlan.unsuitable_heap(smallest) {
     heap_chunks is some(chosen) and chosen != smallest
   }
+
+  claim if fails NoPlan.unsuitable_heap(smallest) { controller.is_whole_blocks(smallest) }
 
   lengths = slot_lengths(controller)
   if lengths.is_empty() or densest_slots(controller, lengths[0]) is none {
@@ -52,6 +55,8 @@ pub fn find_plan(controller: Controller, heap_chunks: ChunkCount?) -> Plan {
 }
 
 fn checked_plan(controller: Controller, slots: Slots, heap_chunks: ChunkCount) -> Plan {
+  proved require controller.is_whole_blocks(heap_chunks)
+
   found = Plan(controller, slots, heap_chunks) catch _ { panic("the search found its cycle") }
   if not found.refusals().is_empty() { panic("the search keeps to every limit") }
   found
@@ -59,6 +64,8 @@ fn checked_plan(controller: Controller, slots: Slots, heap_chunks: ChunkCount) -
 
 // The smallest of these sizes that any slots allow, and some slots that do.
 fn tightest_fit(controller: Controller, lengths: [Nanos], sizes: HeapSizes) -> Fit? {
+  claim if result is some(fit) { fit.heap_chunks % sizes.step == 0 }
+
   cheapest_answer(
     lengths,
     (shortest, longest) => best_case_heap(controller, shortest, longest, sizes),
@@ -77,6 +84,8 @@ fn sparsest_slots(controller: Controller, lengths: [Nanos], heap_chunks: ChunkCo
 // Rounds the tightest heap up to whole blocks. If no slots can sweep the extra chunks in time, it
 // takes the fewest further blocks that have a plan.
 fn fit_to_blocks(controller: Controller, lengths: [Nanos], tightest: Fit) -> Fit? {
+  claim if result is some(fit) { controller.is_whole_blocks(fit.heap_chunks) }
+
   size = try round_up_to_blocks(controller, tightest.heap_chunks)
   if size == tightest.heap_chunks { return tightest }
   if sparsest_slots(controller, lengths, size) is some(slots) {
@@ -88,6 +97,10 @@ fn fit_to_blocks(controller: Controller, lengths: [Nanos], tightest: Fit) -> Fit
 
 // Completes a plan whose slots were chosen by hand. It may have refusals.
 pub fn plan_with_slots(controller: Controller, slots: Slots, heap_chunks: ChunkCount?) -> Plan {
+  proved require if heap_chunks is some(chosen) { controller.is_whole_blocks(chosen) }
+  claim if succeeds { result.controller == controller and result.slots == slots }
+  claim if succeeds and heap_chunks is some(chosen) { result.heap_chunks == chosen }
+
   if heap_chunks is some(size) { return Plan(controller, slots, size) }
 
   // If no cycle can finish even with nothing to sweep, that's the failure to report.
@@ -122,6 +135,8 @@ fn smallest_heap(
   period: Nanos,
   sizes: HeapSizes = any_size,
 ) -> ChunkCount? {
+  claim if result is some(size) { size % sizes.step == 0 }
+
   steps = try fixed_point.find(max_chunks / sizes.step, steps => {
     needed = needed_with(controller, length, period, steps * sizes.step) else i128(max_chunks) + 1
     (max(needed, i128(sizes.least)) + sizes.step - 1) / sizes.step
@@ -171,13 +186,23 @@ fn is_better<T>(a: Prospect<T>, b: Prospect<T>) -> Bool { (a.cost, a.first) < (b
 // The cheapest answer that any length gives, from the shortest such length. `best_case` gets the
 // two ends of a range. It has to return an answer that no length there can beat, or none if they
 // all give none, and for a range of one length it has to return that length's own.
-fn cheapest_answer<T: Plain>(
+fn cheapest_answer<T: Plain + Equal>(
   lengths: [Nanos],
   best_case: fn(Nanos, Nanos) -> T?,
   cost: fn(T) -> F64,
 ) -> T? {
+  claim if result is some(answer) {
+    any length in lengths { best_case(length, length) == answer }
+  }
+
   var prospects = Heap<Prospect<T>>(), ranges: List<(Int, Int)> = [(0, lengths.size - 1)]
   loop {
+    invariant every prospect in prospects.unordered() {
+      prospect.first < lengths.size
+        and prospect.last < lengths.size
+        and best_case(lengths[prospect.first], lengths[prospect.last]) == prospect.answer
+    }
+
     for (first, last) in ranges {
       answer = best_case(lengths[first], lengths[last]) else continue
       prospects.push(Prospect { first, last, answer, cost: cost(answer) }, is_better)
