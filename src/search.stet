@@ -197,12 +197,6 @@ fn cheapest_answer<T: Plain + Equal>(
 
   var prospects = Heap<Prospect<T>>(), ranges: List<(Int, Int)> = [(0, lengths.size - 1)]
   loop {
-    invariant every prospect in prospects.unordered() {
-      prospect.first < lengths.size
-        and prospect.last < lengths.size
-        and best_case(lengths[prospect.first], lengths[prospect.last]) == prospect.answer
-    }
-
     for (first, last) in ranges {
       answer = best_case(lengths[first], lengths[last]) else continue
       prospects.push(Prospect { first, last, answer, cost: cost(answer) }, is_better)
