@@ -61,3 +61,10 @@ sed 's/"run_us"/"deadline_us": 10000, "jitter_us": 500, "lock_us": 10, &/' tasks
   sed 's/"run_us": [0-9]*/"run_us": 20/' > timed_tasks.json
 "$PROGRAM" run timed_tasks.json > out
 test "$(grep -c '^task ' out)" = 600
+
+# The largest block, of the smallest chunks.
+sed 's/"chunk_bytes": 64,/"chunk_bytes": 16, "block_bytes": 1073741824,/' \
+  "$(dirname "$0")/../examples/turbine.json" > block.json
+"$PROGRAM" run block.json --for 6m > out
+grep -qF 'Heap    1,073,741,824 bytes (67,108,864 chunks)' out
+grep -qF '(1 whole cycle)' out
