@@ -64,6 +64,7 @@ Every number is a whole number.
 | Field | Meaning |
 |-|-|
 | `chunk_bytes` | The size of every chunk: a multiple of 4, from 16 to 65536 |
+| `block_bytes` | Optional: the heap has to be a whole number of blocks of this size. It's a multiple of `chunk_bytes`, from one chunk to 1,073,741,824 |
 | `collector.mark_ns` | The most time that it takes to scan one chunk or root on your processor |
 | `collector.sweep_ns` | The most time that it takes to sweep one chunk |
 | `collector.switch_ns` | The time that each slot spends entering and leaving the collector |
@@ -95,6 +96,12 @@ which counts all of any job that may be running as they begin. So a shorter dead
 large array is a tree of chunks, so any free chunks will do for it, and the bound counts its header,
 its index and the unused end of its last chunk.
 
+With `block_bytes`, the smallest heap is rounded up to whole blocks, and `--heap` is rounded down. Any
+slots that aren't given are chosen for the rounded heap, so the extra memory can save processor time.
+"Needed" isn't rounded, the tags stay outside the blocks, and a run uses the whole heap. A larger heap
+takes longer to sweep, so now and then the next whole block can't hold its own longer cycles. The plan
+then gets the fewest further blocks that can.
+
 ## What's proved
 
 The plan:
@@ -108,6 +115,8 @@ The plan:
   any processor that keeps to the priorities, locks and slots, and switches tasks at no cost.
 - An accepted plan's slots leave what each window demands, wherever it begins.
 - The search never refuses the heap size that it offers as the smallest.
+- Every plan's heap, accepted or not, is a whole number of blocks, and so is the one that's offered as
+  the smallest. `--heap` is rounded down to the most whole blocks that fit in it.
 
 The collector, for a heap of any size and shape, and whatever the tasks do between its steps:
 - A cycle keeps what was reachable when it began and what's allocated while it runs, and frees all the
@@ -155,6 +164,9 @@ The meter:
 - That the search finds a plan if there is one, with the smallest heap and then the least share. Its
   choice is compared with every alternative on generated controllers, with slots of up to about 2 ms.
   NOTES.md says where it can miss a better plan.
+- That rounding up keeps a plan accepted, with the fewest whole blocks, and with the slots that `--heap`
+  would give. It's compared with trying each block in turn on generated controllers. NOTES.md has the
+  limits beyond which it's refused.
 - Reading the file, ordering its tasks by priority, the layout of an array's bytes, the rest of the
   report and the exit codes are tested. So is printing "Plan accepted" for just the plans that are.
 - The collector is also compared with a plain graph model, on heaps of generated sizes and shapes.
