@@ -104,55 +104,59 @@ then gets the fewest further blocks that can.
 
 ## What's proved
 
+The proofs begin once the file and the options have been read, and end before anything is printed.
+They're about the plans and runs that finish: neither planning nor a run is proved never to panic.
+
 The plan:
 - A cycle's slots have time to sweep the heap and to mark, for each task, three roots and any arrays
   within its limits for live data and for one job.
 - An accepted heap holds all that's live when a cycle begins, all that the running jobs have allocated
   by then, and all that's allocated until the next one ends. That's so for any phases and array sizes
   within the limits, if jobs meet their deadlines.
-- In an accepted plan, each task has an "Ends within" that's no later than its deadline, and no job
-  takes longer, however phases, releases, running times and locks fall within the limits. That's so on
-  any processor that keeps to the priorities, locks and slots, and switches tasks at no cost.
+- A task's "Ends within" is no later than its deadline, and no job takes longer, however phases,
+  releases, running times and locks fall within the limits. That's so on any processor that keeps to
+  the priorities, locks and slots, and switches tasks at no cost. That a plan is refused if a task has
+  no "Ends within" is only tested.
 - An accepted plan's slots leave what each window demands, wherever it begins.
-- The search never refuses the heap size that it offers as the smallest.
+- When a heap is refused, the one that's offered as the smallest is a different size. That the offered
+  heap is then accepted is only tested.
 - Every plan's heap, accepted or not, is a whole number of blocks, and so is the one that's offered as
   the smallest. `--heap` is rounded down to the most whole blocks that fit in it.
 
 The collector, for a heap of any size and shape, and whatever the tasks do between its steps:
 - A cycle keeps what was reachable when it began and what's allocated while it runs, and frees all the
   rest. It changes no root and no word, and nothing that a task can reach is ever freed.
-- A cycle takes one step for each root, each chunk that was reachable and each chunk of the heap. The
-  steps never exceed the time that they're given, and leave less than one step of it unused unless the
-  cycle is over. They can't panic or loop forever.
+- A cycle takes one step for each root, each chunk that was reachable and each chunk of the heap. Steps
+  can't panic or loop forever.
+- The steps never overrun their slot. Until the cycle is over, they waste less than one step of it.
 - The count of free chunks matches the free list. A chunk that's handed out was free, is zeroed and
   overlaps no other.
-- Allocating an array fails only if too few chunks are free, and takes just the chunks that the
-  planner counts for its size.
+- An array is refused only if too few chunks are free, wherever they are, and takes just the chunks
+  that the planner counts for its size. That linking its chunks never panics is only tested.
 - The heap's record of its headroom is the least that was ever free.
 
-A run, with any workload, seed and duration, provided that no cycle begins with more reachable chunks
-than the declared live data can take, plus those that the running jobs have allocated:
+A run, with any workload, seed and duration, as long as no cycle begins with more live chunks than the
+plan allows for (a running job's own arrays aren't counted as live):
 - Each cycle ends within its planned slots, even in a forced run.
 - An accepted heap is never exhausted.
 
-A run's clock never passes the deadline of a job that hasn't ended, even in a forced run.
-
-A run's default length is at most 100 million periods of any task or of the slots.
-
-The meter:
-- For the pauses that it's given, it measures its worst window exactly, and no window is worse,
-  wherever it begins.
+Every run, even a forced one:
+- It never goes on past a missed deadline.
+- Its default length is at most 100 million periods of any task or of the slots. That limits the
+  simulated time, and a run can still take minutes of real time.
+- Its worst window is exact for the pauses that were recorded, and no window is worse, wherever it
+  begins. Recording the pauses is only tested.
 
 ## What's only tested, or checked as it runs
 
-- The proviso above: that the workloads keep to their live limits, and that an array reaches only its
-  own chunks and the array that it links to. Generated runs count what's reachable as each cycle begins.
-  That a `heavy` job holds all of its arrays is tested too.
+- The condition on runs above: that the workloads keep to their live limits, and that an array reaches
+  only its own chunks and the array that it links to. Generated runs count what's reachable as each cycle
+  begins. That a `heavy` job holds all of its arrays is tested too.
 - That the simulated processor keeps to the priorities, locks and slots, and so that no job in a run of
   an accepted plan is late. Generated runs are compared with each "Ends within".
 - That "Ends within" is no longer than it has to be, and which tasks may be late with no collector. Each
   response time is compared with a tick-by-tick schedule of its worst case, with slots and without.
-- The simulated scheduler, passing its pauses to the meter, and printing the headroom and the windows.
+- The simulated scheduler, recording its pauses, and printing the headroom and the windows.
   A tick-by-tick model counts the free chunks and every window for itself, and checks where each worst
   window begins. It covers plans that are accepted or forced, and runs that pass or fail.
 - That a failed run ends at the instant of its first failure, and reports nothing later. It's compared
@@ -167,11 +171,10 @@ The meter:
 - That rounding up keeps a plan accepted, with the fewest whole blocks, and with the slots that `--heap`
   would give. It's compared with trying each block in turn on generated controllers. NOTES.md has the
   limits beyond which it's refused.
-- Reading the file, ordering its tasks by priority, the layout of an array's bytes, the rest of the
-  report and the exit codes are tested. So is printing "Plan accepted" for just the plans that are.
+- Reading the file and the options, ordering the tasks by priority, the layout of an array's bytes, the
+  rest of the report and the exit codes, and that only an accepted plan prints "Plan accepted".
 - The collector is also compared with a plain graph model, on heaps of generated sizes and shapes.
 - Every run checks that each cycle ends in time, that no freed chunk is reached, and that live arrays
-  keep their sizes and sample bytes. It panics if not. A run as a whole isn't proved never to panic, and
-  what's proved of it covers the runs that finish.
+  keep their sizes and sample bytes. It panics if not.
 
 The clock is simulated, so the results are only as good as the costs and limits that you declare.
