@@ -54,3 +54,48 @@ at its start, and `--for 1s` reports the same headroom in 0.01 s.
 5. **A plan with almost no idle time can be refused though it's safe.** Take the turbine's collector, a
    task of 895 us in every 1,000, one of 100,000 us in every 20,000,100, and `--slot 100us --every 1ms`.
    The second ends within 20,000,000 us, but "may miss its deadline". Nothing says that this is an estimate.
+
+## 2027-01-07, of d5c6b75
+
+A second review of the same code, which looked where the first didn't. No new bug was found. The slow
+default run above is still open.
+
+### Tried
+- What a run prints. 10,913 generated `heavy` and `steady` runs, with deadlines, priorities, jitter,
+  locks and blocks, matched a model written apart from the program: the verdict, its instant, the cycles,
+  the headroom, each task's jobs and every worst window. 3,633 of them were forced runs that failed.
+  `varied` wasn't modeled.
+- Long slots. On 2,493 controllers with periods of 1 ms and up, the search was compared with trying every
+  slot length. It never refused one that had a plan, but 6 got a larger heap than they need (gap 6).
+- Planning with up to 99.5% of the processor in use, and with hourly and daily tasks among fast ones.
+  The slowest of 3,000 files, of up to 30 tasks, took 4.4 s.
+- On 2,652 such files with slots of up to 4 ms, no slots tried by hand beat the search's heap or share.
+  The smallest heap was always accepted by `--heap`, and blocks never got the search's plan refused.
+- Other spellings of times, sizes and seeds; repeated options; a file through a pipe or a link, or with a
+  byte order mark; a full or closed output; and the turbine's default run with 1 GB of heap (3 s).
+
+### More known gaps, for the owner to decide
+6. **"The smallest that has a plan" can be untrue, and a heap that has a plan can be refused.** NOTES.md
+   says that the search skips some long slots, but the output doesn't. Here it reports 17,275,904 bytes,
+   which is 6.7% too much, and refuses `--heap 16196160`, naming its own heap as the smallest. With
+   `--slot 10ms --every 50ms`, 16,196,160 bytes are accepted, and the run passes.
+
+       {"chunk_bytes": 64, "collector": {"mark_ns": 100, "sweep_ns": 500, "switch_ns": 5000},
+        "tasks": [{"name": "camera", "period_us": 100000, "run_us": 80000,
+          "allocates": {"bytes": 1000000, "arrays": 100}, "live": {"bytes": 1000000, "arrays": 100}}]}
+
+7. **Gap 3 isn't limited to a heap that's "a little larger", as NOTES.md has it.** This file is accepted
+   with 2,144,384 bytes, but refused with `--heap 2400000` and with `--heap 3145728`, which is 47% more.
+   The refusal names only the smaller heap, and not the next larger one that works. With blocks of 1 MiB
+   it gets four, where the ticket says three, and nothing in the report says why. Of the 2,493
+   controllers above, 70 refused a heap that was at least 10% larger than their smallest.
+
+       {"chunk_bytes": 64,
+        "collector": {"mark_ns": 400, "sweep_ns": 500, "switch_ns": 1000, "longest_slot_us": 5000},
+        "tasks": [{"name": "camera", "period_us": 100000, "run_us": 50000,
+          "allocates": {"bytes": 1000000, "arrays": 10}, "live": {"bytes": 1000, "arrays": 100}}]}
+
+8. **Switching tasks is taken to cost nothing, and a default plan can leave no time for it.** The file
+   has no field for that cost, and README.md's list of what `run_us` includes leaves it out. With
+   `"run_us": 1700`, tight.json gets 75 us in every 500, and the pitch loop "Ends within" exactly its
+   2,000 us. Under those slots, a job that takes 1 us more misses its first deadline.
