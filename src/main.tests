@@ -1010,3 +1010,45 @@ test "the search takes another block if no slots can sweep the next one in time"
       .ends_with("The smallest that has a plan is 266,240 bytes (4,160 chunks).\n")
   })
 }
+
+const camera = `
+  {
+    "chunk_bytes": 64,
+    "collector": { "mark_ns": 100, "sweep_ns": 500, "switch_ns": 5000 },
+    "tasks": [{
+      "name": "camera", "period_us": 100000, "run_us": 80000,
+      "allocates": { "bytes": 1000000, "arrays": 100 }, "live": { "bytes": 1000000, "arrays": 100 }
+    }]
+  }
+  `
+
+const camera_plan = """
+  Plan accepted.
+
+  Slots   9,999 us in every 50,000 us (20.0% of the processor)
+  Cycle   650,000 us (13 slots)
+  Heap    16,196,160 bytes (253,065 chunks)
+  Needed  253,065 chunks (16,871 live, and 236,194 allocated in two cycles)
+  Tags    2,024,520 bytes, which the collector keeps beside it
+
+  Task        Period  Live chunks  Chunks per job  Ends within
+  camera  100,000 us       16,871          16,871    99,998 us
+
+      Window  Must leave    Leaves at least
+  100,000 us           -  80,002 us (80.0%)
+
+  """
+
+test "the smallest heap is found even if it takes a slot of about 10 ms" with scenarios {
+  with_tool(() => {
+    write_file("camera.json", camera)
+    for options in ["", "--heap 16196160"] {
+      expect run_command("plan camera.json {options}") == CommandResult { stdout: camera_plan }
+    }
+
+    refusal = "Plan refused: no slots were found for a heap of that size. "
+      + "The smallest that has a plan is 16,196,160 bytes (253,065 chunks).\n"
+    expect run_command("plan camera.json --heap 16196096")
+      == CommandResult { exit_code: 1, stdout: refusal }
+  })
+}
