@@ -1,3 +1,4 @@
+import random
 import ./controller { Task, Window }
 import ./layout { Budget }
 import ./samples
@@ -109,6 +110,61 @@ test "with long slots too, no length allows a smaller heap or share, or a plan t
   expect best.heap_chunks == heaps.min()
   check_least_share(controller, best.heap_chunks)
   check_least_share(controller, best.heap_chunks * roominess)
+}
+
+// A controller whose task leaves just enough time for these slots, so that few others do as well.
+fn with_room_for(slots: Slots, seed: Int) -> Controller {
+  var controller = samples.tight(), rng = random.stream(seed, 1)
+  slots_per_job = rng.between(1, 4)
+  period = slots_per_job * slots.period
+  controller.windows.clear()
+  controller.collector.steps.sweep = rng.between(1, 500)
+  controller.collector.switch_time = rng.below(500)
+  controller.collector.longest_slot = max_nanos
+
+  // Sweeping one job's chunks takes up to 45% of its slots. At 50%, the collector can't keep up.
+  chunks = slots_per_job * slots.length / controller.collector.steps.sweep * rng.below(46) / 100
+
+  // If a cycle has thousands of slots, each microsecond of their length can save one.
+  live_chunks = rng.below(1 << rng.between(1, 27))
+  controller.tasks[0] = Task {
+    name: "camera",
+    period,
+    deadline: period,
+    running_time: period - slots_per_job * slots.length,
+    allocation: Budget { bytes: 0, arrays: chunks + 1 },
+    live: Budget { bytes: 0, arrays: live_chunks },
+  }
+
+  controller
+}
+
+fn check_search_does_as_well(controller: Controller, slots: Slots, size: ChunkCount) {
+  expect is_accepted(controller, slots, size)
+  expect find_plan(controller, none).heap_chunks <= size
+  expect find_plan(controller, 0) fails :unsuitable_heap(offered) and offered <= size
+
+  found = find_plan(controller, size).slots
+  expect (share(found), found.length) <= (share(slots), slots.length)
+}
+
+test "no slots of up to 100,000 us that are given by hand do better than the search" (seed: u32) {
+  var rng = random.new(seed)
+  micros = rng.between(10, 100_000)
+  var slots = Slots { length: micros * 1000, period: rng.between(micros + 1, 10 * micros) * 1000 }
+  var controller = with_room_for(slots, seed)
+  size = plan_with_slots(controller, slots, none).heap_chunks catch _ { return }
+  check_search_does_as_well(controller, slots, size)
+
+  // Now no shorter slot would do at this interval, and no longer one is allowed.
+  for length in reverse 1..micros {
+    shorter = Slots { ..slots, length: length * 1000 }
+    if not is_accepted(controller, shorter, size) { break }
+    slots = shorter
+  }
+
+  controller.collector.longest_slot = slots.length
+  check_search_does_as_well(controller, slots, size)
 }
 
 test "no heap below the smallest is accepted" (seed: u32) {
