@@ -23,6 +23,8 @@
 7. A failed run reports nothing that happened after its first failure, and its worst windows are
    exact for the time that it ran.
 8. With `block_bytes`, every heap that's reported, offered or run is a whole number of blocks.
+9. No slots of up to 100,000 us that are given by hand get a heap accepted that the search refuses, or
+   a smaller one than it reports, apart from the 1,000-round estimate below.
 
 ## Other rules
 - A task's allocation and its live data are each a number of bytes in at most a number of arrays,
@@ -45,15 +47,15 @@
   "no room for a slot", and nothing else is printed.
 - The smallest heap usually gives the collector all the time that the deadlines and `windows` allow.
   Of the slots that suit a heap, the search takes those with the least share, and then the shortest.
-- The search tries slots in whole microseconds. It covers every length up to 4,096 us above the
-  shortest that can take a step, and after that lengths about 1 part in 4,096 apart. So it can miss
-  a better plan with longer slots, which `--slot` and `--every` will still check.
+- Of slots longer than 100,000 us, the search tries every length up to 4,096 us above the shortest
+  that can take a step, and after that lengths about 1 part in 4,096 apart.
 - Slots are spaced as far apart as the heap allows, even beyond every period and window. If no task
   allocates, a cycle takes about a year.
 - If a response time or a heap size hasn't settled in 1,000 rounds, it's estimated from above. That
   can refuse a plan that leaves the processor almost no idle time, even if its jobs end well before
   their deadlines, or one whose collector only just keeps up. It can't accept one that doesn't work.
-  The same estimate decides which tasks "may miss" their deadlines with no collector.
+  The same estimate decides which tasks "may miss" their deadlines with no collector, and it's an
+  exception to "smallest" throughout.
 - A heap that's a little larger than the smallest can be refused, since it takes longer to sweep.
 - `block_bytes` is a multiple of `chunk_bytes`, from one chunk to 1,073,741,824 bytes. The message for
   anything else names the field.

@@ -96,6 +96,11 @@ which counts all of any job that may be running as they begin. So a shorter dead
 large array is a tree of chunks, so any free chunks will do for it, and the bound counts its header,
 its index and the unused end of its last chunk.
 
+The search gives the answer that trying every whole-microsecond slot of up to 100,000 us would give, or
+a better one. It tries longer slots too, but skips some, which `--slot` and `--every` will still check.
+A response time or a heap size that hasn't settled in 1,000 rounds is estimated from above, which can
+also hide a better plan.
+
 With `block_bytes`, the smallest heap is rounded up to whole blocks, and `--heap` is rounded down. Any
 slots that aren't given are chosen for the rounded heap, so the extra memory can save processor time.
 "Needed" isn't rounded, the tags stay outside the blocks, and a run uses the whole heap. A larger heap
@@ -166,8 +171,8 @@ Every run, even a forced one:
   the heap of a task like tight.json's. Other controllers can have more to spare.
 - The search's plan is checked against every limit each time, and it panics if that would be refused.
 - That the search finds a plan if there is one, with the smallest heap and then the least share. Its
-  choice is compared with every alternative on generated controllers, with slots of up to about 2 ms.
-  NOTES.md says where it can miss a better plan.
+  choice is compared with every alternative on generated controllers, with slots of up to about 2 ms,
+  and with generated slots of up to 100,000 us on controllers that have just enough room for them.
 - That rounding up keeps a plan accepted, with the fewest whole blocks, and with the slots that `--heap`
   would give. It's compared with trying each block in turn on generated controllers. NOTES.md has the
   limits beyond which it's refused.

@@ -158,21 +158,27 @@ fn needed_with(
 
 fn share(slots: Slots) -> F64 { F64(slots.length) / F64(slots.period) }
 
-// Long slots could have billions of lengths, so only this many are a microsecond apart.
-const exact_lengths = 4096
+// Long slots could have billions of lengths, so every one is tried only up to this many
+// microseconds. Beyond it, those that are tried are about 1 part in `sampling` apart.
+const exact_micros = 100_000
+const sampling = 4096
 
 // Whole microseconds, from the shortest slot that can take a step to the longest that could work.
 fn slot_lengths(controller: Controller) -> List<Nanos> {
-  var longest: Int = controller.collector.longest_slot
+  var limit: Int = controller.collector.longest_slot
   for task in controller.tasks {
-    longest = min(longest, task.deadline - task.jitter - task.running_time)
+    limit = min(limit, task.deadline - task.jitter - task.running_time)
   }
 
   shortest = controller.collector.shortest_slot().ceil_div(nanos_per_micro)
-  var lengths = List<Nanos>(), micros = shortest
-  while micros <= longest / nanos_per_micro {
-    lengths.push(micros * nanos_per_micro)
-    micros += 1 + (micros - shortest) / exact_lengths
+  longest = limit / nanos_per_micro
+  var lengths = List<Nanos>()
+  for micros in shortest..=min(longest, exact_micros) { lengths.push(micros * nanos_per_micro) }
+
+  var sample = shortest
+  while sample <= longest {
+    if sample > exact_micros { lengths.push(sample * nanos_per_micro) }
+    sample += 1 + (sample - shortest) / sampling
   }
 
   lengths

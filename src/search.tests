@@ -252,6 +252,14 @@ test "the search uses every microsecond of a slot that shrinks the heap" {
   expect by_hand.refusals() == [] and find_plan(controller, none).heap_chunks <= by_hand.heap_chunks
 }
 
+test "slots of more than 100,000 us are tried too" {
+  var controller = with_room_for(Slots { length: 900_000_000, period: 1_000_000_000 }, 0)
+  controller.collector.switch_time = each(50_000_000, 200_000_000)
+  controller.tasks[0].allocation = one_array(100)
+  controller.tasks[0].live = Budget { bytes: 0, arrays: 1_000_000 }
+  expect find_plan(controller, none).slots.length > 400_000_000
+}
+
 fn one_array(bytes: Int) -> Budget { Budget { bytes, arrays: 1 } }
 
 // A response time takes thousands of rounds to settle here, so it's estimated.
