@@ -39,6 +39,8 @@ pub fn describe_no_plan(controller: Controller, reason: NoPlan) -> Text {
 }
 
 pub fn describe_run(shown: Plan, settings: Settings, outcome: Outcome) -> Text {
+  claim result.starts_with("Run passed") == (outcome.failure is none and outcome.cycles >= 2)
+
   verdict = match outcome.failure {
     none => "Run passed: the heap never ran out, and no deadline was missed.\n"
     some(:exhausted(name)) => "Run failed: the heap had no room for an array of {name}.\n"

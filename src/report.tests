@@ -39,7 +39,8 @@ test "the headroom and the windows that are printed are what a tick-by-tick mode
 
   chunk_bytes = 4 * chosen.controller.layout.chunk_words
   peak = chosen.heap_chunks - model.fewest_free
-  expect lines[0].starts_with("Run passed") == (model.failure is none)
+  expect lines[0].starts_with("Run passed") == (model.failure is none and model.cycles >= 2)
+  expect lines[0].starts_with("Run too short") == (model.failure is none and model.cycles < 2)
   expect numbers_after("Ran for", lines) == [model.is_paused.size, model.cycles]
   expect numbers_after("Peak use", lines) == [peak * chunk_bytes, peak]
   expect numbers_after("Headroom", lines) == [model.fewest_free * chunk_bytes, model.fewest_free]
