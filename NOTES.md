@@ -25,6 +25,7 @@
 8. With `block_bytes`, every heap that's reported, offered or run is a whole number of blocks.
 9. No slots of up to 100,000 us that are given by hand get a heap accepted that the search refuses, or
    a smaller one than it reports, apart from the 1,000-round estimate below.
+10. "Run passed" means that at least two whole cycles ran, and nothing failed.
 
 ## Other rules
 - A task's allocation and its live data are each a number of bytes in at most a number of arrays,
@@ -90,6 +91,8 @@
   instant, the run names the task with the highest priority.
 - If an array has no room at the very instant of a missed deadline, the run names the array, unless
   its job was yet to get the processor. A cycle that ends at that instant is counted.
+- "Run too short" goes by the whole cycles in "Ran for", for default and forced runs too, and even if
+  no task allocates. It doesn't change the exit code.
 - A refused plan exits with 1 even if a forced run of it passes. `--force` runs nothing if the
   search found no slots or no heap, or if the given slots can't finish a cycle.
 - The heap's size leaves out the collector's 8 bytes for each chunk, which are reported as "Tags".

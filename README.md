@@ -53,7 +53,10 @@ no chunk free.
 A run that fails ends at that instant, so its time, cycles, jobs and windows cover only what happened
 until then.
 
-It exits with 0 if the plan is accepted and any run passed, 1 if it's refused or the run failed, 2
+Nothing that's allocated is freed before the second cycle. So a run that doesn't fail, but has fewer
+than two whole cycles, says "Run too short" and not "Run passed".
+
+It exits with 0 if the plan is accepted and no run failed, 1 if it's refused or the run failed, 2
 for bad input, 3 if output was lost, and 102 if this machine can't hold the heap for a run.
 
 ## The file
@@ -109,7 +112,8 @@ then gets the fewest further blocks that can.
 
 ## What's proved
 
-The proofs begin once the file and the options have been read, and end before anything is printed.
+The proofs begin once the file and the options have been read. Apart from a run's verdict, they end
+before the report is written.
 They're about the plans and runs that finish: neither planning nor a run is proved never to panic.
 
 The plan:
@@ -147,6 +151,8 @@ plan allows for (a running job's own arrays aren't counted as live):
 
 Every run, even a forced one:
 - It never goes on past a missed deadline.
+- Its report begins with "Run passed" if it recorded at least two whole cycles and no failure, and
+  never otherwise. Counting the cycles and recording a failure are only tested.
 - Its default length is at most 100 million periods of any task or of the slots. That limits the
   simulated time, and a run can still take minutes of real time.
 - Its worst window is exact for the pauses that were recorded, and no window is worse, wherever it

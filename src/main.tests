@@ -127,7 +127,10 @@ test "a refused plan is run only by force, and still exits with 1" with scenario
     expect starved.exit_code == 1
     expect starved.stdout.contains("Run failed: the heap had no room for an array of torque.\n")
 
-    lucky = run_command("run {options} 1500000 --force --for 10ms")
+    brief = run_command("run {options} 1500000 --force --for 10ms")
+    expect brief.exit_code == 1 and brief.stdout.contains("Run too short")
+
+    lucky = run_command("run {options} 1500000 --force --for 100ms")
     expect lucky.exit_code == 1 and lucky.stdout.contains("Run passed")
 
     late = run_command("run turbine.json --slot 5ms --every 5ms --force")

@@ -42,6 +42,9 @@ pub fn describe_run(shown: Plan, settings: Settings, outcome: Outcome) -> Text {
   claim result.starts_with("Run passed") == (outcome.failure is none and outcome.cycles >= 2)
 
   verdict = match outcome.failure {
+    // Nothing that's allocated is freed before the second cycle.
+    none if outcome.cycles < 2 =>
+      "Run too short: nothing failed, but it takes two whole cycles to test the heap.\n"
     none => "Run passed: the heap never ran out, and no deadline was missed.\n"
     some(:exhausted(name)) => "Run failed: the heap had no room for an array of {name}.\n"
     some(:missed_deadline(name)) => "Run failed: {name} missed its deadline.\n"

@@ -1,6 +1,6 @@
 #!/bin/sh
 # Runs the built program on a long run, a large array and many tasks. It exits with 0 only if the
-# plan is accepted and the run passes.
+# plan is accepted and the run doesn't fail.
 set -eu
 
 "$PROGRAM" run "$(dirname "$0")/../examples/turbine.json" --for 10m --workload varied > out
