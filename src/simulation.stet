@@ -80,6 +80,11 @@ pub fn default_duration(plan: Plan) -> Nanos {
   claim result / plan.slots.period <= most_default_periods
   claim every task in plan.controller.tasks { result / task.period <= most_default_periods }
 
+  // However many tasks there are, it has a bounded number of jobs and slots to simulate.
+  claim every time in 0..result {
+    time / plan.slots.period + plan.controller.tasks.sum(task => time / task.period) < 10_000_000
+  }
+
   var nanos = min(max(10 * plan.cycle, 2 * plan.controller.longest_span()), max_nanos)
   for period in plan.controller.tasks.map(task => task.period) + [plan.slots.period] {
     if nanos / period >= most_default_periods { nanos = most_default_periods * period }
