@@ -72,9 +72,8 @@
 - In a run, a slot that the collector didn't need counts as time left, and so does the end of one
   that it couldn't use.
 - Only windows that lie wholly within the run count. One that's longer than the run has no result.
-- A run lasts ten cycles or twice the longest period or window, whichever is longer, unless `--for`
-  is given. But it then lasts at most 100 million periods of any task or of the slots, even if that
-  leaves no whole cycle.
+- A default run that's cut short prints just what `--for` would for that length, even if that leaves
+  no whole cycle.
 - A run begins with each task's greatest live data already built.
 - `heavy` releases a task's first, third, fifth (and so on) jobs late by the whole jitter, and the
   others on time. Another task can preempt a job only when it has run for a whole multiple of its lock.

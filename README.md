@@ -50,6 +50,10 @@ period starts. The turbine's jobs end well before their deadlines, which is most
 a tenth of the heap. The task in [examples/tight.json](examples/tight.json) doesn't, and its run leaves
 no chunk free.
 
+Without `--for`, a run lasts ten cycles or twice the longest period or window, whichever is longer, up
+to a year. But it ends as soon as the whole periods that have passed, added up over every task and the
+slots, come to 10,000,000. That limit doesn't apply to `--for`.
+
 A run that fails ends at that instant, so its time, cycles, jobs and windows cover only what happened
 until then.
 
@@ -153,8 +157,8 @@ Every run, even a forced one:
 - It never goes on past a missed deadline.
 - Its report begins with "Run passed" if it recorded at least two whole cycles and no failure, and
   never otherwise. Counting the cycles and recording a failure are only tested.
-- Its default length is at most 100 million periods of any task or of the slots. That limits the
-  simulated time, and a run can still take minutes of real time.
+- Its default length doesn't go past the first instant with 10,000,000 whole periods in all, and is
+  shortened for no other reason. That limits the simulated time, and not the real time.
 - Its worst window is exact for the pauses that were recorded, and no window is worse, wherever it
   begins. Recording the pauses is only tested.
 

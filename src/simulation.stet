@@ -72,25 +72,46 @@ fn RunningTask.next_event(self, now: Int) -> Int {
 }
 
 // A cycle can take months while a task runs every millisecond, and each job takes time to simulate.
-const most_default_periods = 100_000_000
+const most_default_periods = 10_000_000
 
-// Long enough for ten cycles, and for the longest period or window to pass twice, unless that's too
-// long to simulate.
+// The whole periods that have passed at this time, added up over every task and the slots.
+fn periods_passed(plan: Plan, time: NanosOrZero) -> i128 {
+  claim result == time / plan.slots.period + plan.controller.tasks.sum(task => time / task.period)
+
+  plan.controller.tasks.sum(task => i128(time / task.period)) + time / plan.slots.period
+}
+
+// Long enough for ten cycles, and for the longest period or window to pass twice.
+fn full_duration(plan: Plan) -> Nanos {
+  min(max(10 * plan.cycle, 2 * plan.controller.longest_span()), max_nanos)
+}
+
+// The full duration, unless that's too long to simulate.
 pub fn default_duration(plan: Plan) -> Nanos {
-  claim result / plan.slots.period <= most_default_periods
-  claim every task in plan.controller.tasks { result / task.period <= most_default_periods }
-
   // However many tasks there are, it has a bounded number of jobs and slots to simulate.
-  claim every time in 0..result {
-    time / plan.slots.period + plan.controller.tasks.sum(task => time / task.period) < 10_000_000
+  claim every time in 0..result { periods_passed(plan, time) < 10_000_000 }
+
+  // It's cut short for no other reason.
+  claim result <= full_duration(plan)
+  claim result == full_duration(plan) or periods_passed(plan, result) >= 10_000_000
+
+  var too_soon: NanosOrZero = 0, end = full_duration(plan)
+  while end - too_soon > 1 {
+    invariant too_soon < end and periods_passed(plan, too_soon) < most_default_periods
+
+    middle = (too_soon + end) / 2
+    if periods_passed(plan, middle) < most_default_periods {
+      too_soon = middle
+    } else {
+      end = middle
+    }
   }
 
-  var nanos = min(max(10 * plan.cycle, 2 * plan.controller.longest_span()), max_nanos)
-  for period in plan.controller.tasks.map(task => task.period) + [plan.slots.period] {
-    if nanos / period >= most_default_periods { nanos = most_default_periods * period }
+  prove every time in 0..end { periods_passed(plan, time) < most_default_periods } by {
+    periods_only_grow(plan, time, too_soon)
   }
 
-  nanos
+  end
 }
 
 pub fn run(plan: Plan, settings: Settings) -> Outcome {

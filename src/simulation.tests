@@ -266,7 +266,9 @@ test "a slow collector doesn't make the default run billions of a fast task's pe
   controller.tasks.push(hourly)
   chosen = search.find_plan(controller, 62_500)
   expect chosen.cycle > 10 * hourly.period
-  expect default_duration(chosen) == 100_000_000 * controller.tasks[0].period
+
+  // In that time the hourly task has 5 whole periods, and the slots have none.
+  expect default_duration(chosen) == (10_000_000 - 5) * controller.tasks[0].period
 }
 
 test "the default run is ten cycles, or twice the longest period or window" {

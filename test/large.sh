@@ -25,7 +25,7 @@ END
 "$PROGRAM" run array.json > out
 grep -qF '(10 whole cycles)' out
 
-# A cycle takes months, so the run ends after 100 million of the fast task's periods.
+# A cycle takes months, so the run ends after 10 million periods, of which 2 are the slow task's.
 cat > rare.json <<'END'
 {
   "chunk_bytes": 64,
@@ -40,7 +40,7 @@ cat > rare.json <<'END'
 }
 END
 "$PROGRAM" run rare.json --heap 4000000 > out
-grep -q '^Ran for  *100,000,000,000 us' out
+grep -q '^Ran for  *9,999,998,000 us' out
 
 {
   echo '{ "chunk_bytes": 64, "collector": { "mark_ns": 100, "sweep_ns": 10, "switch_ns": 1000 },'
