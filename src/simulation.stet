@@ -91,6 +91,9 @@ pub fn default_duration(plan: Plan) -> Nanos {
   // However many tasks there are, it has a bounded number of jobs and slots to simulate.
   claim every time in 0..result { periods_passed(plan, time) < 10_000_000 }
 
+  // However rare a task is, it has a bounded number of cycles to collect.
+  claim result <= 10_000 * plan.cycle
+
   // It's cut short for no other reason.
   claim result <= full_duration(plan)
   claim result == full_duration(plan) or periods_passed(plan, result) >= 10_000_000
