@@ -51,8 +51,9 @@ a tenth of the heap. The task in [examples/tight.json](examples/tight.json) does
 no chunk free.
 
 Without `--for`, a run lasts ten cycles or twice the longest period or window, whichever is longer, up
-to a year. But it ends as soon as the whole periods that have passed, added up over every task and the
-slots, come to 10,000,000. That limit doesn't apply to `--for`.
+to a year. But it lasts at most 10,000 times the plan's "Cycle", and ends as soon as the whole periods
+that have passed, added up over every task and the slots, come to 10,000,000. Neither limit applies to
+`--for`. A large heap can still make a run slow, since every cycle sweeps all of it.
 
 A run that fails ends at that instant, so its time, cycles, jobs and windows cover only what happened
 until then.
@@ -157,8 +158,9 @@ Every run, even a forced one:
 - It never goes on past a missed deadline.
 - Its report begins with "Run passed" if it recorded at least two whole cycles and no failure, and
   never otherwise. Counting the cycles and recording a failure are only tested.
-- Its default length doesn't go past the first instant with 10,000,000 whole periods in all, and is
-  shortened for no other reason. That limits the simulated time, and not the real time.
+- Its default length doesn't go past 10,000 cycles or the first instant with 10,000,000 whole periods
+  in all, and is shortened for no other reason. That limits the simulated time, and not the real time.
+  The length before it's shortened is only tested.
 - Its worst window is exact for the pauses that were recorded, and no window is worse, wherever it
   begins. Recording the pauses is only tested.
 

@@ -74,6 +74,9 @@ fn RunningTask.next_event(self, now: Int) -> Int {
 // A cycle can take months while a task runs every millisecond, and each job takes time to simulate.
 const most_default_periods = 10_000_000
 
+// A period can last a day while a cycle takes milliseconds, and each cycle sweeps the whole heap.
+const most_default_cycles = 10_000
+
 // The whole periods that have passed at this time, added up over every task and the slots.
 fn periods_passed(plan: Plan, time: NanosOrZero) -> i128 {
   claim result == time / plan.slots.period + plan.controller.tasks.sum(task => time / task.period)
@@ -96,9 +99,12 @@ pub fn default_duration(plan: Plan) -> Nanos {
 
   // It's cut short for no other reason.
   claim result <= full_duration(plan)
-  claim result == full_duration(plan) or periods_passed(plan, result) >= 10_000_000
+  claim result == full_duration(plan)
+    or result == 10_000 * plan.cycle
+    or periods_passed(plan, result) >= 10_000_000
 
-  var too_soon: NanosOrZero = 0, end = full_duration(plan)
+  var end: Nanos = Int(min(i128(full_duration(plan)), i128(plan.cycle) * most_default_cycles))
+  var too_soon: NanosOrZero = 0
   while end - too_soon > 1 {
     invariant too_soon < end and periods_passed(plan, too_soon) < most_default_periods
 

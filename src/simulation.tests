@@ -275,3 +275,16 @@ test "the default run is ten cycles, or twice the longest period or window" {
   expect default_duration(Plan(tiny, Slots { length: 50, period: 100 }, 16)) == 10 * 500
   expect default_duration(search.find_plan(samples.turbine(), none)) == 2_000_000_000
 }
+
+test "the default run is at most 10,000 cycles" {
+  (window, duration) = each(
+    (2_499_999, 4_999_998),
+    (2_500_000, 5_000_000),
+    (2_500_001, 5_000_000),
+    (max_nanos, 5_000_000),
+  )
+
+  controller = Controller { ..tiny, windows: [Window { length: window, reserved: 0 }] }
+  chosen = Plan(controller, Slots { length: 50, period: 100 }, 16)
+  expect chosen.cycle == 500 and default_duration(chosen) == duration
+}
