@@ -1097,3 +1097,67 @@ test "a run of fewer than two whole cycles is too short to pass" with scenarios 
     expect instant.exit_code == 0 and instant.stdout.contains("\nRun too short: ")
   })
 }
+
+const frames = `
+  {
+    "chunk_bytes": 64,
+    "collector": { "mark_ns": 400, "sweep_ns": 500, "switch_ns": 1000, "longest_slot_us": 5000 },
+    "tasks": [{
+      "name": "camera", "period_us": 100000, "run_us": 50000,
+      "allocates": { "bytes": 1000000, "arrays": 10 }, "live": { "bytes": 1000, "arrays": 100 }
+    }]
+  }
+  `
+
+fn heap_refusal(smallest: Str, next: Str?) -> CommandResult {
+  var stdout = "Plan refused: no slots were found for a heap of that size. "
+    + "The smallest that has a plan is {smallest}.\n"
+  if next is some(size) {
+    stdout += "A larger heap takes longer to sweep, and the next that has a plan is {size}.\n"
+  }
+
+  CommandResult { exit_code: 1, stdout }
+}
+
+test "a heap that's refused though it's larger than the smallest is told the next" with scenarios {
+  with_tool(() => {
+    write_file("frames.json", frames)
+    smallest = "2,144,384 bytes (33,506 chunks)"
+    for command in ["plan --heap 3145728", "plan --heap 3212287", "run --force --heap 3145728"] {
+      expect run_command("{command} frames.json")
+        == heap_refusal(smallest, "3,212,288 bytes (50,192 chunks)")
+    }
+
+    expect run_command("plan frames.json --heap 3212288").exit_code == 0
+    expect run_command("plan frames.json --heap 2144383") == heap_refusal(smallest, none)
+
+    write_with_blocks(frames, 65_536)
+    in_blocks = "2,162,688 bytes (33,792 chunks)"
+    expect run_command("plan blocks.json --heap 2400000")
+      == heap_refusal(in_blocks, "3,276,800 bytes (51,200 chunks)")
+    expect run_command("plan blocks.json --heap 3276800").exit_code == 0
+
+    // This is more than the smallest without blocks, until it's rounded down.
+    expect run_command("plan blocks.json --heap 2162687") == heap_refusal(in_blocks, none)
+  })
+}
+
+const watchdog = `
+  {
+    "chunk_bytes": 64,
+    "collector": { "mark_ns": 400, "sweep_ns": 50000, "switch_ns": 5000, "longest_slot_us": 100 },
+    "windows": [{ "length_us": 20000, "leave_us": 19900 }],
+    "tasks": [{
+      "name": "watchdog", "period_us": 20000, "run_us": 100,
+      "allocates": { "bytes": 0, "arrays": 0 }, "live": { "bytes": 4096, "arrays": 4 }
+    }]
+  }
+  `
+
+test "no next heap is named if every larger one takes over a year to sweep" with scenarios {
+  with_tool(() => {
+    write_file("watchdog.json", watchdog)
+    expect run_command("plan watchdog.json --heap 256000000000")
+      == heap_refusal("4,800 bytes (75 chunks)", none)
+  })
+}
