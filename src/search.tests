@@ -1,6 +1,7 @@
 import random
 import ./controller { Task, Window }
 import ./layout { Budget }
+import ./report
 import ./samples
 
 fn is_accepted(controller: Controller, slots: Slots, heap_chunks: ChunkCount) -> Bool {
@@ -263,7 +264,7 @@ test "slots of more than 100,000 us are tried too" {
 fn one_array(bytes: Int) -> Budget { Budget { bytes, arrays: 1 } }
 
 // A response time takes thousands of rounds to settle here, so it's estimated.
-test "the smallest heap has a plan even if the slots leave the processor almost no idle time" {
+fn almost_full() -> Controller {
   var controller = samples.tight()
   controller.windows.clear()
   controller.collector.steps.sweep = 60
@@ -288,8 +289,12 @@ test "the smallest heap has a plan even if the slots leave the processor almost 
     },
   ]
 
-  smallest = find_plan(controller, none).heap_chunks
-  expect find_plan(controller, smallest).refusals() == []
+  controller
+}
+
+test "the smallest heap has a plan even if the slots leave the processor almost no idle time" {
+  smallest = find_plan(almost_full(), none).heap_chunks
+  expect find_plan(almost_full(), smallest).refusals() == []
 }
 
 type SmallBlock = Int where 1 <= it <= 100
@@ -369,4 +374,56 @@ test "the search can't keep up with a heap that rounds up to 2^32 chunks" {
   expect find_plan(with_blocks(huge, 3), none).heap_chunks == max_chunks
   expect find_plan(with_blocks(huge, 4), none) fails :cannot_keep_up
   expect find_plan(with_blocks(huge, 4), 4) fails :cannot_keep_up
+}
+
+type TinyBlock = Int where 1 <= it <= 4
+
+// The chunks of each heap that's named in refusing this one, which are none if it's accepted.
+fn named_heaps(controller: Controller, size: ChunkCount) -> List<ChunkCount> {
+  _ = find_plan(controller, size) catch reason {
+    words = report.describe_no_plan(controller, reason).words()
+    return words.filter_map(word => {
+      ChunkCount.of(try (try word.strip_prefix("(")).replace(",", "").to_int())
+    })
+  }
+
+  []
+}
+
+test "a refusal names the smallest heap, and for a larger one the next that has a plan" (
+  seed: u32,
+  block: TinyBlock,
+) {
+  // A slow sweep leaves gaps between the sizes that have a plan.
+  var plain = samples.small_controller(seed)
+  plain.collector.steps.sweep *= 1 + seed % 10
+  controller = with_blocks(plain, block)
+  smallest = find_plan(controller, none).heap_chunks catch _ { return }
+
+  var next = smallest
+  for size in smallest - block..=smallest + 30 * block by block {
+    while next < size or not has_plan(plain, next) { next += block }
+    expected: List<ChunkCount> = if next == size {
+      []
+    } else if size < smallest {
+      [smallest]
+    } else {
+      [smallest, next]
+    }
+
+    expect named_heaps(controller, size) == expected
+  }
+}
+
+test "with estimated response times too, a heap is accepted or is told of a larger one that is" {
+  var controller = almost_full()
+  controller.collector.steps.sweep = 86
+  controller.tasks[0].live = one_array(1_934_519_409)
+  controller.tasks[1].deadline = 121_764_513_000
+  controller.tasks[1].period = 121_764_513_000
+
+  // The estimate refuses the sparsest slots that these heaps allow, but accepts denser ones.
+  smallest = find_plan(controller, none).heap_chunks
+  expect named_heaps(controller, 755_996_126) == [smallest, 756_000_189]
+  for size in [smallest, 756_000_189, 756_010_097] { expect named_heaps(controller, size) == [] }
 }
