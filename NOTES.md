@@ -1,13 +1,9 @@
 # Notes
 
 ## Open questions about the spec
-1. What should happen if the next whole block isn't safe? The ticket for `block_bytes` rounds the heap
-   up to the next block, and wants an accepted plan to stay accepted. But a larger heap takes longer to
-   sweep, so its cycle can be longer, and let in more allocation than the rounding adds. With
-   `--slot 300us --every 10ms`, the example needs 2,461,568 bytes, but the next block of 16,384 gives
-   2,473,984, which breaks rule 1 below. For now, such a plan gets the smallest whole number of blocks
-   that's accepted, here 2,490,368 bytes, and is refused only if there's none. The other choice is to
-   refuse it at once.
+1. Should a controller with no live data and no allocation get a heap of 0 bytes? Its smallest heap is
+   reported as one block, with or without given slots, but `--heap 0` is accepted too. That's an
+   exception to rule 9 below, and it's left as it was.
 
 ## Rules that must always hold
 1. A plan is accepted only if its heap covers the live data and everything that can be allocated
@@ -26,6 +22,7 @@
 9. No slots of up to 100,000 us that are given by hand get a heap accepted that the search refuses, or
    a smaller one than it reports, apart from the 1,000-round estimate below.
 10. "Run passed" means that at least two whole cycles ran, and nothing failed.
+11. Any heap that a refusal names is accepted by `--heap`.
 
 ## Other rules
 - A task's allocation and its live data are each a number of bytes in at most a number of arrays,
@@ -57,7 +54,8 @@
   their deadlines, or one whose collector only just keeps up. It can't accept one that doesn't work.
   The same estimate decides which tasks "may miss" their deadlines with no collector, and it's an
   exception to "smallest" throughout.
-- A heap that's a little larger than the smallest can be refused, since it takes longer to sweep.
+- A refusal names the next heap only if the refused one, once rounded down, is larger than the smallest,
+  and a still larger one has a plan within the limits. It names none for slots that are given by hand.
 - `block_bytes` is a multiple of `chunk_bytes`, from one chunk to 1,073,741,824 bytes. The message for
   anything else names the field.
 - Without `--heap`, the smallest heap is rounded up to whole blocks, and the search chooses slots as if

@@ -109,11 +109,13 @@ a better one. It tries longer slots too, but skips some, which `--slot` and `--e
 A response time or a heap size that hasn't settled in 1,000 rounds is estimated from above, which can
 also hide a better plan.
 
+A larger heap takes longer to sweep, so even one that's much larger than the smallest can have no plan.
+The refusal then names the smallest, and also the next larger heap that has a plan, if there is one.
+
 With `block_bytes`, the smallest heap is rounded up to whole blocks, and `--heap` is rounded down. Any
 slots that aren't given are chosen for the rounded heap, so the extra memory can save processor time.
-"Needed" isn't rounded, the tags stay outside the blocks, and a run uses the whole heap. A larger heap
-takes longer to sweep, so now and then the next whole block can't hold its own longer cycles. The plan
-then gets the fewest further blocks that can.
+"Needed" isn't rounded, the tags stay outside the blocks, and a run uses the whole heap. Now and then the
+next whole block can't hold its own longer cycles. The plan then gets the fewest further blocks that can.
 
 ## What's proved
 
@@ -134,8 +136,8 @@ The plan:
 - An accepted plan's slots leave what each window demands, wherever it begins.
 - When a heap is refused, the one that's offered as the smallest is a different size. That the offered
   heap is then accepted is only tested.
-- Every plan's heap, accepted or not, is a whole number of blocks, and so is the one that's offered as
-  the smallest. `--heap` is rounded down to the most whole blocks that fit in it.
+- Every plan's heap, accepted or not, is a whole number of blocks, and so is any that a refusal
+  names. `--heap` is rounded down to the most whole blocks that fit in it.
 
 The collector, for a heap of any size and shape, and whatever the tasks do between its steps:
 - A cycle keeps what was reachable when it began and what's allocated while it runs, and frees all the
@@ -188,6 +190,8 @@ Every run, even a forced one:
 - That rounding up keeps a plan accepted, with the fewest whole blocks, and with the slots that `--heap`
   would give. It's compared with trying each block in turn on generated controllers. NOTES.md has the
   limits beyond which it's refused.
+- That the next heap which a refusal names is the first above the refused one that has a plan. That's
+  compared with trying each block in turn too.
 - Reading the file and the options, ordering the tasks by priority, the layout of an array's bytes, the
   rest of the report and the exit codes, and that only an accepted plan prints "Plan accepted".
 - The collector is also compared with a plain graph model, on heaps of generated sizes and shapes.

@@ -31,10 +31,19 @@ pub fn describe_no_plan(controller: Controller, reason: NoPlan) -> Text {
       "the collector can't keep up with any heap of up to "
         + "{commas(max_chunks)} chunks and a cycle of up to a year"
     )
-    :unsuitable_heap(smallest) => refused(
-      "no slots were found for a heap of that size. "
-        + "The smallest that has a plan is {heap_size(controller, smallest)}"
-    )
+    :unsuitable_heap(smallest, next) => {
+      var text = refused(
+        "no slots were found for a heap of that size. "
+          + "The smallest that has a plan is {heap_size(controller, smallest)}"
+      )
+
+      if next is some(size) {
+        text.add("A larger heap takes longer to sweep, ")
+        text.add("and the next that has a plan is {heap_size(controller, size)}.\n")
+      }
+
+      text
+    }
   }
 }
 

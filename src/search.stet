@@ -13,7 +13,7 @@ pub type NoPlan =
   | late_without_slots(List<Task>)
   | no_time_for_slots
   | cannot_keep_up
-  | unsuitable_heap(smallest: ChunkCount)
+  | unsuitable_heap(smallest: ChunkCount, next: ChunkCount?)
 
 // Finds the slots that take the least of the processor while keeping a heap of this size safe. If
 // there's no size, it uses the smallest of whole blocks that any slots allow.
@@ -26,11 +26,14 @@ pub fn find_plan(controller: Controller, heap_chunks: ChunkCount?) -> Plan {
   claim if succeeds and heap_chunks is some(chosen) { result.heap_chunks == chosen }
 
   // A heap is unsuitable only if it was chosen, and isn't the one that's offered in its place.
-  claim if fails NoPlan.unsuitable_heap(smallest) {
+  claim if fails NoPlan.unsuitable_heap(smallest, _) {
     heap_chunks is some(chosen) and chosen != smallest
   }
 
-  claim if fails NoPlan.unsuitable_heap(smallest) { controller.is_whole_blocks(smallest) }
+  claim if fails NoPlan.unsuitable_heap(smallest, next) {
+    controller.is_whole_blocks(smallest)
+      and if next is some(size) { controller.is_whole_blocks(size) }
+  }
 
   lengths = slot_lengths(controller)
   if lengths.is_empty() or densest_slots(controller, lengths[0]) is none {
@@ -39,14 +42,21 @@ pub fn find_plan(controller: Controller, heap_chunks: ChunkCount?) -> Plan {
     fail NoPlan.no_time_for_slots
   }
 
-  tightest = tightest_fit(controller, lengths, any_size) else fail NoPlan.cannot_keep_up
   if heap_chunks is some(size) and sparsest_slots(controller, lengths, size) is some(slots) {
     return checked_plan(controller, slots, size)
   }
 
+  tightest = tightest_fit(controller, lengths, any_size) else fail NoPlan.cannot_keep_up
   smallest = fit_to_blocks(controller, lengths, tightest) else fail NoPlan.cannot_keep_up
   if heap_chunks is some(size) and size != smallest.heap_chunks {
-    fail NoPlan.unsuitable_heap(smallest.heap_chunks)
+    next = if size > smallest.heap_chunks { next_fit(controller, lengths, size) } else { none }
+
+    // If a response time is estimated, it can refuse the sparsest slots though denser ones will do.
+    if next is some(fit) and fit.heap_chunks == size {
+      return checked_plan(controller, fit.slots, size)
+    }
+
+    fail NoPlan.unsuitable_heap(smallest.heap_chunks, next?.heap_chunks)
   }
 
   // If a response time is estimated, it can refuse slots that leave more time than the tightest do.
@@ -93,6 +103,17 @@ fn fit_to_blocks(controller: Controller, lengths: [Nanos], tightest: Fit) -> Fit
   }
 
   tightest_fit(controller, lengths, HeapSizes { least: size, step: controller.block_chunks })
+}
+
+// The fewest whole blocks, from `size` on, that have a plan. With estimates, a search that begins
+// at another's answer might not agree with it, so this returns only a heap for which it does.
+fn next_fit(controller: Controller, lengths: [Nanos], size: ChunkCount) -> Fit? {
+  var least = size
+  loop {
+    fit = try tightest_fit(controller, lengths, HeapSizes { least, step: controller.block_chunks })
+    if fit.heap_chunks == least { return fit }
+    least = fit.heap_chunks
+  }
 }
 
 // Completes a plan whose slots were chosen by hand. It may have refusals.

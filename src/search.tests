@@ -143,7 +143,7 @@ fn with_room_for(slots: Slots, seed: Int) -> Controller {
 fn check_search_does_as_well(controller: Controller, slots: Slots, size: ChunkCount) {
   expect is_accepted(controller, slots, size)
   expect find_plan(controller, none).heap_chunks <= size
-  expect find_plan(controller, 0) fails :unsuitable_heap(offered) and offered <= size
+  expect find_plan(controller, 0) fails :unsuitable_heap(offered, none) and offered <= size
 
   found = find_plan(controller, size).slots
   expect (share(found), found.length) <= (share(slots), slots.length)
@@ -182,7 +182,7 @@ test "more memory leaves more of the processor" {
 
 test "it says why there's no plan" {
   smallest = find_plan(samples.turbine(), none).heap_chunks
-  expect find_plan(samples.turbine(), smallest - 1) fails :unsuitable_heap(size)
+  expect find_plan(samples.turbine(), smallest - 1) fails :unsuitable_heap(size, none)
     and size == smallest
 
   var overloaded = samples.turbine()
@@ -357,7 +357,7 @@ fn check_fewest_blocks(controller: Controller, block: BlockChunks) {
   found = find_plan(blocked, none)
   expect found.heap_chunks == expected and found.slots == find_plan(controller, expected).slots
   expect find_plan(blocked, expected).slots == found.slots
-  expect find_plan(blocked, expected - block) fails :unsuitable_heap(offered)
+  expect find_plan(blocked, expected - block) fails :unsuitable_heap(offered, none)
     and offered == expected
 }
 
