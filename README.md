@@ -134,8 +134,8 @@ The plan:
   the priorities, locks and slots, and switches tasks at no cost. That a plan is refused if a task has
   no "Ends within" is only tested.
 - An accepted plan's slots leave what each window demands, wherever it begins.
-- When a heap is refused, the one that's offered as the smallest is a different size. That the offered
-  heap is then accepted is only tested.
+- When the search refuses a heap, it accepts each heap that it names in its place, and the one that it
+  names as the next is larger than the refused one. Printing them in bytes is only tested.
 - Every plan's heap, accepted or not, is a whole number of blocks, and so is any that a refusal
   names. `--heap` is rounded down to the most whole blocks that fit in it.
 

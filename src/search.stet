@@ -25,9 +25,11 @@ pub fn find_plan(controller: Controller, heap_chunks: ChunkCount?) -> Plan {
 
   claim if succeeds and heap_chunks is some(chosen) { result.heap_chunks == chosen }
 
-  // A heap is unsuitable only if it was chosen, and isn't the one that's offered in its place.
-  claim if fails NoPlan.unsuitable_heap(smallest, _) {
-    heap_chunks is some(chosen) and chosen != smallest
+  // A heap is unsuitable only if it was chosen, and isn't one that's offered in its place.
+  claim if fails NoPlan.unsuitable_heap(smallest, next) {
+    heap_chunks is some(chosen)
+      and chosen != smallest
+      and if next is some(size) { smallest < chosen < size }
   }
 
   claim if fails NoPlan.unsuitable_heap(smallest, next) {
@@ -64,6 +66,18 @@ pub fn find_plan(controller: Controller, heap_chunks: ChunkCount?) -> Plan {
   checked_plan(controller, slots, smallest.heap_chunks)
 }
 
+// Any heap that a refusal names gets a plan when it's asked for. This is only here for its claim.
+pub fn ask_for_named_heaps(controller: Controller, refused: ChunkCount) {
+  proved require controller.is_whole_blocks(refused)
+  claim succeeds
+
+  _ = find_plan(controller, refused) catch reason {
+    :unsuitable_heap(smallest, next) = reason else return
+    _ = find_plan(controller, smallest)
+    if next is some(size) { _ = find_plan(controller, size) }
+  }
+}
+
 fn checked_plan(controller: Controller, slots: Slots, heap_chunks: ChunkCount) -> Plan {
   proved require controller.is_whole_blocks(heap_chunks)
 
@@ -74,7 +88,9 @@ fn checked_plan(controller: Controller, slots: Slots, heap_chunks: ChunkCount) -
 
 // The smallest of these sizes that any slots allow, and some slots that do.
 fn tightest_fit(controller: Controller, lengths: [Nanos], sizes: HeapSizes) -> Fit? {
-  claim if result is some(fit) { fit.heap_chunks % sizes.step == 0 }
+  claim if result is some(fit) {
+    fit.heap_chunks % sizes.step == 0 and fit.heap_chunks >= sizes.least
+  }
 
   cheapest_answer(
     lengths,
@@ -102,15 +118,24 @@ fn fit_to_blocks(controller: Controller, lengths: [Nanos], tightest: Fit) -> Fit
     return Fit { slots, heap_chunks: size }
   }
 
-  tightest_fit(controller, lengths, HeapSizes { least: size, step: controller.block_chunks })
+  tightest_fit(controller, lengths, blocks_from(controller, size))
 }
 
 // The fewest whole blocks, from `size` on, that have a plan. With estimates, a search that begins
 // at another's answer might not agree with it, so this returns only a heap for which it does.
 fn next_fit(controller: Controller, lengths: [Nanos], size: ChunkCount) -> Fit? {
+  claim if result is some(fit) {
+    fit.heap_chunks >= size
+      and tightest_fit(controller, lengths, blocks_from(controller, fit.heap_chunks)) == fit
+  }
+
+  claim if tightest_fit(controller, lengths, blocks_from(controller, size)) is some(fit) {
+    if fit.heap_chunks == size { result == fit }
+  }
+
   var least = size
   loop {
-    fit = try tightest_fit(controller, lengths, HeapSizes { least, step: controller.block_chunks })
+    fit = try tightest_fit(controller, lengths, blocks_from(controller, least))
     if fit.heap_chunks == least { return fit }
     least = fit.heap_chunks
   }
@@ -132,7 +157,7 @@ pub fn plan_with_slots(controller: Controller, slots: Slots, heap_chunks: ChunkC
   if size == least or rounded.refusals() != [:heap_too_small] { return rounded }
 
   // Sweeping the extra chunks has made the cycle too long for them, and only more blocks can help.
-  sizes = HeapSizes { least: size, step: controller.block_chunks }
+  sizes = blocks_from(controller, size)
   larger =
     smallest_heap(controller, slots.length, slots.period, sizes) else fail NoPlan.cannot_keep_up
   Plan(controller, slots, larger)
@@ -148,6 +173,10 @@ data HeapSizes { least: ChunkCount, step: BlockChunks }
 
 const any_size = HeapSizes { least: 1, step: 1 }
 
+fn blocks_from(controller: Controller, least: ChunkCount) -> HeapSizes {
+  HeapSizes { least, step: controller.block_chunks }
+}
+
 // A larger heap takes longer to sweep, and so has to hold more allocation. If that never settles,
 // the collector can't keep up.
 fn smallest_heap(
@@ -156,7 +185,7 @@ fn smallest_heap(
   period: Nanos,
   sizes: HeapSizes = any_size,
 ) -> ChunkCount? {
-  claim if result is some(size) { size % sizes.step == 0 }
+  claim if result is some(size) { size % sizes.step == 0 and size >= sizes.least }
 
   steps = try fixed_point.find(max_chunks / sizes.step, steps => {
     needed = needed_with(controller, length, period, steps * sizes.step) else i128(max_chunks) + 1
