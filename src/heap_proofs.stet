@@ -25,8 +25,6 @@ proof fn idle_heap_holds_just_what_was_kept(heap: ChunkHeap) {
   require not heap.is_collecting()
 
   claim heap.capacity() - heap.free_chunks() == heap.snapshot.reachable_count() + heap.fresh_chunks
-
-  statuses_add_up(heap.tags.statuses)
 }
 
 // The count of marks runs out just when there's nothing more to scan.
@@ -128,13 +126,4 @@ proof fn each_is_marked_once(snapshot: Graph, statuses: [Status]) {
   }
 
   if not statuses.is_empty() { each_is_marked_once(snapshot, statuses[..statuses.size - 1]) }
-}
-
-proof fn statuses_add_up(statuses: [Status]) {
-  claim statuses.size
-    == statuses.count_of(:free)
-      + statuses.count_of(:unmarked)
-      + statuses.count_of(:unscanned)
-      + statuses.count_of(:scanned)
-      + statuses.count_of(:fresh)
 }

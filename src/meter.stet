@@ -55,8 +55,6 @@ pub fn WindowMeter.record(edit self, pause: Pause) {
 
   start = max(pause.end - @length, 0)
   while @recent[0].end <= start {
-    invariant @recent.size > 0 and is_recent(@recent, @recent_total, @history, start)
-
     @recent_total -= @recent[0].end - @recent[0].start
     @recent.pop_front()
   }

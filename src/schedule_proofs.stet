@@ -104,7 +104,6 @@ pub proof fn job_ends_in_time(
   work_runs_out(slots, tasks, history, priority, time, end)
   prove job.release < caught_up  // So this job was among the work that ran out.
   none_is_owed(slots, tasks, history, priority, caught_up)
-  ran_only_grows(history, priority, caught_up, end)
 }
 
 // The rules above aren't so strict that they rule out the cases that matter. Here a lower task
@@ -277,12 +276,4 @@ proof fn task_releases_fit(jobs: [Job], task: Task, start: Int, end: Int, limit:
   } else {
     task_releases_fit(earlier, task, start, end, limit)
   }
-}
-
-proof fn ran_only_grows(history: History, priority: Int, start: Int, end: Int) {
-  require 0 <= start <= end <= history.ticks.size
-
-  claim history.ran(priority, start) <= history.ran(priority, end)
-
-  if start < end { ran_only_grows(history, priority, start, end - 1) }
 }

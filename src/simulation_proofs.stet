@@ -149,6 +149,4 @@ proof fn periods_only_grow(plan: Plan, early: NanosOrZero, late: NanosOrZero) {
   require early <= late
 
   claim periods_passed(plan, early) <= periods_passed(plan, late)
-
-  sum_le(plan.controller.tasks, task => early / task.period, task => late / task.period)
 }

@@ -209,11 +209,6 @@ pub fn TagTable.sweep(edit self, first: Size, end: Size) {
   for at, edit tag in @tags[first..end] {
     invariant is_swept(old @statuses, @statuses, first, first + at)
     invariant @tags.size == @capacity + 1
-    invariant every chunk, other in @tags {
-      (@statuses[chunk] == :free) == (other.color == :free)
-        and (@statuses[chunk] == :unmarked) == (other.color == garbage)
-        and @reference_counts[chunk] == other.reference_words
-    }
 
     // The table's claims hold throughout, with the free list's head and size kept in locals.
     invariant is_linked(@free_list, first_free, @tags)
