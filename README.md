@@ -120,8 +120,8 @@ next whole block can't hold its own longer cycles. The plan then gets the fewest
 ## What's proved
 
 The proofs begin once the file and the options have been read. Apart from a run's verdict, they end
-before the report is written.
-They're about the plans and runs that finish: neither planning nor a run is proved never to panic.
+before the report is written. They're about the plans and runs that finish: neither planning nor a run
+is proved never to panic.
 
 The plan:
 - A cycle's slots have time to sweep the heap and to mark, for each task, three roots and any arrays
@@ -135,7 +135,8 @@ The plan:
   no "Ends within" is only tested.
 - An accepted plan's slots leave what each window demands, wherever it begins.
 - When the search refuses a heap, it accepts each heap that it names in its place, and the one that it
-  names as the next is larger than the refused one. Printing them in bytes is only tested.
+  names as the next is larger than the refused one. Passing `--heap` to the search, and printing the
+  heaps in bytes, are only tested.
 - Every plan's heap, accepted or not, is a whole number of blocks, and so is any that a refusal
   names. `--heap` is rounded down to the most whole blocks that fit in it.
 
@@ -162,7 +163,7 @@ Every run, even a forced one:
   never otherwise. Counting the cycles and recording a failure are only tested.
 - Its default length doesn't go past 10,000 cycles or the first instant with 10,000,000 whole periods
   in all, and is shortened for no other reason. That limits the simulated time, and not the real time.
-  The length before it's shortened is only tested.
+  The length before it's shortened, and that a run without `--for` uses this length, are only tested.
 - Its worst window is exact for the pauses that were recorded, and no window is worse, wherever it
   begins. Recording the pauses is only tested.
 
