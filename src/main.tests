@@ -1161,3 +1161,19 @@ test "no next heap is named if every larger one takes over a year to sweep" with
       == heap_refusal("4,800 bytes (75 chunks)", none)
   })
 }
+
+test "tasks that keep and allocate nothing are told that they need no heap" with scenarios {
+  with_tool(() => {
+    empty = watchdog.replace(`"bytes": 4096, "arrays": 4`, `"bytes": 0, "arrays": 0`)
+    for block_bytes in [64, 65_536] {
+      write_with_blocks(empty, block_bytes)
+      expect run_command("plan blocks.json --slot 100us --every 20ms --heap 0").exit_code == 0
+
+      found = run_command("run blocks.json --for 100ms")
+      expect found.exit_code == 0 and found.stdout.contains("Heap    0 bytes (0 chunks)\n")
+      expect found == run_command("run blocks.json --for 100ms --heap 0")
+      expect run_command("plan blocks.json --heap 256000000000")
+        == heap_refusal("0 bytes (0 chunks)", none)
+    }
+  })
+}
