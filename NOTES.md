@@ -1,9 +1,8 @@
 # Notes
 
 ## Open questions about the spec
-1. Should a controller with no live data and no allocation get a heap of 0 bytes? Its smallest heap is
-   reported as one block, with or without given slots, but `--heap 0` is accepted too. That's an
-   exception to rule 9 below, and it's left as it was.
+1. If the tasks keep and allocate nothing, should slots that are given by hand get a heap of 0 bytes? The
+   search reports 0, as rule 9 below requires. Given slots get one block unless `--heap 0` is given too.
 
 ## Rules that must always hold
 1. A plan is accepted only if its heap covers the live data and everything that can be allocated

@@ -151,7 +151,9 @@ pub fn plan_with_slots(controller: Controller, slots: Slots, heap_chunks: ChunkC
 
   // If no cycle can finish even with nothing to sweep, that's the failure to report.
   _ = plan.shortest_cycle(controller, slots.length, slots.period, 0)
-  least = smallest_heap(controller, slots.length, slots.period) else fail NoPlan.cannot_keep_up
+  not_empty = HeapSizes { least: 1, step: 1 }
+  least =
+    smallest_heap(controller, slots.length, slots.period, not_empty) else fail NoPlan.cannot_keep_up
   size = round_up_to_blocks(controller, least) else fail NoPlan.cannot_keep_up
   rounded = Plan(controller, slots, size)
   if size == least or rounded.refusals() != [:heap_too_small] { return rounded }
@@ -171,7 +173,7 @@ fn round_up_to_blocks(controller: Controller, chunks: ChunkCount) -> ChunkCount?
 // The multiples of `step` chunks, from `least` on.
 data HeapSizes { least: ChunkCount, step: BlockChunks }
 
-const any_size = HeapSizes { least: 1, step: 1 }
+const any_size = HeapSizes { least: 0, step: 1 }
 
 fn blocks_from(controller: Controller, least: ChunkCount) -> HeapSizes {
   HeapSizes { least, step: controller.block_chunks }
@@ -186,6 +188,8 @@ fn smallest_heap(
   sizes: HeapSizes = any_size,
 ) -> ChunkCount? {
   claim if result is some(size) { size % sizes.step == 0 and size >= sizes.least }
+
+  if sizes.least == 0 and needed_with(controller, length, period, 0) == 0 { return 0 }
 
   steps = try fixed_point.find(max_chunks / sizes.step, steps => {
     needed = needed_with(controller, length, period, steps * sizes.step) else i128(max_chunks) + 1

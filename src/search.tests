@@ -92,8 +92,9 @@ test "with long slots too, no length allows a smaller heap or share, or a plan t
 ) {
   controller = samples.slow_controller(seed)
   options = closest_slots(controller)
-  heaps = options.filter_map(slots => plan_with_slots(controller, slots, none).heap_chunks catch _ {
-    none
+  heaps = options.filter_map(slots => {
+    if is_accepted(controller, slots, 0) { return 0 }
+    plan_with_slots(controller, slots, none).heap_chunks catch _ { none }
   })
 
   best = find_plan(controller, none) catch reason {
@@ -357,6 +358,7 @@ fn check_fewest_blocks(controller: Controller, block: BlockChunks) {
   found = find_plan(blocked, none)
   expect found.heap_chunks == expected and found.slots == find_plan(controller, expected).slots
   expect find_plan(blocked, expected).slots == found.slots
+  if expected == 0 { return }
   expect find_plan(blocked, expected - block) fails :unsuitable_heap(offered, none)
     and offered == expected
 }
@@ -401,7 +403,7 @@ test "a refusal names the smallest heap, and for a larger one the next that has 
   smallest = find_plan(controller, none).heap_chunks catch _ { return }
 
   var next = smallest
-  for size in smallest - block..=smallest + 30 * block by block {
+  for size in max(smallest - block, 0)..=smallest + 30 * block by block {
     while next < size or not has_plan(plain, next) { next += block }
     expected: List<ChunkCount> = if next == size {
       []
