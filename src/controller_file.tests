@@ -1,7 +1,7 @@
-const turbine: Str = embed "../examples/turbine.json"
+import ./fixtures { add_fields, replace_once, turbine_json }
 
 test "tasks are put in order of priority, with their times in nanoseconds" {
-  parsed = parse(turbine)
+  parsed = parse(turbine_json)
   expect parsed.layout.chunk_bytes() == 64 and parsed.block_chunks == 1
   expect parsed.collector == Collector {
     steps: StepCosts { mark: 400, sweep: 60 },
@@ -21,17 +21,14 @@ test "tasks are put in order of priority, with their times in nanoseconds" {
 }
 
 test "of two tasks with one period, the first listed has priority" {
-  parsed = parse(turbine.replace(`"period_us": 4000`, `"period_us": 10000`))
+  parsed = parse(replace_once(turbine_json, `"period_us": 4000`, `"period_us": 10000`))
   expect parsed.tasks[0].name == "pitch" and parsed.tasks[1].name == "torque"
 }
 
 // The example, with more fields for some of its tasks.
 fn turbine_with(extras: [(Str, Str)]) -> Text {
-  var source: Text = turbine
-  for (name, fields) in extras {
-    source = source.replace("\"{name}\",", "\"{name}\", {fields},")
-  }
-
+  var source: Text = turbine_json
+  for (name, fields) in extras { source = add_fields(source, "\"{name}\"", fields) }
   source
 }
 
@@ -47,9 +44,9 @@ test "a shorter deadline has priority, and then the task that's listed first" {
 
 // The example, with a priority for each of its tasks, in the order that they're listed.
 fn with_priorities(numbers: [Int]) -> Text {
-  var source: Text = turbine
+  var source: Text = turbine_json
   for at, name in ["pitch", "torque", "vibration", "yaw", "telemetry"] {
-    source = source.replace("\"{name}\",", "\"{name}\", \"priority\": {numbers[at]},")
+    source = add_fields(source, "\"{name}\"", "\"priority\": {numbers[at]}")
   }
 
   source
@@ -67,14 +64,17 @@ test "no two tasks have the same priority" {
 
 test "each length of window appears once, with its strictest demand" {
   more = `"windows": [{ "length_us": 10000, "leave_us": 10 }, { "length_us": 1 }, `
-  windows = parse(turbine.replace(`"windows": [`, more)).windows
+  windows = parse(replace_once(turbine_json, `"windows": [`, more)).windows
   expect windows.map(window => (window.length / 1000, window.reserved / 1000))
     == [(1, 0), (4000, 0), (10_000, 8000), (50_000, 0), (200_000, 0), (1_000_000, 0)]
 }
 
 // The message for the example with one piece of it replaced.
 fn error_with(piece: Str, replacement: Str) -> Text {
-  _ = parse(turbine.replace(piece, replacement)) catch e { return "{e.path}: {e.reason}" }
+  _ = parse(replace_once(turbine_json, piece, replacement)) catch e {
+    return "{e.path}: {e.reason}"
+  }
+
   "none"
 }
 
@@ -118,7 +118,7 @@ test pitch_error {
 
 // The chunks in a block, or else the message, if the example has this `block_bytes`.
 fn read_block(value: Str) -> Text {
-  source = turbine.replace(`"chunk_bytes": 64,`, "\"chunk_bytes\": 64, \"block_bytes\": {value},")
+  source = add_fields(turbine_json, `"chunk_bytes": 64`, "\"block_bytes\": {value}")
   parsed = parse(source) catch e { return "{e.path}: {e.reason}" }
   "{parsed.block_chunks}"
 }

@@ -1,12 +1,9 @@
 // These tests run the real main on a simulated machine.
 import server/scenarios { CommandResult, run_command, write_file }
-
-const turbine: Str = embed "../examples/turbine.json"
-const tight: Str = embed "../examples/tight.json"
-const timed: Str = embed "../examples/timed.json"
+import ./fixtures { add_fields, replace_once, tight_json, timed_json, turbine_json }
 
 fn with_tool(scene: fn()) {
-  scenarios.run(main, autostart: false, files: [("turbine.json", turbine)], scene)
+  scenarios.run(main, autostart: false, files: [("turbine.json", turbine_json)], scene)
 }
 
 const turbine_plan = """
@@ -83,7 +80,7 @@ test "a seed repeats a varied run" with scenarios {
     first = run_command("{command} 7")
     expect first.exit_code == 0 and first.stdout.contains("Workload  varied, seed 7\n")
     expect run_command("{command} 7") == first
-    expect run_command("{command} 8").stdout.replace("seed 8", "seed 7") != first.stdout
+    expect replace_once(run_command("{command} 8").stdout, "seed 8", "seed 7") != first.stdout
   })
 }
 
@@ -161,7 +158,7 @@ test "a refused plan exits with 1, and gives every reason" with scenarios {
     expect refusals_with("--slot 6us --every 2ms")[0].starts_with("the collector can't keep up")
     expect refusals_with("--heap 0")[0].ends_with("a plan is 1,566,080 bytes (24,470 chunks).")
 
-    write_file("turbine.json", turbine.replace(`"leave_us": 8000`, `"leave_us": 10000`))
+    write_file("turbine.json", replace_once(turbine_json, `"leave_us": 8000`, `"leave_us": 10000`))
     expect refusals_with("")
       == ["the deadlines, the windows and the longest slot leave no room for a slot."]
   })
@@ -175,7 +172,7 @@ fn complaint_about(arguments: Str) -> Text {
 
 test "bad input exits with 2" with scenarios {
   with_tool(() => {
-    write_file("bad.json", turbine.replace("2500", "0"))
+    write_file("bad.json", replace_once(turbine_json, "2500", "0"))
     expect complaint_about("plan bad.json")
       == `bad.json: "tasks[0].run_us": must be 1 to 31536000000000`
     expect complaint_about("plan missing") == `"missing": no such file or folder`
@@ -356,9 +353,8 @@ const stateless_run = """
 
 test "a heavy job's buffer has to be marked, even if its task has no live data" with scenarios {
   with_tool(() => {
-    stateless = spectrum
-      .replace(`"run_us": 1000`, `"run_us": 1200`)
-      .replace(`"bytes": 1024, "arrays": 1`, `"bytes": 0, "arrays": 0`)
+    slower = replace_once(spectrum, `"run_us": 1000`, `"run_us": 1200`)
+    stateless = replace_once(slower, `"bytes": 1024, "arrays": 1`, `"bytes": 0, "arrays": 0`)
     write_file("stateless.json", stateless)
     expect run_command("run stateless.json --slot 100us --every 500us --for 5000us")
       == CommandResult { stdout: stateless_run }
@@ -534,7 +530,7 @@ test "deadlines order the tasks, and get a column and windows" with scenarios {
 
 test "a deadline that's the whole period changes nothing" with scenarios {
   with_tool(() => {
-    write_file("turbine.json", turbine.replace(`"pitch",`, `"pitch", "deadline_us": 10000,`))
+    write_file("turbine.json", add_fields(turbine_json, `"pitch"`, `"deadline_us": 10000`))
     expect run_command("plan turbine.json") == CommandResult { stdout: turbine_plan }
   })
 }
@@ -608,7 +604,7 @@ const timed_plan = """
 
 test "the pitch command gets out within 4,500 us, despite jitter and a lock" with scenarios {
   with_tool(() => {
-    write_file("timed.json", timed)
+    write_file("timed.json", timed_json)
     expect run_command("plan timed.json") == CommandResult { stdout: timed_plan }
   })
 }
@@ -765,13 +761,13 @@ test "a lower task's lock can make a late job miss its deadline" with scenarios 
 
 // Writes blocks.json, which is a file that has chunks of 64 bytes, with a `block_bytes` added.
 fn write_with_blocks(source: Str, block_bytes: Int) {
-  chunk = `"chunk_bytes": 64,`
-  write_file("blocks.json", source.replace(chunk, "{chunk} \"block_bytes\": {block_bytes},"))
+  field = "\"block_bytes\": {block_bytes}"
+  write_file("blocks.json", add_fields(source, `"chunk_bytes": 64`, field))
 }
 
 test "a block that isn't a whole number of chunks is bad input" with scenarios {
   with_tool(() => {
-    write_with_blocks(turbine, 1000)
+    write_with_blocks(turbine_json, 1000)
     expect complaint_about("plan blocks.json")
       == "blocks.json: block_bytes must be a multiple of chunk_bytes"
   })
@@ -804,7 +800,7 @@ const rounded_down_plan = """
 
 test "--heap is rounded down to whole blocks" with scenarios {
   with_tool(() => {
-    write_with_blocks(turbine, 65_536)
+    write_with_blocks(turbine_json, 65_536)
     for bytes in [3_997_696, 4_000_000, 4_063_231] {
       expect run_command("plan blocks.json --heap {bytes}")
         == CommandResult { stdout: rounded_down_plan }
@@ -820,7 +816,7 @@ test "--heap is rounded down to whole blocks" with scenarios {
 
 test "--heap is rounded down before its chunks are found to be too many" with scenarios {
   with_tool(() => {
-    write_with_blocks(turbine, 640)
+    write_with_blocks(turbine_json, 640)
     command = "plan blocks.json --slot 494us --every 2500us --heap"
     expect run_command("{command} 274877907199").stdout.contains("(4,294,967,290 chunks)")
     expect complaint_about("{command} 274877907200")
@@ -855,7 +851,7 @@ const rounded_slots_plan = """
 
 test "given slots are kept, and their heap is rounded up to whole blocks" with scenarios {
   with_tool(() => {
-    write_with_blocks(turbine, 4096)
+    write_with_blocks(turbine_json, 4096)
     expect run_command("plan blocks.json --slot 200us --every 2ms")
       == CommandResult { stdout: rounded_slots_plan }
   })
@@ -863,7 +859,7 @@ test "given slots are kept, and their heap is rounded up to whole blocks" with s
 
 test "given slots get another block if the next one takes too long to sweep" with scenarios {
   with_tool(() => {
-    write_with_blocks(turbine, 16_384)
+    write_with_blocks(turbine_json, 16_384)
     slots = "--slot 300us --every 10ms"
     expect run_command("plan turbine.json {slots}").stdout.contains("Heap    2,461,568 bytes")
     expect refusals_with("{slots} --heap 2473984")
@@ -874,7 +870,8 @@ test "given slots get another block if the next one takes too long to sweep" wit
     expect found == run_command("plan turbine.json {slots} --heap 2490368")
 
     // No block is added for slots that would be refused anyway.
-    write_with_blocks(turbine.replace(`"longest_slot_us": 500`, `"longest_slot_us": 299`), 16_384)
+    strict = replace_once(turbine_json, `"longest_slot_us": 500`, `"longest_slot_us": 299`)
+    write_with_blocks(strict, 16_384)
     refused = run_command("plan blocks.json {slots}")
     expect refused.exit_code == 1 and refused.stdout.contains("Heap    2,473,984 bytes")
   })
@@ -939,7 +936,7 @@ test "the smallest heap is rounded up to whole blocks, and its slots are chosen 
       (65_536, small_blocks_plan),
       (1_048_576, large_blocks_plan),
     ] {
-      write_with_blocks(turbine, block_bytes)
+      write_with_blocks(turbine_json, block_bytes)
       expect run_command("plan blocks.json") == CommandResult { stdout }
     }
   })
@@ -947,7 +944,7 @@ test "the smallest heap is rounded up to whole blocks, and its slots are chosen 
 
 test "the heap that's offered is a whole number of blocks" with scenarios {
   with_tool(() => {
-    write_with_blocks(turbine, 65_536)
+    write_with_blocks(turbine_json, 65_536)
     refusal = "Plan refused: no slots were found for a heap of that size. "
       + "The smallest that has a plan is 1,572,864 bytes (24,576 chunks).\n"
     for bytes in [0, 65_535, 1_570_000] {
@@ -994,14 +991,14 @@ const tight_blocks_run = """
 
 test "a run has the chunks that rounding adds as headroom" with scenarios {
   with_tool(() => {
-    write_with_blocks(tight, 4096)
+    write_with_blocks(tight_json, 4096)
     expect run_command("run blocks.json --for 40ms") == CommandResult { stdout: tight_blocks_run }
   })
 }
 
 test "the search takes another block if no slots can sweep the next one in time" with scenarios {
   with_tool(() => {
-    slow_sweep = tight.replace(`"sweep_ns": 5,`, `"sweep_ns": 350,`)
+    slow_sweep = replace_once(tight_json, `"sweep_ns": 5,`, `"sweep_ns": 350,`)
     write_file("plain.json", slow_sweep)
     expect run_command("plan plain.json").stdout.contains("Heap    258,304 bytes")
     expect run_command("plan plain.json --heap 262144").exit_code == 1
@@ -1090,7 +1087,7 @@ const short_run = """
 
 test "a run of fewer than two whole cycles is too short to pass" with scenarios {
   with_tool(() => {
-    write_file("tight.json", tight)
+    write_file("tight.json", tight_json)
     expect run_command("run tight.json --for 12ms") == CommandResult { stdout: short_run }
 
     instant = run_command("run turbine.json --for 1us")
@@ -1164,7 +1161,7 @@ test "no next heap is named if every larger one takes over a year to sweep" with
 
 test "tasks that keep and allocate nothing are told that they need no heap" with scenarios {
   with_tool(() => {
-    empty = watchdog.replace(`"bytes": 4096, "arrays": 4`, `"bytes": 0, "arrays": 0`)
+    empty = replace_once(watchdog, `"bytes": 4096, "arrays": 4`, `"bytes": 0, "arrays": 0`)
     for block_bytes in [64, 65_536] {
       write_with_blocks(empty, block_bytes)
       expect run_command("plan blocks.json --slot 100us --every 20ms --heap 0").exit_code == 0

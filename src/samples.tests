@@ -2,13 +2,11 @@
 import random
 import ./controller { Collector, Controller, Task, Window }
 import ./controller_file
+import ./fixtures { tight_json, turbine_json }
 import ./heap { StepCosts }
 import ./layout { Budget, Layout }
 import ./plan { Plan }
 import ./schedule { Slots }
-
-const turbine_json: Str = embed "../examples/turbine.json"
-const tight_json: Str = embed "../examples/tight.json"
 
 pub fn turbine() -> Controller { controller_file.parse(turbine_json) }
 

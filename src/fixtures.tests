@@ -1,0 +1,15 @@
+// The files that tests read, and a safe way to vary them.
+pub const turbine_json: Str = embed "../examples/turbine.json"
+pub const tight_json: Str = embed "../examples/tight.json"
+pub const timed_json: Str = embed "../examples/timed.json"
+
+// If the piece were missing, a plain `replace` would leave the test to check the wrong file.
+pub fn replace_once(source: Str, piece: Str, replacement: Str) -> Text {
+  expect source.count(piece) == 1
+  source.replace(piece, replacement)
+}
+
+// Adds fields to the object that has this text, just after it.
+pub fn add_fields(source: Str, after: Str, fields: Str) -> Text {
+  replace_once(source, "{after},", "{after}, {fields},")
+}
