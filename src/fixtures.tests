@@ -3,6 +3,15 @@ pub const turbine_json: Str = embed "../examples/turbine.json"
 pub const tight_json: Str = embed "../examples/tight.json"
 pub const timed_json: Str = embed "../examples/timed.json"
 
+const controllers = embed "../test/controllers/"
+
+fn text_of(name: Str, folder: [(Str, [u8])]) -> Text {
+  (_, bytes) = folder.first_where(file => file.0 == name) else panic("there's a file called {name}")
+  bytes.utf8() else panic("it's text")
+}
+
+pub fn controller_json(name: Str) -> Text { text_of(name, controllers) }
+
 // If the piece were missing, a plain `replace` would leave the test to check the wrong file.
 pub fn replace_once(source: Str, piece: Str, replacement: Str) -> Text {
   expect source.count(piece) == 1

@@ -1,10 +1,15 @@
 // These tests run the real main on a simulated machine.
 import server/scenarios { CommandResult, run_command, write_file }
-import ./fixtures { add_fields, replace_once, tight_json, timed_json, turbine_json }
+import ./fixtures {
+  add_fields, controller_json, replace_once, tight_json, timed_json, turbine_json,
+}
 
-fn with_tool(scene: fn()) {
+pub fn with_tool(scene: fn()) {
   scenarios.run(main, autostart: false, files: [("turbine.json", turbine_json)], scene)
 }
+
+// Puts a file from test/controllers on the simulated machine.
+pub fn write_controller(name: Str) { write_file(name, controller_json(name)) }
 
 const turbine_plan = """
   Plan accepted.
@@ -164,67 +169,10 @@ test "a refused plan exits with 1, and gives every reason" with scenarios {
   })
 }
 
-fn complaint_about(arguments: Str) -> Text {
+pub fn complaint_about(arguments: Str) -> Text {
   outcome = run_command(arguments)
   expect outcome.exit_code == 2 and outcome.stdout == ""
   outcome.stderr.trim_prefix("slotplan: ").trim().trim_suffix(" (see --help)")
-}
-
-test "bad input exits with 2" with scenarios {
-  with_tool(() => {
-    write_file("bad.json", replace_once(turbine_json, "2500", "0"))
-    expect complaint_about("plan bad.json")
-      == `bad.json: "tasks[0].run_us": must be 1 to 31536000000000`
-    expect complaint_about("plan missing") == `"missing": no such file or folder`
-    expect complaint_about("plan turbine.json --slot 1ms") == "--slot and --every go together"
-    expect complaint_about("plan turbine.json --slot 2ms --every 1ms")
-      == "--slot can't be longer than --every"
-    expect complaint_about("plan turbine.json --slot 0s --every 1ms")
-      == "--slot: must be from 1us to a year"
-    expect complaint_about("plan turbine.json --heap 274877906944")
-      == "--heap has more chunks than a 32-bit reference can name"
-  })
-}
-
-const some_priorities = `
-  {
-    "chunk_bytes": 64,
-    "collector": { "mark_ns": 400, "sweep_ns": 60, "switch_ns": 5000 },
-    "tasks": [{
-      "name": "pitch", "period_us": 2000, "run_us": 500, "priority": 1,
-      "allocates": { "bytes": 256, "arrays": 2 }, "live": { "bytes": 1024, "arrays": 4 }
-    }, {
-      "name": "logger", "period_us": 10000, "run_us": 4000,
-      "allocates": { "bytes": 1024, "arrays": 2 }, "live": { "bytes": 2048, "arrays": 4 }
-    }]
-  }
-  `
-
-test "a priority for only some of the tasks is bad input" with scenarios {
-  with_tool(() => {
-    write_file("some.json", some_priorities)
-    expect complaint_about("plan some.json")
-      == "some.json: either every task has a priority or none does"
-  })
-}
-
-const too_much_jitter = `
-  {
-    "chunk_bytes": 64,
-    "collector": { "mark_ns": 400, "sweep_ns": 60, "switch_ns": 5000 },
-    "tasks": [{
-      "name": "pitch", "period_us": 2000, "run_us": 500, "deadline_us": 1500, "jitter_us": 1500,
-      "allocates": { "bytes": 256, "arrays": 2 }, "live": { "bytes": 1024, "arrays": 4 }
-    }]
-  }
-  `
-
-test "jitter that reaches the deadline is bad input" with scenarios {
-  with_tool(() => {
-    write_file("late.json", too_much_jitter)
-    expect complaint_about("plan late.json")
-      == `late.json: "tasks[0]": jitter_us must be less than the deadline`
-  })
 }
 
 const logger = `
@@ -760,17 +708,9 @@ test "a lower task's lock can make a late job miss its deadline" with scenarios 
 }
 
 // Writes blocks.json, which is a file that has chunks of 64 bytes, with a `block_bytes` added.
-fn write_with_blocks(source: Str, block_bytes: Int) {
+pub fn write_with_blocks(source: Str, block_bytes: Int) {
   field = "\"block_bytes\": {block_bytes}"
   write_file("blocks.json", add_fields(source, `"chunk_bytes": 64`, field))
-}
-
-test "a block that isn't a whole number of chunks is bad input" with scenarios {
-  with_tool(() => {
-    write_with_blocks(turbine_json, 1000)
-    expect complaint_about("plan blocks.json")
-      == "blocks.json: block_bytes must be a multiple of chunk_bytes"
-  })
 }
 
 const rounded_down_plan = """
