@@ -4,6 +4,7 @@ pub const tight_json: Str = embed "../examples/tight.json"
 pub const timed_json: Str = embed "../examples/timed.json"
 
 const controllers = embed "../test/controllers/"
+const reports = embed "../test/reports/"
 
 fn text_of(name: Str, folder: [(Str, [u8])]) -> Text {
   (_, bytes) = folder.first_where(file => file.0 == name) else panic("there's a file called {name}")
@@ -11,6 +12,9 @@ fn text_of(name: Str, folder: [(Str, [u8])]) -> Text {
 }
 
 pub fn controller_json(name: Str) -> Text { text_of(name, controllers) }
+
+// The text that a command should print.
+pub fn saved_report(name: Str) -> Text { text_of("{name}.txt", reports) }
 
 // If the piece were missing, a plain `replace` would leave the test to check the wrong file.
 pub fn replace_once(source: Str, piece: Str, replacement: Str) -> Text {

@@ -36,18 +36,6 @@ const turbine_plan = """
 
   """
 
-test "it plans the example, and accepts the same plan when that's given by hand" with scenarios {
-  with_tool(() => {
-    for options in [
-      "",
-      "--slot 494us --every 2500us",
-      "--slot 494us --every 2500us --heap 1566143",
-    ] {
-      expect run_command("plan turbine.json {options}") == CommandResult { stdout: turbine_plan }
-    }
-  })
-}
-
 const turbine_run = """
   Run passed: the heap never ran out, and no deadline was missed.
 
@@ -187,8 +175,6 @@ const logger = `
   }
   `
 
-const logger_options = "logger.json --slot 700us --every 1000000us --heap 1280"
-
 const logger_plan = """
   Plan refused: the heap doesn't cover the live data and two cycles of allocation.
 
@@ -207,14 +193,6 @@ const logger_plan = """
 
   """
 
-test "slots that take 0.07% of the processor are said to take 0.1%" with scenarios {
-  with_tool(() => {
-    write_file("logger.json", logger)
-    expect run_command("plan {logger_options}")
-      == CommandResult { exit_code: 1, stdout: logger_plan }
-  })
-}
-
 const spectrum = `
   {
     "chunk_bytes": 64,
@@ -225,49 +203,6 @@ const spectrum = `
     }]
   }
   `
-
-const spectrum_refusal = """
-  Plan refused: the heap doesn't cover the live data and two cycles of allocation.
-
-  Slots   100 us in every 500 us (20.0% of the processor)
-  Cycle   2,500 us (5 slots)
-  Heap    141,056 bytes (2,204 chunks)
-  Needed  4,390 chunks (18 live, and 4,372 allocated in two cycles)
-  Tags    17,632 bytes, which the collector keeps beside it
-
-  Task        Period  Live chunks  Chunks per job  Ends within
-  spectrum  2,000 us           18           1,093     1,300 us
-
-    Window  Must leave   Leaves at least
-  2,000 us           -  1,600 us (80.0%)
-
-  """
-
-const spectrum_plan = """
-  Plan accepted.
-
-  Slots   97 us in every 200 us (48.5% of the processor)
-  Cycle   1,000 us (5 slots)
-  Heap    141,056 bytes (2,204 chunks)
-  Needed  2,204 chunks (18 live, and 2,186 allocated in two cycles)
-  Tags    17,632 bytes, which the collector keeps beside it
-
-  Task        Period  Live chunks  Chunks per job  Ends within
-  spectrum  2,000 us           18           1,093     1,970 us
-
-    Window  Must leave   Leaves at least
-  2,000 us           -  1,030 us (51.5%)
-
-  """
-
-test "a cycle has time to mark a job's buffer that's far larger than the live data" with scenarios {
-  with_tool(() => {
-    write_file("spectrum.json", spectrum)
-    expect run_command("plan spectrum.json --slot 100us --every 500us --heap 141056")
-      == CommandResult { exit_code: 1, stdout: spectrum_refusal }
-    expect run_command("plan spectrum.json") == CommandResult { stdout: spectrum_plan }
-  })
-}
 
 const stateless_run = """
   Plan accepted.
@@ -329,7 +264,8 @@ const logger_run = """
 test "a job that allocates evenly fails when the array that has no room is due" with scenarios {
   with_tool(() => {
     write_file("logger.json", logger)
-    expect run_command("run {logger_options} --for 2000000us --workload steady --force")
+    options = "--slot 700us --every 1000000us --heap 1280"
+    expect run_command("run logger.json {options} --for 2000000us --workload steady --force")
       == CommandResult { exit_code: 1, stdout: "{logger_plan}\n{logger_run}" }
   })
 }
@@ -951,48 +887,6 @@ test "the search takes another block if no slots can sweep the next one in time"
   })
 }
 
-const camera = `
-  {
-    "chunk_bytes": 64,
-    "collector": { "mark_ns": 100, "sweep_ns": 500, "switch_ns": 5000 },
-    "tasks": [{
-      "name": "camera", "period_us": 100000, "run_us": 80000,
-      "allocates": { "bytes": 1000000, "arrays": 100 }, "live": { "bytes": 1000000, "arrays": 100 }
-    }]
-  }
-  `
-
-const camera_plan = """
-  Plan accepted.
-
-  Slots   9,999 us in every 50,000 us (20.0% of the processor)
-  Cycle   650,000 us (13 slots)
-  Heap    16,196,160 bytes (253,065 chunks)
-  Needed  253,065 chunks (16,871 live, and 236,194 allocated in two cycles)
-  Tags    2,024,520 bytes, which the collector keeps beside it
-
-  Task        Period  Live chunks  Chunks per job  Ends within
-  camera  100,000 us       16,871          16,871    99,998 us
-
-      Window  Must leave    Leaves at least
-  100,000 us           -  80,002 us (80.0%)
-
-  """
-
-test "the smallest heap is found even if it takes a slot of about 10 ms" with scenarios {
-  with_tool(() => {
-    write_file("camera.json", camera)
-    for options in ["", "--heap 16196160"] {
-      expect run_command("plan camera.json {options}") == CommandResult { stdout: camera_plan }
-    }
-
-    refusal = "Plan refused: no slots were found for a heap of that size. "
-      + "The smallest that has a plan is 16,196,160 bytes (253,065 chunks).\n"
-    expect run_command("plan camera.json --heap 16196096")
-      == CommandResult { exit_code: 1, stdout: refusal }
-  })
-}
-
 const short_run = """
   Plan accepted.
 
@@ -1046,7 +940,7 @@ const frames = `
   }
   `
 
-fn heap_refusal(smallest: Str, next: Str?) -> CommandResult {
+pub fn heap_refusal(smallest: Str, next: Str?) -> CommandResult {
   var stdout = "Plan refused: no slots were found for a heap of that size. "
     + "The smallest that has a plan is {smallest}.\n"
   if next is some(size) {
@@ -1096,21 +990,5 @@ test "no next heap is named if every larger one takes over a year to sweep" with
     write_file("watchdog.json", watchdog)
     expect run_command("plan watchdog.json --heap 256000000000")
       == heap_refusal("4,800 bytes (75 chunks)", none)
-  })
-}
-
-test "tasks that keep and allocate nothing are told that they need no heap" with scenarios {
-  with_tool(() => {
-    empty = replace_once(watchdog, `"bytes": 4096, "arrays": 4`, `"bytes": 0, "arrays": 0`)
-    for block_bytes in [64, 65_536] {
-      write_with_blocks(empty, block_bytes)
-      expect run_command("plan blocks.json --slot 100us --every 20ms --heap 0").exit_code == 0
-
-      found = run_command("run blocks.json --for 100ms")
-      expect found.exit_code == 0 and found.stdout.contains("Heap    0 bytes (0 chunks)\n")
-      expect found == run_command("run blocks.json --for 100ms --heap 0")
-      expect run_command("plan blocks.json --heap 256000000000")
-        == heap_refusal("0 bytes (0 chunks)", none)
-    }
   })
 }
