@@ -128,33 +128,11 @@ test "a refused plan is run only by force, and still exits with 1" with scenario
   })
 }
 
-fn refusals_with(options: Str) -> List<Text> {
+pub fn refusals_with(options: Str) -> List<Text> {
   outcome = run_command("plan turbine.json {options}")
   expect outcome.exit_code == 1 and outcome.stderr == "" and not outcome.stdout.contains("accepted")
   outcome.stdout.lines()
     .filter_map(line => line.strip_prefix("Plan refused: ").map(text => "{text}"))
-}
-
-test "a refused plan exits with 1, and gives every reason" with scenarios {
-  with_tool(() => {
-    expect refusals_with("--slot 500us --every 2500us --heap 1566079")
-      == ["the heap doesn't cover the live data and two cycles of allocation."]
-    expect refusals_with("--slot 520us --every 1400us") == [
-      "a slot can't be longer than 500 us.",
-      "telemetry may miss its deadline.",
-      "a window of 10,000 us may have less than 8,000 us left.",
-    ]
-
-    expect refusals_with("--slot 5us --every 1ms")
-      == ["a slot needs 5.400 us to switch and take one step."]
-    expect refusals_with("--slot 6us --every 24h") == ["a cycle would take more than a year."]
-    expect refusals_with("--slot 6us --every 2ms")[0].starts_with("the collector can't keep up")
-    expect refusals_with("--heap 0")[0].ends_with("a plan is 1,566,080 bytes (24,470 chunks).")
-
-    write_file("turbine.json", replace_once(turbine_json, `"leave_us": 8000`, `"leave_us": 10000`))
-    expect refusals_with("")
-      == ["the deadlines, the windows and the longest slot leave no room for a slot."]
-  })
 }
 
 pub fn complaint_about(arguments: Str) -> Text {
@@ -416,46 +394,6 @@ test "a deadline that's the whole period changes nothing" with scenarios {
   with_tool(() => {
     write_file("turbine.json", add_fields(turbine_json, `"pitch"`, `"deadline_us": 10000`))
     expect run_command("plan turbine.json") == CommandResult { stdout: turbine_plan }
-  })
-}
-
-const overloaded = `
-  {
-    "chunk_bytes": 64,
-    "collector": { "mark_ns": 400, "sweep_ns": 60, "switch_ns": 5000 },
-    "tasks": [{
-      "name": "logger", "period_us": 10000, "run_us": 3000, "lock_us": 700,
-      "allocates": { "bytes": 1024, "arrays": 2 }, "live": { "bytes": 2048, "arrays": 4 }
-    }, {
-      "name": "torque", "period_us": 4000, "run_us": 600, "deadline_us": 2000, "jitter_us": 201,
-      "allocates": { "bytes": 256, "arrays": 2 }, "live": { "bytes": 1024, "arrays": 4 }
-    }, {
-      "name": "pitch", "period_us": 2000, "run_us": 500, "deadline_us": 1199,
-      "allocates": { "bytes": 256, "arrays": 2 }, "live": { "bytes": 1024, "arrays": 4 }
-    }, {
-      "name": "yaw", "period_us": 5000, "run_us": 100,
-      "allocates": { "bytes": 64, "arrays": 1 }, "live": { "bytes": 256, "arrays": 2 }
-    }]
-  }
-  `
-
-const overloaded_refusal = """
-  Plan refused: pitch may miss its deadline even with no collector.
-  Plan refused: torque may miss its deadline even with no collector.
-
-  """
-
-test "tasks that may be late with no collector are named, unless slots are given" with scenarios {
-  with_tool(() => {
-    write_file("overloaded.json", overloaded)
-    for command in ["plan", "plan --heap 100000", "run --force"] {
-      expect run_command("{command} overloaded.json")
-        == CommandResult { exit_code: 1, stdout: overloaded_refusal }
-    }
-
-    by_hand = run_command("plan overloaded.json --slot 100us --every 1000us")
-    expect by_hand.exit_code == 1
-    expect by_hand.stdout.starts_with("Plan refused: pitch may miss its deadline.\n")
   })
 }
 
@@ -929,17 +867,6 @@ test "a run of fewer than two whole cycles is too short to pass" with scenarios 
   })
 }
 
-const frames = `
-  {
-    "chunk_bytes": 64,
-    "collector": { "mark_ns": 400, "sweep_ns": 500, "switch_ns": 1000, "longest_slot_us": 5000 },
-    "tasks": [{
-      "name": "camera", "period_us": 100000, "run_us": 50000,
-      "allocates": { "bytes": 1000000, "arrays": 10 }, "live": { "bytes": 1000, "arrays": 100 }
-    }]
-  }
-  `
-
 pub fn heap_refusal(smallest: Str, next: Str?) -> CommandResult {
   var stdout = "Plan refused: no slots were found for a heap of that size. "
     + "The smallest that has a plan is {smallest}.\n"
@@ -948,47 +875,4 @@ pub fn heap_refusal(smallest: Str, next: Str?) -> CommandResult {
   }
 
   CommandResult { exit_code: 1, stdout }
-}
-
-test "a heap that's refused though it's larger than the smallest is told the next" with scenarios {
-  with_tool(() => {
-    write_file("frames.json", frames)
-    smallest = "2,144,384 bytes (33,506 chunks)"
-    for command in ["plan --heap 3145728", "plan --heap 3212287", "run --force --heap 3145728"] {
-      expect run_command("{command} frames.json")
-        == heap_refusal(smallest, "3,212,288 bytes (50,192 chunks)")
-    }
-
-    expect run_command("plan frames.json --heap 3212288").exit_code == 0
-    expect run_command("plan frames.json --heap 2144383") == heap_refusal(smallest, none)
-
-    write_with_blocks(frames, 65_536)
-    in_blocks = "2,162,688 bytes (33,792 chunks)"
-    expect run_command("plan blocks.json --heap 2400000")
-      == heap_refusal(in_blocks, "3,276,800 bytes (51,200 chunks)")
-    expect run_command("plan blocks.json --heap 3276800").exit_code == 0
-
-    // This is more than the smallest without blocks, until it's rounded down.
-    expect run_command("plan blocks.json --heap 2162687") == heap_refusal(in_blocks, none)
-  })
-}
-
-const watchdog = `
-  {
-    "chunk_bytes": 64,
-    "collector": { "mark_ns": 400, "sweep_ns": 50000, "switch_ns": 5000, "longest_slot_us": 100 },
-    "windows": [{ "length_us": 20000, "leave_us": 19900 }],
-    "tasks": [{
-      "name": "watchdog", "period_us": 20000, "run_us": 100,
-      "allocates": { "bytes": 0, "arrays": 0 }, "live": { "bytes": 4096, "arrays": 4 }
-    }]
-  }
-  `
-
-test "no next heap is named if every larger one takes over a year to sweep" with scenarios {
-  with_tool(() => {
-    write_file("watchdog.json", watchdog)
-    expect run_command("plan watchdog.json --heap 256000000000")
-      == heap_refusal("4,800 bytes (75 chunks)", none)
-  })
 }
