@@ -16,6 +16,9 @@ pub fn controller_json(name: Str) -> Text { text_of(name, controllers) }
 // The text that a command should print.
 pub fn saved_report(name: Str) -> Text { text_of("{name}.txt", reports) }
 
+// A run prints its plan first.
+pub fn plan_and_run(plan: Str, run: Str) -> Text { "{saved_report(plan)}\n{saved_report(run)}" }
+
 // If the piece were missing, a plain `replace` would leave the test to check the wrong file.
 pub fn replace_once(source: Str, piece: Str, replacement: Str) -> Text {
   expect source.count(piece) == 1

@@ -36,78 +36,6 @@ const turbine_plan = """
 
   """
 
-const turbine_run = """
-  Run passed: the heap never ran out, and no deadline was missed.
-
-  Workload  heavy
-  Ran for   100,000 us (2 whole cycles)
-  Peak use  1,308,352 bytes (20,443 chunks)
-  Headroom  257,728 bytes (4,027 chunks), 16.4% of the heap
-
-  Task       Jobs done    Slowest job
-  torque            25       1,094 us
-  pitch             10   4,687.600 us
-  vibration          2  26,131.800 us
-  yaw                1      45,551 us
-  telemetry          0              -
-
-        Window       Least time left  Beginning at
-      4,000 us      3,012 us (75.3%)     36,494 us
-     10,000 us  8,024.240 us (80.2%)     30,494 us
-     50,000 us     41,149 us (82.2%)          0 us
-    200,000 us   longer than the run             -
-  1,000,000 us   longer than the run             -
-
-  """
-
-test "a run reports its headroom and its worst windows after the plan" with scenarios {
-  with_tool(() => {
-    expect run_command("run turbine.json --for 100ms")
-      == CommandResult { stdout: "{turbine_plan}\n{turbine_run}" }
-  })
-}
-
-test "a seed repeats a varied run" with scenarios {
-  with_tool(() => {
-    command = "run turbine.json --for 20ms --workload varied --seed"
-    first = run_command("{command} 7")
-    expect first.exit_code == 0 and first.stdout.contains("Workload  varied, seed 7\n")
-    expect run_command("{command} 7") == first
-    expect replace_once(run_command("{command} 8").stdout, "seed 8", "seed 7") != first.stdout
-  })
-}
-
-const varied_run = """
-  Run passed: the heap never ran out, and no deadline was missed.
-
-  Workload  varied, seed 7
-  Ran for   100,000 us (2 whole cycles)
-  Peak use  1,133,504 bytes (17,711 chunks)
-  Headroom  432,576 bytes (6,759 chunks), 27.6% of the heap
-
-  Task       Jobs done    Slowest job
-  torque            25       1,094 us
-  pitch              9   3,823.118 us
-  vibration          1  16,445.606 us
-  yaw                1  14,131.955 us
-  telemetry          0              -
-
-        Window        Least time left   Beginning at
-      4,000 us       3,012 us (75.3%)      33,994 us
-     10,000 us   8,024.220 us (80.2%)      77,994 us
-     50,000 us  41,802.380 us (83.6%)  32,993.980 us
-    200,000 us    longer than the run              -
-  1,000,000 us    longer than the run              -
-
-  """
-
-test "a varied run draws nothing for tasks that have no jitter and no lock" with scenarios {
-  with_tool(() => {
-    expect run_command("run turbine.json --for 100ms --workload varied --seed 7")
-      == CommandResult { stdout: "{turbine_plan}\n{varied_run}" }
-  })
-}
-
 test "a refused plan is run only by force, and still exits with 1" with scenarios {
   with_tool(() => {
     options = "turbine.json --slot 500us --every 2500us --heap"
@@ -181,46 +109,6 @@ const spectrum = `
     }]
   }
   `
-
-const stateless_run = """
-  Plan accepted.
-
-  Slots   100 us in every 500 us (20.0% of the processor)
-  Cycle   2,500 us (5 slots)
-  Heap    279,808 bytes (4,372 chunks)
-  Needed  4,372 chunks (0 live, and 4,372 allocated in two cycles)
-  Tags    34,976 bytes, which the collector keeps beside it
-
-  Task        Period  Live chunks  Chunks per job  Ends within
-  spectrum  2,000 us            0           1,093     1,500 us
-
-    Window  Must leave   Leaves at least
-  2,000 us           -  1,600 us (80.0%)
-
-  Run passed: the heap never ran out, and no deadline was missed.
-
-  Workload  heavy
-  Ran for   5,000 us (2 whole cycles)
-  Peak use  139,904 bytes (2,186 chunks)
-  Headroom  139,904 bytes (2,186 chunks), 50.0% of the heap
-
-  Task      Jobs done   Slowest job
-  spectrum          2  1,399.600 us
-
-    Window       Least time left  Beginning at
-  2,000 us  1,600.800 us (80.0%)  2,099.800 us
-
-  """
-
-test "a heavy job's buffer has to be marked, even if its task has no live data" with scenarios {
-  with_tool(() => {
-    slower = replace_once(spectrum, `"run_us": 1000`, `"run_us": 1200`)
-    stateless = replace_once(slower, `"bytes": 1024, "arrays": 1`, `"bytes": 0, "arrays": 0`)
-    write_file("stateless.json", stateless)
-    expect run_command("run stateless.json --slot 100us --every 500us --for 5000us")
-      == CommandResult { stdout: stateless_run }
-  })
-}
 
 const logger_run = """
   Run failed: the heap had no room for an array of logger.
@@ -822,48 +710,6 @@ test "the search takes another block if no slots can sweep the next one in time"
     expect found.exit_code == 0 and found == run_command("run plain.json --heap 266240")
     expect run_command("plan blocks.json --heap 262144").stdout
       .ends_with("The smallest that has a plan is 266,240 bytes (4,160 chunks).\n")
-  })
-}
-
-const short_run = """
-  Plan accepted.
-
-  Slots   95 us in every 500 us (19.0% of the processor)
-  Cycle   7,000 us (14 slots)
-  Heap    227,392 bytes (3,553 chunks)
-  Needed  3,553 chunks (3,001 live, and 552 allocated in two cycles)
-  Tags    28,424 bytes, which the collector keeps beside it
-
-  Task     Period  Live chunks  Chunks per job  Ends within
-  pitch  2,000 us        3,001              69     1,930 us
-
-    Window  Must leave   Leaves at least
-  1,000 us      800 us    810 us (81.0%)
-  2,000 us           -  1,620 us (81.0%)
-
-  Run too short: nothing failed, but it takes two whole cycles to test the heap.
-
-  Workload  heavy
-  Ran for   12,000 us (1 whole cycle)
-  Peak use  218,560 bytes (3,415 chunks)
-  Headroom  8,832 bytes (138 chunks), 3.8% of the heap
-
-  Task   Jobs done  Slowest job
-  pitch          6     1,930 us
-
-    Window   Least time left  Beginning at
-  1,000 us    810 us (81.0%)          0 us
-  2,000 us  1,620 us (81.0%)          0 us
-
-  """
-
-test "a run of fewer than two whole cycles is too short to pass" with scenarios {
-  with_tool(() => {
-    write_file("tight.json", tight_json)
-    expect run_command("run tight.json --for 12ms") == CommandResult { stdout: short_run }
-
-    instant = run_command("run turbine.json --for 1us")
-    expect instant.exit_code == 0 and instant.stdout.contains("\nRun too short: ")
   })
 }
 
