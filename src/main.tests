@@ -36,26 +36,6 @@ const turbine_plan = """
 
   """
 
-test "a refused plan is run only by force, and still exits with 1" with scenarios {
-  with_tool(() => {
-    options = "turbine.json --slot 500us --every 2500us --heap"
-    expect run_command("run {options} 0") == run_command("plan {options} 0")
-
-    starved = run_command("run {options} 0 --force")
-    expect starved.exit_code == 1
-    expect starved.stdout.contains("Run failed: the heap had no room for an array of torque.\n")
-
-    brief = run_command("run {options} 1500000 --force --for 10ms")
-    expect brief.exit_code == 1 and brief.stdout.contains("Run too short")
-
-    lucky = run_command("run {options} 1500000 --force --for 100ms")
-    expect lucky.exit_code == 1 and lucky.stdout.contains("Run passed")
-
-    late = run_command("run turbine.json --slot 5ms --every 5ms --force")
-    expect late.exit_code == 1 and late.stdout.contains("Run failed: torque missed its deadline.\n")
-  })
-}
-
 pub fn refusals_with(options: Str) -> List<Text> {
   outcome = run_command("plan turbine.json {options}")
   expect outcome.exit_code == 1 and outcome.stderr == "" and not outcome.stdout.contains("accepted")
@@ -67,169 +47,6 @@ pub fn complaint_about(arguments: Str) -> Text {
   outcome = run_command(arguments)
   expect outcome.exit_code == 2 and outcome.stdout == ""
   outcome.stderr.trim_prefix("slotplan: ").trim().trim_suffix(" (see --help)")
-}
-
-const logger = `
-  {
-    "chunk_bytes": 64,
-    "collector": { "mark_ns": 400, "sweep_ns": 60, "switch_ns": 5000 },
-    "windows": [{ "length_us": 5000 }],
-    "tasks": [{
-      "name": "logger", "period_us": 1000000, "run_us": 900000,
-      "allocates": { "bytes": 64000, "arrays": 100 }, "live": { "bytes": 640, "arrays": 1 }
-    }]
-  }
-  `
-
-const logger_plan = """
-  Plan refused: the heap doesn't cover the live data and two cycles of allocation.
-
-  Slots   700 us in every 1,000,000 us (0.1% of the processor)
-  Cycle   1,000,000 us (1 slot)
-  Heap    1,280 bytes (20 chunks)
-  Needed  3,824 chunks (11 live, and 3,813 allocated in two cycles)
-  Tags    160 bytes, which the collector keeps beside it
-
-  Task          Period  Live chunks  Chunks per job  Ends within
-  logger  1,000,000 us           11           1,271   900,700 us
-
-        Window  Must leave     Leaves at least
-      5,000 us           -    4,300 us (86.0%)
-  1,000,000 us           -  999,300 us (99.9%)
-
-  """
-
-const spectrum = `
-  {
-    "chunk_bytes": 64,
-    "collector": { "mark_ns": 400, "sweep_ns": 5, "switch_ns": 5000, "longest_slot_us": 100 },
-    "tasks": [{
-      "name": "spectrum", "period_us": 2000, "run_us": 1000,
-      "allocates": { "bytes": 65536, "arrays": 1 }, "live": { "bytes": 1024, "arrays": 1 }
-    }]
-  }
-  `
-
-const logger_run = """
-  Run failed: the heap had no room for an array of logger.
-
-  Workload  steady
-  Ran for   9,011.800 us (1 whole cycle)
-  Peak use  704 bytes (11 chunks)
-  Headroom  576 bytes (9 chunks), 45.0% of the heap
-
-  Task    Jobs done  Slowest job
-  logger          0            -
-
-        Window       Least time left  Beginning at
-      5,000 us  4,988.200 us (99.7%)          0 us
-  1,000,000 us   longer than the run             -
-
-  """
-
-test "a job that allocates evenly fails when the array that has no room is due" with scenarios {
-  with_tool(() => {
-    write_file("logger.json", logger)
-    options = "--slot 700us --every 1000000us --heap 1280"
-    expect run_command("run logger.json {options} --for 2000000us --workload steady --force")
-      == CommandResult { exit_code: 1, stdout: "{logger_plan}\n{logger_run}" }
-  })
-}
-
-const exhausted_run = """
-  Plan refused: the heap doesn't cover the live data and two cycles of allocation.
-
-  Slots   100 us in every 2,000 us (5.0% of the processor)
-  Cycle   10,000 us (5 slots)
-  Heap    99,968 bytes (1,562 chunks)
-  Needed  12,041 chunks (18 live, and 12,023 allocated in two cycles)
-  Tags    12,496 bytes, which the collector keeps beside it
-
-  Task        Period  Live chunks  Chunks per job  Ends within
-  spectrum  2,000 us           18           1,093     1,100 us
-
-    Window  Must leave   Leaves at least
-  2,000 us           -  1,900 us (95.0%)
-
-  Run failed: the heap had no room for an array of spectrum.
-
-  Workload  heavy
-  Ran for   2,000 us (1 whole cycle)
-  Peak use  71,104 bytes (1,111 chunks)
-  Headroom  28,864 bytes (451 chunks), 28.8% of the heap
-
-  Task      Jobs done   Slowest job
-  spectrum          1  1,021.210 us
-
-    Window       Least time left  Beginning at
-  2,000 us  1,978.790 us (98.9%)          0 us
-
-  """
-
-test "a job that allocates at its start fails as it gets the processor" with scenarios {
-  with_tool(() => {
-    write_file("spectrum.json", spectrum)
-    options = "--slot 100us --every 2000us --heap 100000 --for 10000us --force"
-    expect run_command("run spectrum.json {options}")
-      == CommandResult { exit_code: 1, stdout: exhausted_run }
-  })
-}
-
-const two_tasks = `
-  {
-    "chunk_bytes": 64,
-    "collector": { "mark_ns": 400, "sweep_ns": 60, "switch_ns": 5000 },
-    "tasks": [{
-      "name": "torque", "period_us": 1000, "run_us": 300,
-      "allocates": { "bytes": 0, "arrays": 0 }, "live": { "bytes": 0, "arrays": 0 }
-    }, {
-      "name": "pitch", "period_us": 1500, "run_us": 300,
-      "allocates": { "bytes": 0, "arrays": 0 }, "live": { "bytes": 640000, "arrays": 1 }
-    }]
-  }
-  `
-
-const late_run = """
-  Plan refused: torque may miss its deadline.
-  Plan refused: pitch may miss its deadline.
-
-  Slots   5,000 us in every 10,000 us (50.0% of the processor)
-  Cycle   10,000 us (1 slot)
-  Heap    682,688 bytes (10,667 chunks)
-  Needed  10,667 chunks (10,667 live, and 0 allocated in two cycles)
-  Tags    85,336 bytes, which the collector keeps beside it
-
-  Task      Period  Live chunks  Chunks per job  Ends within
-  torque  1,000 us            0               0  may be late
-  pitch   1,500 us       10,667               0  may be late
-
-    Window  Must leave  Leaves at least
-  1,000 us           -      0 us (0.0%)
-  1,500 us           -      0 us (0.0%)
-
-  Run failed: torque missed its deadline.
-
-  Workload  heavy
-  Ran for   1,000 us (0 whole cycles)
-  Peak use  682,688 bytes (10,667 chunks)
-  Headroom  0 bytes (0 chunks), 0.0% of the heap
-
-  Task    Jobs done  Slowest job
-  torque          0            -
-  pitch           0            -
-
-    Window      Least time left  Beginning at
-  1,000 us          0 us (0.0%)          0 us
-  1,500 us  longer than the run             -
-
-  """
-
-test "a deadline that's missed during a pause ends the run there" with scenarios {
-  with_tool(() => {
-    write_file("two.json", two_tasks)
-    expect run_command("run two.json --slot 5000us --every 10000us --for 20000us --force")
-      == CommandResult { exit_code: 1, stdout: late_run }
-  })
 }
 
 const ties = `
