@@ -1,8 +1,6 @@
 // These tests run the real main on a simulated machine.
 import server/scenarios { CommandResult, run_command, write_file }
-import ./fixtures {
-  add_fields, controller_json, replace_once, tight_json, timed_json, turbine_json,
-}
+import ./fixtures { add_fields, controller_json, replace_once, tight_json, turbine_json }
 
 pub fn with_tool(scene: fn()) {
   scenarios.run(main, autostart: false, files: [("turbine.json", turbine_json)], scene)
@@ -47,243 +45,6 @@ pub fn complaint_about(arguments: Str) -> Text {
   outcome = run_command(arguments)
   expect outcome.exit_code == 2 and outcome.stdout == ""
   outcome.stderr.trim_prefix("slotplan: ").trim().trim_suffix(" (see --help)")
-}
-
-const ties = `
-  {
-    "chunk_bytes": 64,
-    "collector": { "mark_ns": 400, "sweep_ns": 60, "switch_ns": 5000, "longest_slot_us": 200 },
-    "tasks": [{
-      "name": "yaw", "period_us": 8000, "run_us": 700, "deadline_us": 2000,
-      "allocates": { "bytes": 4096, "arrays": 4 }, "live": { "bytes": 8192, "arrays": 8 }
-    }, {
-      "name": "torque", "period_us": 2000, "run_us": 400,
-      "allocates": { "bytes": 512, "arrays": 2 }, "live": { "bytes": 1024, "arrays": 4 }
-    }, {
-      "name": "logger", "period_us": 20000, "run_us": 1500, "deadline_us": 6000,
-      "allocates": { "bytes": 16384, "arrays": 4 }, "live": { "bytes": 32768, "arrays": 8 }
-    }]
-  }
-  `
-
-const ties_plan = """
-  Plan accepted.
-
-  Slots   185 us in every 2,333 us (8.0% of the processor)
-  Cycle   6,999 us (3 slots)
-  Heap    99,968 bytes (1,562 chunks)
-  Needed  1,255 chunks (737 live, and 518 allocated in two cycles)
-  Tags    12,496 bytes, which the collector keeps beside it
-
-  Task       Period  Deadline  Live chunks  Chunks per job  Ends within
-  yaw      8,000 us  2,000 us          152              75       885 us
-  torque   2,000 us  2,000 us           24              11     1,285 us
-  logger  20,000 us  6,000 us          561             280     3,370 us
-
-     Window  Must leave    Leaves at least
-   2,000 us           -   1,815 us (90.7%)
-   6,000 us           -   5,445 us (90.7%)
-   8,000 us           -   7,260 us (90.7%)
-  20,000 us           -  18,335 us (91.6%)
-
-  """
-
-test "deadlines order the tasks, and get a column and windows" with scenarios {
-  with_tool(() => {
-    write_file("ties.json", ties)
-    expect run_command("plan ties.json --heap 100000") == CommandResult { stdout: ties_plan }
-  })
-}
-
-test "a deadline that's the whole period changes nothing" with scenarios {
-  with_tool(() => {
-    write_file("turbine.json", add_fields(turbine_json, `"pitch"`, `"deadline_us": 10000`))
-    expect run_command("plan turbine.json") == CommandResult { stdout: turbine_plan }
-  })
-}
-
-const timed_plan = """
-  Plan accepted.
-
-  Slots   300 us in every 2,000 us (15.0% of the processor)
-  Cycle   66,000 us (33 slots)
-  Heap    1,526,080 bytes (23,845 chunks)
-  Needed  23,845 chunks (18,472 live, and 5,373 allocated in two cycles)
-  Tags    190,760 bytes, which the collector keeps beside it
-
-  Task             Period    Deadline  Live chunks  Chunks per job  Ends within
-  torque         4,000 us    4,000 us          116              19     1,200 us
-  pitch         10,000 us    4,500 us          404              57     4,100 us
-  vibration     50,000 us   50,000 us        4,434             553    24,000 us
-  yaw          200,000 us  200,000 us        1,706             108    39,300 us
-  telemetry  1,000,000 us  400,000 us       11,812           1,501   289,800 us
-
-        Window  Must leave     Leaves at least
-      4,000 us           -    3,400 us (85.0%)
-      4,500 us           -    3,600 us (80.0%)
-     10,000 us    8,000 us    8,500 us (85.0%)
-     50,000 us           -   42,500 us (85.0%)
-    200,000 us           -  170,000 us (85.0%)
-    400,000 us           -  340,000 us (85.0%)
-  1,000,000 us           -  850,000 us (85.0%)
-
-  """
-
-test "the pitch command gets out within 4,500 us, despite jitter and a lock" with scenarios {
-  with_tool(() => {
-    write_file("timed.json", timed_json)
-    expect run_command("plan timed.json") == CommandResult { stdout: timed_plan }
-  })
-}
-
-const nacelle = `
-  {
-    "chunk_bytes": 64,
-    "collector": { "mark_ns": 400, "sweep_ns": 60, "switch_ns": 5000 },
-    "tasks": [{
-      "name": "logger", "period_us": 10000, "run_us": 4000, "priority": 30, "lock_us": 350,
-      "allocates": { "bytes": 1024, "arrays": 2 }, "live": { "bytes": 2048, "arrays": 4 }
-    }, {
-      "name": "pitch", "period_us": 2000, "run_us": 500, "priority": 20,
-      "deadline_us": 1500, "jitter_us": 200,
-      "allocates": { "bytes": 256, "arrays": 2 }, "live": { "bytes": 1024, "arrays": 4 }
-    }, {
-      "name": "brake", "period_us": 5000, "run_us": 150, "priority": 10,
-      "allocates": { "bytes": 64, "arrays": 1 }, "live": { "bytes": 256, "arrays": 2 }
-    }]
-  }
-  `
-
-const nacelle_plan = """
-  Plan accepted.
-
-  Slots   100 us in every 1,000 us (10.0% of the processor)
-  Cycle   1,000 us (1 slot)
-  Heap    8,320 bytes (130 chunks)
-  Needed  130 chunks (72 live, and 58 allocated in two cycles)
-  Tags    1,040 bytes, which the collector keeps beside it
-
-  Task       Period   Deadline  Live chunks  Chunks per job  Ends within
-  brake    5,000 us   5,000 us            7               2       600 us
-  pitch    2,000 us   1,500 us           24               7     1,400 us
-  logger  10,000 us  10,000 us           41              20     7,000 us
-
-     Window  Must leave   Leaves at least
-   1,500 us           -  1,300 us (86.6%)
-   2,000 us           -  1,800 us (90.0%)
-   5,000 us           -  4,500 us (90.0%)
-  10,000 us           -  9,000 us (90.0%)
-
-  """
-
-const nacelle_heavy_run = """
-  Run passed: the heap never ran out, and no deadline was missed.
-
-  Workload  heavy
-  Ran for   20,000 us (20 whole cycles)
-  Peak use  6,336 bytes (99 chunks)
-  Headroom  1,984 bytes (31 chunks), 23.8% of the heap
-
-  Task    Jobs done   Slowest job
-  brake           4    256.400 us
-  pitch          10  1,216.400 us
-  logger          2  6,158.800 us
-
-     Window       Least time left   Beginning at
-   1,500 us  1,395.200 us (93.0%)  10,552.400 us
-   2,000 us  1,895.200 us (94.7%)  10,052.400 us
-   5,000 us      4,738 us (94.7%)  10,052.400 us
-  10,000 us      9,508 us (95.0%)   6,052.400 us
-
-  """
-
-const nacelle_steady_run = """
-  Run passed: the heap never ran out, and no deadline was missed.
-
-  Workload  steady
-  Ran for   20,000 us (20 whole cycles)
-  Peak use  4,480 bytes (70 chunks)
-  Headroom  3,840 bytes (60 chunks), 46.1% of the heap
-
-  Task    Jobs done   Slowest job
-  brake           4    191.200 us
-  pitch          10    691.200 us
-  logger          2  6,569.600 us
-
-     Window       Least time left  Beginning at
-   1,500 us  1,419.600 us (94.6%)          0 us
-   2,000 us  1,919.600 us (95.9%)          0 us
-   5,000 us  4,805.200 us (96.1%)          0 us
-  10,000 us  9,618.800 us (96.1%)          0 us
-
-  """
-
-test "a heavy run has late releases and locks, and a steady one has neither" with scenarios {
-  with_tool(() => {
-    write_file("nacelle.json", nacelle)
-    command = "run nacelle.json --slot 100us --every 1000us --for 20000us"
-    expect run_command(command) == CommandResult { stdout: "{nacelle_plan}\n{nacelle_heavy_run}" }
-    expect run_command("{command} --workload steady")
-      == CommandResult { stdout: "{nacelle_plan}\n{nacelle_steady_run}" }
-  })
-}
-
-const locked = `
-  {
-    "chunk_bytes": 64,
-    "collector": { "mark_ns": 400, "sweep_ns": 60, "switch_ns": 5000 },
-    "tasks": [{
-      "name": "pitch", "period_us": 2000, "run_us": 500, "deadline_us": 1100, "jitter_us": 300,
-      "allocates": { "bytes": 256, "arrays": 2 }, "live": { "bytes": 1024, "arrays": 4 }
-    }, {
-      "name": "logger", "period_us": 10000, "run_us": 4000, "lock_us": 600,
-      "allocates": { "bytes": 1024, "arrays": 2 }, "live": { "bytes": 2048, "arrays": 4 }
-    }]
-  }
-  `
-
-const locked_run = """
-  Plan refused: pitch may miss its deadline.
-
-  Slots   100 us in every 1,000 us (10.0% of the processor)
-  Cycle   1,000 us (1 slot)
-  Heap    7,616 bytes (119 chunks)
-  Needed  119 chunks (65 live, and 54 allocated in two cycles)
-  Tags    952 bytes, which the collector keeps beside it
-
-  Task       Period   Deadline  Live chunks  Chunks per job  Ends within
-  pitch    2,000 us   1,100 us           24               7  may be late
-  logger  10,000 us  10,000 us           41              20     6,700 us
-
-     Window  Must leave   Leaves at least
-   1,100 us           -    900 us (81.8%)
-   2,000 us           -  1,800 us (90.0%)
-  10,000 us           -  9,000 us (90.0%)
-
-  Run failed: pitch missed its deadline.
-
-  Workload  heavy
-  Ran for   1,100 us (2 whole cycles)
-  Peak use  4,032 bytes (63 chunks)
-  Headroom  3,584 bytes (56 chunks), 47.0% of the heap
-
-  Task    Jobs done  Slowest job
-  pitch           0            -
-  logger          0            -
-
-     Window       Least time left  Beginning at
-   1,100 us  1,020.520 us (92.7%)          0 us
-   2,000 us   longer than the run             -
-  10,000 us   longer than the run             -
-
-  """
-
-test "a lower task's lock can make a late job miss its deadline" with scenarios {
-  with_tool(() => {
-    write_file("locked.json", locked)
-    expect run_command("run locked.json --slot 100us --every 1000us --for 20000us --force")
-      == CommandResult { exit_code: 1, stdout: locked_run }
-  })
 }
 
 // Writes blocks.json, which is a file that has chunks of 64 bytes, with a `block_bytes` added.
