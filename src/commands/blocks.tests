@@ -1,7 +1,7 @@
 // Heaps that have to be a whole number of blocks.
 import server/scenarios { CommandResult, run_command, write_file }
 import ../fixtures { replace_once, saved_report, tight_json, turbine_json }
-import ../main { complaint_about, refusals_with, with_tool, write_with_blocks }
+import ../main { complaint_about, heap_refusal, refusals_with, with_tool, write_with_blocks }
 
 test "the smallest heap is rounded up to whole blocks, and its slots are chosen for that"
     with scenarios {
@@ -90,11 +90,9 @@ test "--heap is rounded down before its chunks are found to be too many" with sc
 test "the heap that's offered is a whole number of blocks" with scenarios {
   with_tool(() => {
     write_with_blocks(turbine_json, 65_536)
-    refusal = "Plan refused: no slots were found for a heap of that size. "
-      + "The smallest that has a plan is 1,572,864 bytes (24,576 chunks).\n"
     for bytes in [0, 65_535, 1_570_000] {
       expect run_command("plan blocks.json --heap {bytes}")
-        == CommandResult { exit_code: 1, stdout: refusal }
+        == heap_refusal("1,572,864 bytes (24,576 chunks)", none)
     }
 
     expect run_command("plan blocks.json --heap 1572864")

@@ -42,10 +42,8 @@ test "the smallest heap is found even if it takes a slot of about 10 ms" with sc
         == CommandResult { stdout: saved_report("camera_plan") }
     }
 
-    refusal = "Plan refused: no slots were found for a heap of that size. "
-      + "The smallest that has a plan is 16,196,160 bytes (253,065 chunks).\n"
     expect run_command("plan camera.json --heap 16196096")
-      == CommandResult { exit_code: 1, stdout: refusal }
+      == heap_refusal("16,196,160 bytes (253,065 chunks)", none)
   })
 }
 
