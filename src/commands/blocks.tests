@@ -26,6 +26,8 @@ test "the search takes another block if no slots can sweep the next one in time"
     expect run_command("plan plain.json --heap 262144").exit_code == 1
 
     write_with_blocks(slow_sweep, 4096)
+    expect run_command("plan blocks.json")
+      == CommandResult { stdout: saved_report("slow_sweep_plan") }
     found = run_command("run blocks.json")
     expect found.exit_code == 0 and found == run_command("run plain.json --heap 266240")
     expect run_command("plan blocks.json --heap 262144").stdout
@@ -50,7 +52,7 @@ test "given slots get another block if the next one takes too long to sweep" wit
       == ["the heap doesn't cover the live data and two cycles of allocation."]
 
     found = run_command("plan blocks.json {slots}")
-    expect found.exit_code == 0
+    expect found == CommandResult { stdout: saved_report("further_block_plan") }
     expect found == run_command("plan turbine.json {slots} --heap 2490368")
 
     // No block is added for slots that would be refused anyway.
@@ -58,6 +60,10 @@ test "given slots get another block if the next one takes too long to sweep" wit
     write_with_blocks(strict, 16_384)
     refused = run_command("plan blocks.json {slots}")
     expect refused.exit_code == 1 and refused.stdout.contains("Heap    2,473,984 bytes")
+
+    write_with_blocks(replace_once(strict, `"leave_us": 8000`, `"leave_us": 9750`), 16_384)
+    expect run_command("plan blocks.json {slots}")
+      == CommandResult { exit_code: 1, stdout: saved_report("next_block_refusal") }
   })
 }
 

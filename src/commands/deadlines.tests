@@ -37,6 +37,14 @@ test "a heavy run has late releases and locks, and a steady one has neither" wit
   })
 }
 
+test "a varied run draws its late releases and locks from its seed" with scenarios {
+  with_tool(() => {
+    write_file("timed.json", timed_json)
+    expect run_command("run timed.json --for 2s --workload varied --seed 7")
+      == CommandResult { stdout: plan_and_run("timed_plan", "timed_varied_run") }
+  })
+}
+
 test "a lower task's lock can make a late job miss its deadline" with scenarios {
   with_tool(() => {
     write_controller("locked.json")

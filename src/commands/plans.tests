@@ -66,3 +66,13 @@ test "tasks that keep and allocate nothing are told that they need no heap" with
     }
   })
 }
+
+test "tasks that need no heap get 0 bytes from the search, and a block with given slots"
+    with scenarios {
+  with_tool(() => {
+    write_controller("empty.json")
+    expect run_command("plan empty.json") == CommandResult { stdout: saved_report("empty_plan") }
+    expect run_command("plan empty.json --slot 100us --every 20ms")
+      == CommandResult { stdout: saved_report("empty_slots_plan") }
+  })
+}

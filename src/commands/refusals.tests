@@ -1,6 +1,6 @@
 // Why a plan is refused, and the heaps that are offered in its place.
 import server/scenarios { CommandResult, run_command, write_file }
-import ../fixtures { controller_json, replace_once, turbine_json }
+import ../fixtures { controller_json, replace_once, tight_json, turbine_json }
 import ../main { heap_refusal, refusals_with, with_tool, write_controller, write_with_blocks }
 
 test "a refused plan exits with 1, and gives every reason" with scenarios {
@@ -22,6 +22,25 @@ test "a refused plan exits with 1, and gives every reason" with scenarios {
     write_file("turbine.json", replace_once(turbine_json, `"leave_us": 8000`, `"leave_us": 10000`))
     expect refusals_with("")
       == ["the deadlines, the windows and the longest slot leave no room for a slot."]
+  })
+}
+
+test "a task that's on time but leaves less than the shortest slot gets no plan" with scenarios {
+  with_tool(() => {
+    write_file("full.json", replace_once(tight_json, `"run_us": 1550`, `"run_us": 1995`))
+    stdout =
+      "Plan refused: the deadlines, the windows and the longest slot leave no room for a slot.\n"
+    expect run_command("plan full.json") == CommandResult { exit_code: 1, stdout }
+  })
+}
+
+test "a task that allocates faster than any slots can sweep gets no plan" with scenarios {
+  with_tool(() => {
+    slow_sweep = replace_once(tight_json, `"sweep_ns": 5,`, `"sweep_ns": 500,`)
+    write_file("greedy.json", replace_once(slow_sweep, `"bytes": 4096`, `"bytes": 65536`))
+    stdout = "Plan refused: the collector can't keep up with any heap of up to "
+      + "4,294,967,295 chunks and a cycle of up to a year.\n"
+    expect run_command("plan greedy.json") == CommandResult { exit_code: 1, stdout }
   })
 }
 
