@@ -1,4 +1,18 @@
-import ./fixtures { add_fields, replace_once, turbine_json }
+import ./fixtures { add_fields, replace_once, turbine_json, with_block_bytes }
+
+// The example, with more fields for some of its tasks.
+fn turbine_with(extras: [(Str, Str)]) -> Text {
+  var source: Text = turbine_json
+  for (name, fields) in extras { source = add_fields(source, "\"{name}\"", fields) }
+  source
+}
+
+fn task_order(source: Str) -> Text { parse(source).tasks.map(task => task.name).join(" ") }
+
+fn error_in(source: Str) -> Text? {
+  _ = parse(source) catch e { return "{e.path}: {e.reason}" }
+  none
+}
 
 test "tasks are put in order of priority, with their times in nanoseconds" {
   parsed = parse(turbine_json)
@@ -25,41 +39,30 @@ test "of two tasks with one period, the first listed has priority" {
   expect parsed.tasks[0].name == "pitch" and parsed.tasks[1].name == "torque"
 }
 
-// The example, with more fields for some of its tasks.
-fn turbine_with(extras: [(Str, Str)]) -> Text {
-  var source: Text = turbine_json
-  for (name, fields) in extras { source = add_fields(source, "\"{name}\"", fields) }
-  source
-}
-
-fn order_with(extras: [(Str, Str)]) -> Text {
-  parse(turbine_with(extras)).tasks.map(task => task.name).join(" ")
-}
-
 test "a shorter deadline has priority, and then the task that's listed first" {
-  expect order_with([("yaw", `"deadline_us": 3999`)]) == "yaw torque pitch vibration telemetry"
-  expect order_with([("yaw", `"deadline_us": 4000`), ("pitch", `"deadline_us": 4000`)])
-    == "pitch torque yaw vibration telemetry"
+  expect task_order(turbine_with([("yaw", `"deadline_us": 3999`)]))
+    == "yaw torque pitch vibration telemetry"
+  expect task_order(turbine_with([
+    ("yaw", `"deadline_us": 4000`),
+    ("pitch", `"deadline_us": 4000`),
+  ])) == "pitch torque yaw vibration telemetry"
 }
 
-// The example, with a priority for each of its tasks, in the order that they're listed.
-fn with_priorities(numbers: [Int]) -> Text {
-  var source: Text = turbine_json
-  for at, name in ["pitch", "torque", "vibration", "yaw", "telemetry"] {
-    source = add_fields(source, "\"{name}\"", "\"priority\": {numbers[at]}")
-  }
-
-  source
-}
+const priorities_given = [
+  ("pitch", `"priority": 7`),
+  ("torque", `"priority": 1000000`),
+  ("vibration", `"priority": 30`),
+  ("yaw", `"priority": 1`),
+  ("telemetry", `"priority": 8`),
+]
 
 test "priorities that are given decide the order, whatever the deadlines are" {
-  expect parse(with_priorities([7, 1_000_000, 30, 1, 8])).tasks.map(task => task.name).join(" ")
-    == "yaw pitch telemetry vibration torque"
+  expect task_order(turbine_with(priorities_given)) == "yaw pitch telemetry vibration torque"
 }
 
 test "no two tasks have the same priority" {
-  expect parse(with_priorities([1, 2, 3, 4, 2])) fails json.Error(e)
-    and "{e.reason}" == "two tasks have the same priority"
+  source = replace_once(turbine_with(priorities_given), `"priority": 8`, `"priority": 1000000`)
+  expect error_in(source) == ": two tasks have the same priority"
 }
 
 test "each length of window appears once, with its strictest demand" {
@@ -69,68 +72,80 @@ test "each length of window appears once, with its strictest demand" {
     == [(1, 0), (4000, 0), (10_000, 8000), (50_000, 0), (200_000, 0), (1_000_000, 0)]
 }
 
-// The message for the example with one piece of it replaced.
-fn error_with(piece: Str, replacement: Str) -> Text {
-  _ = parse(replace_once(turbine_json, piece, replacement)) catch e {
-    return "{e.path}: {e.reason}"
-  }
+test "a mistake in the file is told by its place and its reason" {
+  (piece, replacement, message) = each(
+    (
+      `"chunk_bytes": 64`,
+      `"chunk_bytes": 66`,
+      "chunk_bytes: must be a multiple of 4 from 16 to 65536",
+    ),
+    (`"period_us": 4000`, `"period_us": 0`, "tasks[1].period_us: must be 1 to 31536000000000"),
+    (`"bytes": 512`, `"bytes": -1`, "tasks[1].allocates.bytes: must be 0 to 4294967295"),
+    (
+      `"arrays": 6 `,
+      `"arrays": 0`,
+      "tasks[1].allocates: has bytes, so it needs at least one array",
+    ),
+    (`"leave_us": 8000`, `"leave_us": 10001`, "windows[0]: can't leave more than its length"),
+    (
+      `"leave_us"`,
+      `"leaves_us"`,
+      "windows[0].leaves_us: line 4: leaves_us isn't allowed here. Did you mean leave_us?",
+    ),
+    (`"run_us": 600,`, "", "tasks[1].run_us: is needed"),
+    (`"yaw"`, `"pitch"`, ": two tasks have the same name"),
+    (`"yaw"`, `"y\naw"`, "tasks[3].name: must be a line of text that isn't blank"),
+  )
 
-  "none"
+  expect error_in(replace_once(turbine_json, piece, replacement)) == message
 }
 
-test error_with {
-  `"chunk_bytes": 64`, `"chunk_bytes": 66` => "chunk_bytes: must be a multiple of 4 from 16 to 65536"
-  `"period_us": 4000`, `"period_us": 0`    => "tasks[1].period_us: must be 1 to 31536000000000"
-  `"bytes": 512`, `"bytes": -1`            => "tasks[1].allocates.bytes: must be 0 to 4294967295"
-  `"arrays": 6 `, `"arrays": 0`            => "tasks[1].allocates: has bytes, so it needs at least one array"
-  `"leave_us": 8000`, `"leave_us": 10001`  => "windows[0]: can't leave more than its length"
-  `"leave_us"`, `"leaves_us"`              => "windows[0].leaves_us: line 4: leaves_us isn't allowed here. Did you mean leave_us?"
-  `"run_us": 600,`, ""                     => "tasks[1].run_us: is needed"
-  `"yaw"`, `"pitch"`                       => ": two tasks have the same name"
-  `"yaw"`, `"y\naw"`                       => "tasks[3].name: must be a line of text that isn't blank"
+// Pitch runs for 2,500 us in every 10,000.
+test "a task's timing can reach its limits" {
+  field = each(
+    `"deadline_us": 1`,
+    `"deadline_us": 10000`,
+    `"jitter_us": 0`,
+    `"jitter_us": 9999`,
+    `"lock_us": 0`,
+    `"lock_us": 2500`,
+  )
+
+  expect error_in(turbine_with([("pitch", field)])) is none
 }
 
-// The message for the example with more fields for pitch, which runs for 2,500 us in every 10,000.
-fn pitch_error(fields: Str) -> Text {
-  _ = parse(turbine_with([("pitch", fields)])) catch e { return "{e.path}: {e.reason}" }
-  "none"
+test "a task's timing and priority can't pass their limits" {
+  (field, message) = each(
+    (`"deadline_us": 0`, "tasks[0].deadline_us: must be 1 to 31536000000000"),
+    (`"deadline_us": 10001`, "tasks[0]: deadline_us can't be longer than period_us"),
+    (`"deadline_us": null`, "tasks[0].deadline_us: is null"),
+    (`"jitter_us": -1`, "tasks[0].jitter_us: must be 0 to 31536000000000"),
+    (`"jitter_us": 10000`, "tasks[0]: jitter_us must be less than the deadline"),
+    (`"lock_us": -1`, "tasks[0].lock_us: must be 0 to 31536000000000"),
+    (`"lock_us": 2501`, "tasks[0]: lock_us can't be longer than run_us"),
+    (`"priority": 0`, "tasks[0].priority: must be 1 to 1000000"),
+    (`"priority": 1000001`, "tasks[0].priority: must be 1 to 1000000"),
+    (`"priority": null`, "tasks[0].priority: is null"),
+    (`"priority": 1`, ": either every task has a priority or none does"),
+  )
+
+  expect error_in(turbine_with([("pitch", field)])) == message
 }
 
-test pitch_error {
-  `"deadline_us": 1`     => "none"
-  `"deadline_us": 10000` => "none"
-  `"deadline_us": 0`     => "tasks[0].deadline_us: must be 1 to 31536000000000"
-  `"deadline_us": 10001` => "tasks[0]: deadline_us can't be longer than period_us"
-  `"deadline_us": null`  => "tasks[0].deadline_us: is null"
-  `"jitter_us": 0`       => "none"
-  `"jitter_us": 9999`    => "none"
-  `"jitter_us": -1`      => "tasks[0].jitter_us: must be 0 to 31536000000000"
-  `"jitter_us": 10000`   => "tasks[0]: jitter_us must be less than the deadline"
-  `"lock_us": 0`         => "none"
-  `"lock_us": 2500`      => "none"
-  `"lock_us": -1`        => "tasks[0].lock_us: must be 0 to 31536000000000"
-  `"lock_us": 2501`      => "tasks[0]: lock_us can't be longer than run_us"
-  `"priority": 0`        => "tasks[0].priority: must be 1 to 1000000"
-  `"priority": 1000001`  => "tasks[0].priority: must be 1 to 1000000"
-  `"priority": null`     => "tasks[0].priority: is null"
-  `"priority": 1`        => ": either every task has a priority or none does"
+test "a block is a whole number of chunks, from one chunk to 1,073,741,824 bytes" {
+  (bytes, chunks) = each((64, 1), (640, 10), (1_073_741_824, 16_777_216))
+  expect parse(with_block_bytes(turbine_json, "{bytes}")).block_chunks == chunks
 }
 
-// The chunks in a block, or else the message, if the example has this `block_bytes`.
-fn read_block(value: Str) -> Text {
-  source = add_fields(turbine_json, `"chunk_bytes": 64`, "\"block_bytes\": {value}")
-  parsed = parse(source) catch e { return "{e.path}: {e.reason}" }
-  "{parsed.block_chunks}"
-}
+test "any other block is a mistake" {
+  (value, message) = each(
+    ("1073741888", "block_bytes: must be 1 to 1073741824"),
+    ("0", "block_bytes: must be 1 to 1073741824"),
+    ("-64", "block_bytes: must be 1 to 1073741824"),
+    ("32", ": block_bytes must be a multiple of chunk_bytes"),
+    ("96", ": block_bytes must be a multiple of chunk_bytes"),
+    ("null", "block_bytes: is null"),
+  )
 
-test read_block {
-  "64"         => "1"
-  "640"        => "10"
-  "1073741824" => "16777216"
-  "1073741888" => "block_bytes: must be 1 to 1073741824"
-  "0"          => "block_bytes: must be 1 to 1073741824"
-  "-64"        => "block_bytes: must be 1 to 1073741824"
-  "32"         => ": block_bytes must be a multiple of chunk_bytes"
-  "96"         => ": block_bytes must be a multiple of chunk_bytes"
-  "null"       => "block_bytes: is null"
+  expect error_in(with_block_bytes(turbine_json, value)) == message
 }

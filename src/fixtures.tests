@@ -29,3 +29,8 @@ pub fn replace_once(source: Str, piece: Str, replacement: Str) -> Text {
 pub fn add_fields(source: Str, after: Str, fields: Str) -> Text {
   replace_once(source, "{after},", "{after}, {fields},")
 }
+
+// This is for a file that has chunks of 64 bytes.
+pub fn with_block_bytes(source: Str, value: Str) -> Text {
+  add_fields(source, `"chunk_bytes": 64`, "\"block_bytes\": {value}")
+}

@@ -1,6 +1,6 @@
 // Helpers for the tests in commands/, which run the real main on a simulated machine.
 import server/scenarios { CommandResult, run_command, write_file }
-import ./fixtures { add_fields, controller_json, turbine_json }
+import ./fixtures { controller_json, turbine_json, with_block_bytes }
 
 // The machine begins with the example turbine.json.
 pub fn with_tool(scene: fn()) {
@@ -25,8 +25,7 @@ pub fn complaint_about(arguments: Str) -> Text {
 
 // Writes blocks.json, which is a file that has chunks of 64 bytes, with a `block_bytes` added.
 pub fn write_with_blocks(source: Str, block_bytes: Int) {
-  field = "\"block_bytes\": {block_bytes}"
-  write_file("blocks.json", add_fields(source, `"chunk_bytes": 64`, field))
+  write_file("blocks.json", with_block_bytes(source, "{block_bytes}"))
 }
 
 pub fn heap_refusal(smallest: Str, next: Str?) -> CommandResult {
