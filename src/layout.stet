@@ -15,6 +15,8 @@ pub type ChunkWords = Int where 4 <= it <= 16_384
 // At most this many bytes in all, in at most this many arrays.
 pub data Budget { bytes: ArrayBytes, arrays: ArrayCount }
 
+pub const empty_budget = Budget { bytes: 0, arrays: 0 }
+
 pub data Layout { chunk_words: ChunkWords }
 
 pub fn Layout.chunk_bytes(self) -> Int { @chunk_words * word_bytes }

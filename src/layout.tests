@@ -24,6 +24,4 @@ test "a budget allows for the worst split of its bytes, and little more" {
   expect worst <= small.budget_chunks(Budget { bytes, arrays: 3 }) <= worst + 2
 }
 
-test "an empty budget takes no chunks" {
-  expect usual.budget_chunks(Budget { bytes: 0, arrays: 0 }) == 0
-}
+test "an empty budget takes no chunks" { expect usual.budget_chunks(empty_budget) == 0 }

@@ -1,10 +1,10 @@
 // Controllers for other modules' tests.
 import random
-import ./controller { Collector, Controller, Task, Window }
+import ./controller { Collector, Controller, Nanos, Task, Window }
 import ./controller_file
 import ./fixtures { tight_json, turbine_json }
 import ./heap { StepCosts }
-import ./layout { Budget, Layout }
+import ./layout { Budget, Layout, empty_budget }
 import ./plan { Plan }
 import ./schedule { Slots }
 
@@ -12,6 +12,17 @@ pub fn turbine() -> Controller { controller_file.parse(turbine_json) }
 
 // Its one task ends just before its deadline, so a real schedule can reach the heap's bound.
 pub fn tight() -> Controller { controller_file.parse(tight_json) }
+
+// Its deadline is its period, and it has no jitter and no lock.
+pub fn plain_task(
+  period: Nanos,
+  running_time: Nanos,
+  allocation: Budget = empty_budget,
+  live: Budget = empty_budget,
+  name: Str = "task",
+) -> Task {
+  Task { name, period, deadline: period, running_time, allocation, live }
+}
 
 fn random_budget(edit rng: random.Rng, most_arrays: Int) -> Budget {
   arrays = rng.below(most_arrays + 1)

@@ -1,15 +1,10 @@
-import ./layout { Budget }
+import ./samples { plain_task }
 
 type Small = Int where 1 <= it <= 40
 type Brief = Int where 1 <= it <= 4
 type Extra = Int where 0 <= it <= 10
 data Timing { period: Small, running_time: Brief, slack: Extra, jitter: Extra, lock: Extra }
 type Timings = List<Timing> where 1 <= it.size <= 4
-
-fn task_with(period: Nanos, running_time: Nanos) -> Task {
-  nothing = Budget { bytes: 0, arrays: 0 }
-  Task { name: "task", period, deadline: period, running_time, allocation: nothing, live: nothing }
-}
 
 test "a window holds one more slot than its whole periods, or a part of one" {
   slots = Slots { length: 3, period: 10 }
@@ -18,10 +13,10 @@ test "a window holds one more slot than its whole periods, or a part of one" {
 
 test "a job may end exactly at its deadline" {
   slots = Slots { length: 1, period: 5 }
-  expect response_time(slots, [task_with(10, 8)], 0) == 10
-  expect response_time(slots, [task_with(10, 9)], 0) is none
-  expect response_time(slots, [Task { ..task_with(20, 8), deadline: 10 }], 0) == 10
-  expect response_time(slots, [Task { ..task_with(20, 8), deadline: 9 }], 0) is none
+  expect response_time(slots, [plain_task(10, 8)], 0) == 10
+  expect response_time(slots, [plain_task(10, 9)], 0) is none
+  expect response_time(slots, [Task { ..plain_task(20, 8), deadline: 10 }], 0) == 10
+  expect response_time(slots, [Task { ..plain_task(20, 8), deadline: 9 }], 0) is none
 }
 
 // Runs everything from a common release, a tick at a time, until one task's first job ends.
@@ -51,7 +46,7 @@ fn first_response(slots: Slots?, tasks: [Task], priority: Size) -> Int? {
 fn Timing.to_task(self) -> Task {
   deadline = @period - @slack % @period
   lock = @lock % (@running_time + 1)
-  Task { ..task_with(@period, @running_time), deadline, jitter: @jitter % deadline, lock }
+  Task { ..plain_task(@period, @running_time), deadline, jitter: @jitter % deadline, lock }
 }
 
 test "a response time is what a tick-by-tick schedule gives" (

@@ -1,6 +1,6 @@
 import random
 import ./controller { Task, Window }
-import ./layout { Budget }
+import ./layout { Budget, empty_budget }
 import ./report
 import ./samples
 
@@ -203,7 +203,7 @@ test "it says why there's no plan" {
 
 test "if nothing is allocated, slots spread out until a cycle would be too long" {
   var idle = samples.turbine()
-  for edit task in idle.tasks { task.allocation = Budget { bytes: 0, arrays: 0 } }
+  for edit task in idle.tasks { task.allocation = empty_budget }
   idle.tasks[4] = Task { ..idle.tasks[4], period: max_nanos, deadline: max_nanos }
   found = find_plan(idle, none)
   expect found.heap_chunks == plan.live_chunks(idle)
@@ -322,7 +322,7 @@ test "accepted slots stay accepted, with the fewest whole blocks that suit them"
 // It allocates nothing, so it needs just its live data, which is this many empty arrays.
 fn holding(chunks: ChunkCount) -> Controller {
   var controller = samples.tight()
-  controller.tasks[0].allocation = Budget { bytes: 0, arrays: 0 }
+  controller.tasks[0].allocation = empty_budget
   controller.tasks[0].live = Budget { bytes: 0, arrays: chunks }
   controller
 }

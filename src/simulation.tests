@@ -1,6 +1,6 @@
 import ./controller { Collector, Controller, Task, Window }
 import ./heap { StepCosts }
-import ./layout { Budget, Layout }
+import ./layout { Budget, Layout, empty_budget }
 import ./samples
 import ./schedule { Slots }
 import ./search
@@ -105,16 +105,8 @@ test "a late job waits for its release, and is timed from its period's start" {
 }
 
 test "a lock holds off a higher task until its stretch ends, and resumes first after a slot" {
-  nothing = Budget { bytes: 0, arrays: 0 }
-  logger = Task {
-    ..tiny.tasks[0],
-    name: "logger",
-    running_time: 70,
-    allocation: nothing,
-    live: nothing,
-  }
-
-  urgent = Task { ..logger, name: "urgent", running_time: 5 }
+  logger = samples.plain_task(period: 200, running_time: 70, name: "logger")
+  urgent = samples.plain_task(period: 200, running_time: 5, name: "urgent")
 
   // Pauses take 0 to 43 and 100 to 148, so the logger has run for 57 ns when the second begins.
   (jitter, lock, urgent_end) = each(
@@ -262,7 +254,7 @@ test "a slow collector doesn't make the default run billions of a fast task's pe
   var controller = samples.tight()
   hour = 3600 * 1_000_000_000
   hourly = Task { ..controller.tasks[0], name: "log", period: hour, deadline: hour }
-  controller.tasks[0].allocation = Budget { bytes: 0, arrays: 0 }
+  controller.tasks[0].allocation = empty_budget
   controller.tasks.push(hourly)
   chosen = search.find_plan(controller, 62_500)
   expect chosen.cycle > 10 * hourly.period

@@ -6,7 +6,9 @@
 import random
 import ./controller { NanosOrZero, Task, roots_per_task }
 import ./heap { ChunkHeap, Exhausted }
-import ./layout { ArrayBytes, Budget, Layout, budget_pays_for_array, smaller_budget_takes_no_more }
+import ./layout {
+  ArrayBytes, Budget, Layout, budget_pays_for_array, empty_budget, smaller_budget_takes_no_more,
+}
 import ./split_array
 import ./tags { Chunk, no_chunk }
 
@@ -25,7 +27,7 @@ type Job {
   elapsed: NanosOrZero = 0,
   timing: Timing = :evenly,
   arrays: Size = 0,
-  unspent: Budget = Budget { bytes: 0, arrays: 0 },
+  unspent: Budget = empty_budget,
 }
 
 // What a live array should hold. It's kept outside the heap, to catch any damage by the collector.

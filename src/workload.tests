@@ -1,13 +1,10 @@
 import ./layout { Layout }
+import ./samples { plain_task }
 
 type Bytes = Int where 0 <= it <= 300
 type Arrays = Int where 0 <= it <= 6
 
 const small = Layout { chunk_words: 4 }
-
-fn task_with(allocation: Budget, live: Budget) -> Task {
-  Task { name: "task", period: 100, deadline: 100, running_time: 20, allocation, live }
-}
 
 // These are for the tick-by-tick model.
 pub fn allocates_at_start(workload: Workload) -> Bool { workload.job.timing == :at_start }
@@ -33,9 +30,11 @@ test "a workload keeps to its task's limits, and only a heavy job holds arrays b
   allocation: (Bytes, Arrays),
   live: (Bytes, Arrays),
 ) {
-  task = task_with(
-    Budget { bytes: allocation.0, arrays: allocation.1 },
-    Budget { bytes: live.0, arrays: live.1 },
+  task = plain_task(
+    period: 100,
+    running_time: 20,
+    allocation: Budget { bytes: allocation.0, arrays: allocation.1 },
+    live: Budget { bytes: live.0, arrays: live.1 },
   )
 
   var heap = ChunkHeap.new(small, 1000, roots_per_task), workload = Workload(task, 0, style, seed)
@@ -63,7 +62,12 @@ test "a workload keeps to its task's limits, and only a heavy job holds arrays b
 }
 
 test "a heavy workload picks wasteful sizes, and allocates in back-to-back bursts" {
-  task = task_with(Budget { bytes: 3 * 17, arrays: 3 }, Budget { bytes: 9 * 17, arrays: 9 })
+  task = plain_task(
+    period: 100,
+    running_time: 20,
+    allocation: Budget { bytes: 3 * 17, arrays: 3 },
+    live: Budget { bytes: 9 * 17, arrays: 9 },
+  )
   var heap = ChunkHeap.new(small, 1000, roots_per_task)
   var workload = Workload(task, 0, :heavy, 0), used = List<Int>(), reachable = List<Int>()
   _ = workload.start(edit heap)
@@ -91,10 +95,8 @@ fn from_each_job(task: Task, style: Style, read_job: fn(Workload) -> Int) -> Lis
   })
 }
 
-const nothing = Budget { bytes: 0, arrays: 0 }
-
 fn delays(style: Style) -> List<Int> {
-  task = Task { ..task_with(nothing, nothing), jitter: 3 }
+  task = Task { ..plain_task(100, 20), jitter: 3 }
   from_each_job(task, style, workload => workload.release_delay())
 }
 
@@ -105,7 +107,7 @@ test "every other heavy job is as late as it may be, no steady one is, and varie
 }
 
 fn locks(style: Style) -> Set<Int> {
-  Set.of(from_each_job(Task { ..task_with(nothing, nothing), lock: 3 }, style, job_lock))
+  Set.of(from_each_job(Task { ..plain_task(100, 20), lock: 3 }, style, job_lock))
 }
 
 test "heavy jobs lock for as long as they may, steady ones never do, and varied ones vary" {
@@ -114,7 +116,7 @@ test "heavy jobs lock for as long as they may, steady ones never do, and varied 
 }
 
 test "a changed byte doesn't match its receipt" {
-  task = task_with(Budget { bytes: 0, arrays: 0 }, Budget { bytes: 100, arrays: 1 })
+  task = plain_task(100, 20, live: Budget { bytes: 100, arrays: 1 })
   var heap = ChunkHeap.new(small, 100, roots_per_task), workload = Workload(task, 0, :steady, 0)
   _ = workload.start(edit heap)
   expect workload.receipts[0].matches(heap, heap.root(0))
