@@ -27,9 +27,16 @@ const tiny = Controller {
   windows: [Window { length: 150, reserved: 0 }],
 }
 
-fn run_tiny(slot_period: Nanos, heap_chunks: ChunkCount, duration: Nanos) -> Outcome {
-  chosen = Plan(tiny, Slots { length: 50, period: slot_period }, heap_chunks)
-  run(chosen, Settings { duration, style: :heavy, seed: 0 })
+// Runs that controller, with slots of 50 ns.
+fn run_tiny(
+  duration: Nanos,
+  tasks: List<Task> = tiny.tasks,
+  slot_period: Nanos = 100,
+  heap_chunks: ChunkCount = 16,
+  style: Style = :heavy,
+) -> Outcome {
+  slots = Slots { length: 50, period: slot_period }
+  run(Plan(Controller { ..tiny, tasks }, slots, heap_chunks), Settings { duration, style, seed: 0 })
 }
 
 test "a run that's worked out by hand" {
@@ -50,58 +57,47 @@ test "a run that's worked out by hand" {
 }
 
 test "a refused plan can run out of chunks, or make a task late" {
-  expect run_tiny(100, 3, 1000).failure == :exhausted("pitch")
-  expect run_tiny(100, 3, 1000).duration == 0
-  expect run_tiny(100, 7, 1000).failure == :exhausted("pitch")
-  expect run_tiny(60, 14, 1000).failure == :missed_deadline("pitch")
+  expect run_tiny(1000, heap_chunks: 3).failure == :exhausted("pitch")
+  expect run_tiny(1000, heap_chunks: 3).duration == 0
+  expect run_tiny(1000, heap_chunks: 7).failure == :exhausted("pitch")
+  expect run_tiny(1000, slot_period: 60, heap_chunks: 14).failure == :missed_deadline("pitch")
 }
 
 test "an array that has no room fails at the instant that it's due" {
   // Pauses take 0 to 43 and 100 to 148. A heavy run's first job allocates at its end.
-  expect run_tiny(100, 5, 1000).duration == 191
-  expect run_tiny(100, 5, 1000).tasks == [TaskRecord {}]
+  expect run_tiny(1000, heap_chunks: 5).duration == 191
+  expect run_tiny(1000, heap_chunks: 5).tasks == [TaskRecord {}]
 
   // Of three even arrays, the first is due after a third of 100 ns, and the second after two.
-  var controller = tiny
-  controller.tasks[0].allocation.arrays = 3
+  task = Task { ..tiny.tasks[0], allocation: Budget { bytes: 0, arrays: 3 } }
   for (heap_chunks, due) in [(4, 43 + 34), (5, 43 + 48 + 67)] {
-    chosen = Plan(controller, Slots { length: 50, period: 100 }, heap_chunks)
-    outcome = run(chosen, Settings { duration: 1000, style: :steady, seed: 0 })
+    outcome = run_tiny(1000, [task], heap_chunks: heap_chunks, style: :steady)
     expect outcome.failure == :exhausted("pitch") and outcome.duration == due
   }
 }
 
 test "if two deadlines are missed at one instant of a pause, the higher priority is named" {
-  var controller = tiny
-  controller.tasks =
-    ["first", "second"].map(name => Task { ..tiny.tasks[0], name, period: 30, deadline: 30 })
-  chosen = Plan(controller, Slots { length: 50, period: 100 }, 16)
-  outcome = run(chosen, Settings { duration: 1000, style: :heavy, seed: 0 })
+  tasks = ["first", "second"].map(name => Task { ..tiny.tasks[0], name, period: 30, deadline: 30 })
+  outcome = run_tiny(1000, tasks)
   expect outcome.failure == :missed_deadline("first") and outcome.duration == 30
-}
-
-// A heavy run of these tasks, with a slot of 50 ns in every 100.
-fn run_tasks(tasks: List<Task>, duration: Nanos) -> Outcome {
-  chosen = Plan(Controller { ..tiny, tasks }, Slots { length: 50, period: 100 }, 16)
-  run(chosen, Settings { duration, style: :heavy, seed: 0 })
 }
 
 test "a job may end exactly at its deadline, and otherwise fails the run at that instant" {
   // Pauses take 0 to 43 and 100 to 148, and the first job ends at 191.
-  expect run_tasks([Task { ..tiny.tasks[0], deadline: 191 }], 520).failure is none
+  expect run_tiny(520, [Task { ..tiny.tasks[0], deadline: 191 }]).failure is none
 
   deadline = each(1, 43, 44, 100, 120, 148, 190)
-  outcome = run_tasks([Task { ..tiny.tasks[0], deadline }], each(deadline, 520))
+  outcome = run_tiny(each(deadline, 520), [Task { ..tiny.tasks[0], deadline }])
   expect outcome.failure == :missed_deadline("pitch") and outcome.duration == deadline
 }
 
 test "a late job waits for its release, and is timed from its period's start" {
   // The first job runs from 60 to 70. The second is on time, and runs from 248 to 258.
   late = Task { ..tiny.tasks[0], running_time: 10, jitter: 60 }
-  expect run_tasks([late], 69).tasks == [TaskRecord {}]
-  expect run_tasks([late], 70).tasks == [TaskRecord { jobs: 1, longest_response: 70 }]
-  expect run_tasks([late], 258).tasks == [TaskRecord { jobs: 2, longest_response: 70 }]
-  expect run_tasks([Task { ..late, deadline: 69 }], 258).duration == 69
+  expect run_tiny(69, [late]).tasks == [TaskRecord {}]
+  expect run_tiny(70, [late]).tasks == [TaskRecord { jobs: 1, longest_response: 70 }]
+  expect run_tiny(258, [late]).tasks == [TaskRecord { jobs: 2, longest_response: 70 }]
+  expect run_tiny(258, [Task { ..late, deadline: 69 }]).duration == 69
 }
 
 test "a lock holds off a higher task until its stretch ends, and resumes first after a slot" {
@@ -119,7 +115,7 @@ test "a lock holds off a higher task until its stretch ends, and resumes first a
     (149, 50, 148 + 13 + 5),  // The job's end cuts its last stretch short.
   )
 
-  outcome = run_tasks([Task { ..urgent, jitter }, Task { ..logger, lock }], 199)
+  outcome = run_tiny(199, [Task { ..urgent, jitter }, Task { ..logger, lock }])
   expect outcome.tasks[0] == TaskRecord { jobs: 1, longest_response: urgent_end }
 }
 
