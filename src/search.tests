@@ -1,8 +1,9 @@
 import random
-import ./controller { Task, Window }
-import ./layout { Budget, empty_budget }
+import ./controller { Collector, Task, Window }
+import ./heap { StepCosts }
+import ./layout { Budget, Layout, empty_budget }
 import ./report
-import ./samples
+import ./samples { plain_task }
 
 fn is_accepted(controller: Controller, slots: Slots, heap_chunks: ChunkCount) -> Bool {
   proposed = Plan(controller, slots, heap_chunks) catch _ { return false }
@@ -114,31 +115,29 @@ test "with long slots too, no length allows a smaller heap or share, or a plan t
   check_least_share(controller, best.heap_chunks * roominess)
 }
 
+const chunks_of_64_bytes = Layout { chunk_words: 16 }
+
 // A controller whose task leaves just enough time for these slots, so that few others do as well.
 fn with_room_for(slots: Slots, seed: Int) -> Controller {
-  var controller = samples.tight(), rng = random.stream(seed, 1)
+  var rng = random.stream(seed, 1)
   slots_per_job = rng.between(1, 4)
   period = slots_per_job * slots.period
-  controller.windows.clear()
-  controller.collector.steps.sweep = rng.between(1, 500)
-  controller.collector.switch_time = rng.below(500)
-  controller.collector.longest_slot = max_nanos
+  steps = StepCosts { mark: 400, sweep: rng.between(1, 500) }
+  collector = Collector { steps, switch_time: rng.below(500), longest_slot: max_nanos }
 
   // Sweeping one job's chunks takes up to 45% of its slots. At 50%, the collector can't keep up.
-  chunks = slots_per_job * slots.length / controller.collector.steps.sweep * rng.below(46) / 100
+  chunks = slots_per_job * slots.length / steps.sweep * rng.below(46) / 100
 
   // If a cycle has thousands of slots, each microsecond of their length can save one.
   live_chunks = rng.below(1 << rng.between(1, 27))
-  controller.tasks[0] = Task {
-    name: "camera",
+  task = plain_task(
     period,
-    deadline: period,
     running_time: period - slots_per_job * slots.length,
     allocation: Budget { bytes: 0, arrays: chunks + 1 },
     live: Budget { bytes: 0, arrays: live_chunks },
-  }
+  )
 
-  controller
+  Controller { layout: chunks_of_64_bytes, collector, tasks: [task], windows: [] }
 }
 
 fn check_search_does_as_well(controller: Controller, slots: Slots, size: ChunkCount) {
@@ -212,21 +211,21 @@ test "if nothing is allocated, slots spread out until a cycle would be too long"
 
 // One task, whose slots are costly to enter and leave.
 fn costly_switch(switch_micros: Int, period_micros: Int) -> Controller {
-  var controller = samples.tight()
-  controller.collector.switch_time = switch_micros * 1000
-  controller.collector.longest_slot = max_nanos
-  controller.windows.clear()
+  collector = Collector {
+    steps: StepCosts { mark: 400, sweep: 5 },
+    switch_time: switch_micros * 1000,
+    longest_slot: max_nanos,
+  }
+
   period = period_micros * 1000
-  controller.tasks[0] = Task {
-    name: "pitch",
+  task = plain_task(
     period,
-    deadline: period,
     running_time: period / 4,
     allocation: Budget { bytes: 100, arrays: 1 },
     live: Budget { bytes: 4096, arrays: 4 },
-  }
+  )
 
-  controller
+  Controller { layout: chunks_of_64_bytes, collector, tasks: [task], windows: [] }
 }
 
 test "a roomy heap lets slots be further apart than any period or window" {
@@ -266,31 +265,27 @@ fn one_array(bytes: Int) -> Budget { Budget { bytes, arrays: 1 } }
 
 // A response time takes thousands of rounds to settle here, so it's estimated.
 fn almost_full() -> Controller {
-  var controller = samples.tight()
-  controller.windows.clear()
-  controller.collector.steps.sweep = 60
-  controller.collector.switch_time = 4_105_517
-  controller.collector.longest_slot = 19_152_000
-  controller.tasks = [
-    Task {
-      name: "fast",
-      period: 100_000_000,
-      deadline: 100_000_000,
-      running_time: 84_036_000,
-      allocation: one_array(3_300_000),
-      live: one_array(818_698_094),
-    },
-    Task {
-      name: "slow",
-      period: 188_461_049_000,
-      deadline: 188_461_049_000,
-      running_time: 13_803_000,
-      allocation: one_array(100),
-      live: one_array(100),
-    },
-  ]
+  collector = Collector {
+    steps: StepCosts { mark: 400, sweep: 60 },
+    switch_time: 4_105_517,
+    longest_slot: 19_152_000,
+  }
 
-  controller
+  fast = plain_task(
+    period: 100_000_000,
+    running_time: 84_036_000,
+    allocation: one_array(3_300_000),
+    live: one_array(818_698_094),
+  )
+
+  slow = plain_task(
+    period: 188_461_049_000,
+    running_time: 13_803_000,
+    allocation: one_array(100),
+    live: one_array(100),
+  )
+
+  Controller { layout: chunks_of_64_bytes, collector, tasks: [fast, slow], windows: [] }
 }
 
 test "the smallest heap has a plan even if the slots leave the processor almost no idle time" {
@@ -321,10 +316,22 @@ test "accepted slots stay accepted, with the fewest whole blocks that suit them"
 
 // It allocates nothing, so it needs just its live data, which is this many empty arrays.
 fn holding(chunks: ChunkCount) -> Controller {
-  var controller = samples.tight()
-  controller.tasks[0].allocation = empty_budget
-  controller.tasks[0].live = Budget { bytes: 0, arrays: chunks }
-  controller
+  collector = Collector {
+    steps: StepCosts { mark: 400, sweep: 5 },
+    switch_time: 5000,
+    longest_slot: 100_000,
+  }
+
+  live = Budget { bytes: 0, arrays: chunks }
+  Controller {
+    layout: chunks_of_64_bytes,
+    collector,
+    tasks: [plain_task(period: 2_000_000, running_time: 1_550_000, live: live)],
+    windows: [
+      Window { length: 1_000_000, reserved: 800_000 },
+      Window { length: 2_000_000, reserved: 0 },
+    ],
+  }
 }
 
 const tight_slots = Slots { length: 95_000, period: 500_000 }
