@@ -3,6 +3,9 @@
 // Slots that are longer or closer together are better for the heap, and worse for the deadlines and
 // windows. So no length in a range can beat slots that work as its longest does, but take only the
 // time of its shortest. That rules out most lengths without trying them.
+part search_proofs
+
+import ./cheapest
 import ./controller { BlockChunks, Controller, Nanos, Task, max_nanos, nanos_per_micro }
 import ./fixed_point
 import ./plan { Plan }
@@ -66,18 +69,6 @@ pub fn find_plan(controller: Controller, heap_chunks: ChunkCount?) -> Plan {
   checked_plan(controller, slots, smallest.heap_chunks)
 }
 
-// Any heap that a refusal names gets a plan when it's asked for. This is only here for its claim.
-pub fn ask_for_named_heaps(controller: Controller, refused: ChunkCount) {
-  proved require controller.is_whole_blocks(refused)
-  claim succeeds
-
-  _ = find_plan(controller, refused) catch reason {
-    :unsuitable_heap(smallest, next) = reason else return
-    _ = find_plan(controller, smallest)
-    if next is some(size) { _ = find_plan(controller, size) }
-  }
-}
-
 fn checked_plan(controller: Controller, slots: Slots, heap_chunks: ChunkCount) -> Plan {
   proved require controller.is_whole_blocks(heap_chunks)
 
@@ -92,7 +83,7 @@ fn tightest_fit(controller: Controller, lengths: [Nanos], sizes: HeapSizes) -> F
     fit.heap_chunks % sizes.step == 0 and fit.heap_chunks >= sizes.least
   }
 
-  cheapest_answer(
+  cheapest.find(
     lengths,
     (shortest, longest) => best_case_heap(controller, shortest, longest, sizes),
     fit => F64(fit.heap_chunks),
@@ -100,7 +91,7 @@ fn tightest_fit(controller: Controller, lengths: [Nanos], sizes: HeapSizes) -> F
 }
 
 fn sparsest_slots(controller: Controller, lengths: [Nanos], heap_chunks: ChunkCount) -> Slots? {
-  cheapest_answer(
+  cheapest.find(
     lengths,
     (shortest, longest) => best_case_slots(controller, shortest, longest, heap_chunks),
     share,
@@ -236,37 +227,6 @@ fn slot_lengths(controller: Controller) -> List<Nanos> {
   }
 
   lengths
-}
-
-// The lengths at positions `first` to `last`, and the best that any of them might give.
-data Prospect<T> { first: Size, last: Size, answer: T, cost: F64 }
-
-fn is_better<T>(a: Prospect<T>, b: Prospect<T>) -> Bool { (a.cost, a.first) < (b.cost, b.first) }
-
-// The cheapest answer that any length gives, from the shortest such length. `best_case` gets the
-// two ends of a range. It has to return an answer that no length there can beat, or none if they
-// all give none, and for a range of one length it has to return that length's own.
-fn cheapest_answer<T: Plain + Equal>(
-  lengths: [Nanos],
-  best_case: fn(Nanos, Nanos) -> T?,
-  cost: fn(T) -> F64,
-) -> T? {
-  claim if result is some(answer) {
-    any length in lengths { best_case(length, length) == answer }
-  }
-
-  var prospects = Heap<Prospect<T>>(), ranges: List<(Int, Int)> = [(0, lengths.size - 1)]
-  loop {
-    for (first, last) in ranges {
-      answer = best_case(lengths[first], lengths[last]) else continue
-      prospects.push(Prospect { first, last, answer, cost: cost(answer) }, is_better)
-    }
-
-    best = try prospects.pop(is_better)
-    if best.first == best.last { return best.answer }
-    middle = (best.first + best.last) / 2
-    ranges = [(best.first, middle), (middle + 1, best.last)]
-  }
 }
 
 data Fit { slots: Slots, heap_chunks: ChunkCount }
