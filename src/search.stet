@@ -10,6 +10,7 @@ import ./controller { BlockChunks, Controller, Nanos, Task, max_nanos, nanos_per
 import ./fixed_point
 import ./plan { Plan }
 import ./schedule { Slots }
+import ./spacing
 import ./tags { ChunkCount, max_chunks }
 
 pub type NoPlan =
@@ -40,8 +41,8 @@ pub fn find_plan(controller: Controller, heap_chunks: ChunkCount?) -> Plan {
       and if next is some(size) { controller.is_whole_blocks(size) }
   }
 
-  lengths = slot_lengths(controller)
-  if lengths.is_empty() or densest_slots(controller, lengths[0]) is none {
+  lengths = spacing.slot_lengths(controller)
+  if lengths.is_empty() or spacing.densest_slots(controller, lengths[0]) is none {
     late = schedule.late_tasks(none, controller.tasks)
     if not late.is_empty() { fail NoPlan.late_without_slots(late) }
     fail NoPlan.no_time_for_slots
@@ -203,32 +204,6 @@ fn needed_with(
 
 fn share(slots: Slots) -> F64 { F64(slots.length) / F64(slots.period) }
 
-// Long slots could have billions of lengths, so every one is tried only up to this many
-// microseconds. Beyond it, those that are tried are about 1 part in `sampling` apart.
-const exact_micros = 100_000
-const sampling = 4096
-
-// Whole microseconds, from the shortest slot that can take a step to the longest that could work.
-fn slot_lengths(controller: Controller) -> List<Nanos> {
-  var limit: Int = controller.collector.longest_slot
-  for task in controller.tasks {
-    limit = min(limit, task.deadline - task.jitter - task.running_time)
-  }
-
-  shortest = controller.collector.shortest_slot().ceil_div(nanos_per_micro)
-  longest = limit / nanos_per_micro
-  var lengths = List<Nanos>()
-  for micros in shortest..=min(longest, exact_micros) { lengths.push(micros * nanos_per_micro) }
-
-  var sample = shortest
-  while sample <= longest {
-    if sample > exact_micros { lengths.push(sample * nanos_per_micro) }
-    sample += 1 + (sample - shortest) / sampling
-  }
-
-  lengths
-}
-
 data Fit { slots: Slots, heap_chunks: ChunkCount }
 
 // The densest slots of the shortest length, and the heap that they'd need if they had the longest.
@@ -238,10 +213,10 @@ fn best_case_heap(
   longest: Nanos,
   sizes: HeapSizes,
 ) -> Fit? {
-  slots = try densest_slots(controller, shortest)
+  slots = try spacing.densest_slots(controller, shortest)
 
   // An estimated response time can fail after a later task has moved the slots further apart.
-  if shortest == longest and not suits_every_task(controller, slots) { return none }
+  if shortest == longest and not spacing.suits_every_task(controller, slots) { return none }
   Fit { slots, heap_chunks: try smallest_heap(controller, longest, slots.period, sizes) }
 }
 
@@ -253,7 +228,7 @@ fn best_case_slots(
   longest: Nanos,
   heap_chunks: ChunkCount,
 ) -> Slots? {
-  too_long = first_time_where(shortest, max_nanos, period => {
+  too_long = spacing.first_time_where(shortest, max_nanos, period => {
     needed = needed_with(controller, longest, period, heap_chunks) else return true
     needed > heap_chunks
   })
@@ -261,58 +236,9 @@ fn best_case_slots(
   if too_long == shortest { return none }
   period = if too_long is some(time) { time - nanos_per_micro } else { max_nanos }
   slots = Slots { length: shortest, period }
-  if suits_windows(controller, slots) and suits_every_task(controller, slots) {
+  if spacing.suits_windows(controller, slots) and spacing.suits_every_task(controller, slots) {
     slots
   } else {
     none
   }
-}
-
-// Slots of this length, as close together as the windows and the deadlines allow. Once a period is
-// longer than any of those, a still longer one can't help.
-fn densest_slots(controller: Controller, length: Nanos) -> Slots? {
-  limit = controller.longest_span()
-  var period = try first_time_where(length, limit, period => {
-    suits_windows(controller, Slots { length, period })
-  })
-
-  // The lowest priority usually decides, and then each of the others takes one test.
-  for priority in reverse 0..controller.tasks.size {
-    period = try first_time_where(period, limit, longer => {
-      suits_deadline(controller, Slots { length, period: longer }, priority)
-    })
-  }
-
-  Slots { length, period }
-}
-
-fn suits_windows(controller: Controller, slots: Slots) -> Bool {
-  controller.windows.all(window => slots.least_left(window.length) >= window.reserved)
-}
-
-fn suits_every_task(controller: Controller, slots: Slots) -> Bool {
-  for priority in reverse 0..controller.tasks.size {
-    if not suits_deadline(controller, slots, priority) { return false }
-  }
-
-  true
-}
-
-fn suits_deadline(controller: Controller, slots: Slots, priority: Size) -> Bool {
-  schedule.response_time(slots, controller.tasks, priority) is not none
-}
-
-// The first time from `low` to `high`, in steps of a microsecond, that passes a test. Every later
-// time has to pass it too.
-fn first_time_where(low: Nanos, high: Nanos, passes: fn(Nanos) -> Bool) -> Nanos? {
-  if passes(low) { return low }
-
-  var failing = 0, passing = (high - low) / nanos_per_micro
-  if not passes(low + passing * nanos_per_micro) { return none }
-  while passing - failing > 1 {
-    middle = (failing + passing) / 2
-    if passes(low + middle * nanos_per_micro) { passing = middle } else { failing = middle }
-  }
-
-  low + passing * nanos_per_micro
 }
