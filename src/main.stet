@@ -7,10 +7,11 @@ import io
 import system
 import ./controller { Controller, Nanos, max_nanos, nanos_per_micro }
 import ./controller_file
-import ./plan { Plan, Unworkable }
+import ./given_slots
+import ./plan { NoPlan, Plan, Unworkable }
 import ./report
 import ./schedule { Slots }
-import ./search { NoPlan }
+import ./search
 import ./simulation { Settings }
 import ./tags { ChunkCount }
 import ./workload { Style }
@@ -78,7 +79,7 @@ fn make_plan(controller: Controller, options: Options) -> Plan {
   heap_chunks = options.heap.map(bytes => to_chunks(controller, bytes))
   if options.slot is some(length) and options.slot_period is some(period) {
     slots = Slots { length: to_nanos(length), period: to_nanos(period) }
-    search.plan_with_slots(controller, slots, heap_chunks)
+    given_slots.plan_with_slots(controller, slots, heap_chunks)
   } else {
     search.find_plan(controller, heap_chunks)
   }

@@ -29,6 +29,13 @@ pub type Plan {
 // Why slots and a heap don't make a plan at all.
 pub type Unworkable = slot_too_short | cycle_too_long
 
+// Why no slots, or no heap, could be chosen.
+pub type NoPlan =
+  | late_without_slots(List<Task>)
+  | no_time_for_slots
+  | cannot_keep_up
+  | unsuitable_heap(smallest: ChunkCount, next: ChunkCount?)
+
 pub type Refusal = slot_too_long | heap_too_small | late_task(Task) | starved_window(Window)
 
 // The work that a slot is sure to do. It ends early if the next step wouldn't fit.

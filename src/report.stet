@@ -1,8 +1,7 @@
 // The text that the commands print.
 import unicode
 import ./controller { Controller, nanos_per_micro }
-import ./plan { Plan, Refusal, Unworkable }
-import ./search { NoPlan }
+import ./plan { NoPlan, Plan, Refusal, Unworkable }
 import ./simulation { Outcome, Settings }
 import ./tags { max_chunks, tag_bytes }
 

@@ -6,18 +6,12 @@
 part search_proofs
 
 import ./cheapest
-import ./controller { BlockChunks, Controller, Nanos, Task, max_nanos, nanos_per_micro }
-import ./fixed_point
-import ./plan { Plan }
+import ./controller { Controller, Nanos, max_nanos, nanos_per_micro }
+import ./plan { NoPlan, Plan }
 import ./schedule { Slots }
+import ./sizing { HeapSizes, blocks_from, chunks_from }
 import ./spacing
-import ./tags { ChunkCount, max_chunks }
-
-pub type NoPlan =
-  | late_without_slots(List<Task>)
-  | no_time_for_slots
-  | cannot_keep_up
-  | unsuitable_heap(smallest: ChunkCount, next: ChunkCount?)
+import ./tags { ChunkCount }
 
 // Finds the slots that take the least of the processor while keeping a heap of this size safe. If
 // there's no size, it uses the smallest of whole blocks that any slots allow.
@@ -52,7 +46,7 @@ pub fn find_plan(controller: Controller, heap_chunks: ChunkCount?) -> Plan {
     return checked_plan(controller, slots, size)
   }
 
-  tightest = tightest_fit(controller, lengths, any_size) else fail NoPlan.cannot_keep_up
+  tightest = tightest_fit(controller, lengths, chunks_from(0)) else fail NoPlan.cannot_keep_up
   smallest = fit_to_blocks(controller, lengths, tightest) else fail NoPlan.cannot_keep_up
   if heap_chunks is some(size) and size != smallest.heap_chunks {
     next = if size > smallest.heap_chunks { next_fit(controller, lengths, size) } else { none }
@@ -104,7 +98,7 @@ fn sparsest_slots(controller: Controller, lengths: [Nanos], heap_chunks: ChunkCo
 fn fit_to_blocks(controller: Controller, lengths: [Nanos], tightest: Fit) -> Fit? {
   claim if result is some(fit) { controller.is_whole_blocks(fit.heap_chunks) }
 
-  size = try round_up_to_blocks(controller, tightest.heap_chunks)
+  size = try sizing.round_up_to_blocks(controller, tightest.heap_chunks)
   if size == tightest.heap_chunks { return tightest }
   if sparsest_slots(controller, lengths, size) is some(slots) {
     return Fit { slots, heap_chunks: size }
@@ -133,75 +127,6 @@ fn next_fit(controller: Controller, lengths: [Nanos], size: ChunkCount) -> Fit? 
   }
 }
 
-// Completes a plan whose slots were chosen by hand. It may have refusals.
-pub fn plan_with_slots(controller: Controller, slots: Slots, heap_chunks: ChunkCount?) -> Plan {
-  proved require if heap_chunks is some(chosen) { controller.is_whole_blocks(chosen) }
-  claim if succeeds { result.controller == controller and result.slots == slots }
-  claim if succeeds and heap_chunks is some(chosen) { result.heap_chunks == chosen }
-
-  if heap_chunks is some(size) { return Plan(controller, slots, size) }
-
-  // If no cycle can finish even with nothing to sweep, that's the failure to report.
-  _ = plan.shortest_cycle(controller, slots.length, slots.period, 0)
-  not_empty = HeapSizes { least: 1, step: 1 }
-  least =
-    smallest_heap(controller, slots.length, slots.period, not_empty) else fail NoPlan.cannot_keep_up
-  size = round_up_to_blocks(controller, least) else fail NoPlan.cannot_keep_up
-  rounded = Plan(controller, slots, size)
-  if size == least or rounded.refusals() != [:heap_too_small] { return rounded }
-
-  // Sweeping the extra chunks has made the cycle too long for them, and only more blocks can help.
-  sizes = blocks_from(controller, size)
-  larger =
-    smallest_heap(controller, slots.length, slots.period, sizes) else fail NoPlan.cannot_keep_up
-  Plan(controller, slots, larger)
-}
-
-// Returns none if that would be too many chunks.
-fn round_up_to_blocks(controller: Controller, chunks: ChunkCount) -> ChunkCount? {
-  ChunkCount.of(chunks.round_up(controller.block_chunks))
-}
-
-// The multiples of `step` chunks, from `least` on.
-data HeapSizes { least: ChunkCount, step: BlockChunks }
-
-const any_size = HeapSizes { least: 0, step: 1 }
-
-fn blocks_from(controller: Controller, least: ChunkCount) -> HeapSizes {
-  HeapSizes { least, step: controller.block_chunks }
-}
-
-// A larger heap takes longer to sweep, and so has to hold more allocation. If that never settles,
-// the collector can't keep up.
-fn smallest_heap(
-  controller: Controller,
-  length: Nanos,
-  period: Nanos,
-  sizes: HeapSizes = any_size,
-) -> ChunkCount? {
-  claim if result is some(size) { size % sizes.step == 0 and size >= sizes.least }
-
-  if sizes.least == 0 and needed_with(controller, length, period, 0) == 0 { return 0 }
-
-  steps = try fixed_point.find(max_chunks / sizes.step, steps => {
-    needed = needed_with(controller, length, period, steps * sizes.step) else i128(max_chunks) + 1
-    (max(needed, i128(sizes.least)) + sizes.step - 1) / sizes.step
-  })
-
-  steps * sizes.step
-}
-
-// The chunks that are needed if the heap has this many, or none if a cycle wouldn't finish.
-fn needed_with(
-  controller: Controller,
-  length: Nanos,
-  period: Nanos,
-  heap_chunks: ChunkCount,
-) -> i128? {
-  cycle = plan.shortest_cycle(controller, length, period, heap_chunks) catch _ { return none }
-  plan.needed_chunks(controller, cycle)
-}
-
 fn share(slots: Slots) -> F64 { F64(slots.length) / F64(slots.period) }
 
 data Fit { slots: Slots, heap_chunks: ChunkCount }
@@ -217,7 +142,7 @@ fn best_case_heap(
 
   // An estimated response time can fail after a later task has moved the slots further apart.
   if shortest == longest and not spacing.suits_every_task(controller, slots) { return none }
-  Fit { slots, heap_chunks: try smallest_heap(controller, longest, slots.period, sizes) }
+  Fit { slots, heap_chunks: try sizing.smallest_heap(controller, longest, slots.period, sizes) }
 }
 
 // Slots of the shortest length, as far apart as the heap allows for those of the longest. Returns
@@ -229,7 +154,7 @@ fn best_case_slots(
   heap_chunks: ChunkCount,
 ) -> Slots? {
   too_long = spacing.first_time_where(shortest, max_nanos, period => {
-    needed = needed_with(controller, longest, period, heap_chunks) else return true
+    needed = sizing.needed_with(controller, longest, period, heap_chunks) else return true
     needed > heap_chunks
   })
 

@@ -1,11 +1,13 @@
 import random
-import ./controller { Collector, Task, Window }
+import ./controller { BlockChunks, Collector, Task, Window }
+import ./given_slots { plan_with_slots }
 import ./heap { StepCosts }
 import ./layout { Budget, Layout, empty_budget }
 import ./report
 import ./samples { plain_task }
+import ./tags { max_chunks }
 
-fn is_accepted(controller: Controller, slots: Slots, heap_chunks: ChunkCount) -> Bool {
+pub fn is_accepted(controller: Controller, slots: Slots, heap_chunks: ChunkCount) -> Bool {
   proposed = Plan(controller, slots, heap_chunks) catch _ { return false }
   proposed.refusals().is_empty()
 }
@@ -27,7 +29,7 @@ test "no other slots allow a smaller heap, or the same heap with less of the pro
 ) {
   controller = samples.small_controller(seed)
   workable = all_slots(controller).filter_map(slots => {
-    size = try smallest_heap(controller, slots.length, slots.period)
+    size = try sizing.smallest_heap(controller, slots.length, slots.period, chunks_from(0))
     if is_accepted(controller, slots, size) { size } else { none }
   })
 
@@ -48,7 +50,7 @@ fn leaves_enough_time(controller: Controller, slots: Slots) -> Bool {
 }
 
 // Each length that's of any use, with the shortest period that leaves enough time.
-fn closest_slots(controller: Controller) -> List<Slots> {
+pub fn closest_slots(controller: Controller) -> List<Slots> {
   var found = List<Slots>(), period = 1000
   for length in 1000..=controller.collector.longest_slot by 1000 {
     if plan.work_per_slot(controller.collector, length) <= 0 { continue }
@@ -293,29 +295,14 @@ test "the smallest heap has a plan even if the slots leave the processor almost 
   expect find_plan(almost_full(), smallest).refusals() == []
 }
 
-type SmallBlock = Int where 1 <= it <= 100
+pub type SmallBlock = Int where 1 <= it <= 100
 
-fn with_blocks(controller: Controller, block_chunks: BlockChunks) -> Controller {
+pub fn with_blocks(controller: Controller, block_chunks: BlockChunks) -> Controller {
   Controller { ..controller, block_chunks }
 }
 
-test "accepted slots stay accepted, with the fewest whole blocks that suit them" (
-  seed: u32,
-  block: SmallBlock,
-) {
-  controller = samples.small_controller(seed)
-  for slots in closest_slots(controller) {
-    plain = plan_with_slots(controller, slots, none) catch _ { continue }
-    var expected = plain.heap_chunks.round_up(block)
-    while not is_accepted(controller, slots, expected) { expected += block }
-
-    found = plan_with_slots(with_blocks(controller, block), slots, none)
-    expect found.refusals() == [] and found.slots == slots and found.heap_chunks == expected
-  }
-}
-
 // It allocates nothing, so it needs just its live data, which is this many empty arrays.
-fn holding(chunks: ChunkCount) -> Controller {
+pub fn holding(chunks: ChunkCount) -> Controller {
   collector = Collector {
     steps: StepCosts { mark: 400, sweep: 5 },
     switch_time: 5000,
@@ -332,24 +319,6 @@ fn holding(chunks: ChunkCount) -> Controller {
       Window { length: 2_000_000, reserved: 0 },
     ],
   }
-}
-
-const tight_slots = Slots { length: 95_000, period: 500_000 }
-
-test "given slots can't keep up with a heap that rounds up to 2^32 chunks" {
-  huge = holding(max_chunks - 1)
-  expect plan_with_slots(with_blocks(huge, 3), tight_slots, none).heap_chunks == max_chunks
-  expect plan_with_slots(with_blocks(huge, 4), tight_slots, none) fails NoPlan.cannot_keep_up
-}
-
-test "given slots are refused if a block would take them more than a year to sweep" {
-  rare = Slots { length: 95_000, period: max_nanos / 100 }
-  expect plan_with_slots(holding(10), rare, none).refusals() == []
-  expect plan_with_slots(
-    with_blocks(holding(10), 1 << 24),
-    rare,
-    none,
-  ) fails plan.Unworkable.cycle_too_long
 }
 
 fn has_plan(controller: Controller, heap_chunks: ChunkCount) -> Bool {

@@ -1,4 +1,5 @@
 import ./controller { Collector, Controller, Task, Window }
+import ./given_slots
 import ./heap { StepCosts }
 import ./layout { Budget, Layout, empty_budget }
 import ./samples
@@ -123,7 +124,7 @@ test "a heap that covers only one cycle of allocation isn't enough" {
   var controller = samples.turbine()
   controller.tasks.truncate(2)
   slots = Slots { length: 50_000, period: 20_000_000 }
-  safe = search.plan_with_slots(controller, slots, none)
+  safe = given_slots.plan_with_slots(controller, slots, none)
   one_cycle = plan.live_chunks(controller) + plan.most_allocated(controller, safe.cycle)
   settings = Settings { duration: default_duration(safe), style: :heavy, seed: 0 }
   expect run(safe, settings).failure is none
