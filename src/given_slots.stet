@@ -2,7 +2,7 @@
 import ./controller { Controller }
 import ./plan { NoPlan, Plan }
 import ./schedule { Slots }
-import ./sizing { blocks_from, chunks_from }
+import ./sizing { Fit, HeapSizes }
 import ./tags { ChunkCount }
 
 // Completes a plan whose slots were chosen by hand. It may have refusals.
@@ -16,16 +16,25 @@ pub fn plan_with_slots(controller: Controller, slots: Slots, heap_chunks: ChunkC
   // If no cycle can finish even with nothing to sweep, that's the failure to report.
   _ = plan.shortest_cycle(controller, slots.length, slots.period, 0)
 
-  // Unlike the search, given slots get one block even if the tasks need no heap.
-  least = sizing.smallest_heap(controller, slots.length, slots.period, chunks_from(1))
-    else fail NoPlan.cannot_keep_up
-  size = sizing.round_up_to_blocks(controller, least) else fail NoPlan.cannot_keep_up
-  rounded = Plan(controller, slots, size)
-  if size == least or rounded.refusals() != [:heap_too_small] { return rounded }
+  fit = sizing.fewest_blocks(
+    controller,
+    least: 1,  // Unlike the search, given slots get one block even if the tasks need no heap.
+    tightest_of: sizes => tightest_fit(controller, slots, sizes),
+    slots_for: size => if more_blocks_may_help(controller, slots, size) { none } else { slots },
+  ) else fail NoPlan.cannot_keep_up
 
-  // Sweeping the extra chunks has made the cycle too long for them, and only more blocks can help.
-  sizes = blocks_from(controller, size)
-  larger = sizing.smallest_heap(controller, slots.length, slots.period, sizes)
-    else fail NoPlan.cannot_keep_up
-  Plan(controller, slots, larger)
+  Plan(controller, slots, fit.heap_chunks)
+}
+
+fn tightest_fit(controller: Controller, slots: Slots, sizes: HeapSizes) -> Fit? {
+  heap_chunks = try sizing.smallest_heap(controller, slots.length, slots.period, sizes)
+  Fit { slots, heap_chunks }
+}
+
+// They can only help if the heap is all that's wrong with the plan.
+fn more_blocks_may_help(controller: Controller, slots: Slots, heap_chunks: ChunkCount) -> Bool {
+  proved require controller.is_whole_blocks(heap_chunks)
+
+  proposed = Plan(controller, slots, heap_chunks) catch _ { return false }
+  proposed.refusals() == [:heap_too_small]
 }

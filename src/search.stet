@@ -3,13 +3,13 @@
 // Slots that are longer or closer together are better for the heap, and worse for the deadlines and
 // windows. So no length in a range can beat slots that work as its longest does, but take only the
 // time of its shortest. That rules out most lengths without trying them.
-part search_proofs
+part search_estimates, search_proofs
 
 import ./cheapest
 import ./controller { Controller, Nanos, max_nanos, nanos_per_micro }
 import ./plan { NoPlan, Plan }
 import ./schedule { Slots }
-import ./sizing { HeapSizes, blocks_from, chunks_from }
+import ./sizing { Fit, HeapSizes, blocks_from }
 import ./spacing
 import ./tags { ChunkCount }
 
@@ -35,6 +35,22 @@ pub fn find_plan(controller: Controller, heap_chunks: ChunkCount?) -> Plan {
       and if next is some(size) { controller.is_whole_blocks(size) }
   }
 
+  lengths = usable_lengths(controller)
+  fit = match heap_chunks {
+    none => fit_smallest_heap(controller, lengths)
+    some(size) => fit_chosen_heap(controller, lengths, size)
+  }
+
+  found = Plan(controller, fit.slots, fit.heap_chunks) catch _ {
+    panic("the search found its cycle")
+  }
+
+  if not found.refusals().is_empty() { panic("the search keeps to every limit") }
+  found
+}
+
+// The lengths of slot to search. It fails if even the shortest leaves the tasks too little time.
+fn usable_lengths(controller: Controller) -> List<Nanos> {
   lengths = spacing.slot_lengths(controller)
   if lengths.is_empty() or spacing.densest_slots(controller, lengths[0]) is none {
     late = schedule.late_tasks(none, controller.tasks)
@@ -42,34 +58,46 @@ pub fn find_plan(controller: Controller, heap_chunks: ChunkCount?) -> Plan {
     fail NoPlan.no_time_for_slots
   }
 
-  if heap_chunks is some(size) and sparsest_slots(controller, lengths, size) is some(slots) {
-    return checked_plan(controller, slots, size)
-  }
-
-  tightest = tightest_fit(controller, lengths, chunks_from(0)) else fail NoPlan.cannot_keep_up
-  smallest = fit_to_blocks(controller, lengths, tightest) else fail NoPlan.cannot_keep_up
-  if heap_chunks is some(size) and size != smallest.heap_chunks {
-    next = if size > smallest.heap_chunks { next_fit(controller, lengths, size) } else { none }
-
-    // If a response time is estimated, it can refuse the sparsest slots though denser ones will do.
-    if next is some(fit) and fit.heap_chunks == size {
-      return checked_plan(controller, fit.slots, size)
-    }
-
-    fail NoPlan.unsuitable_heap(smallest.heap_chunks, next?.heap_chunks)
-  }
-
-  // If a response time is estimated, it can refuse slots that leave more time than the tightest do.
-  slots = sparsest_slots(controller, lengths, smallest.heap_chunks) else smallest.slots
-  checked_plan(controller, slots, smallest.heap_chunks)
+  lengths
 }
 
-fn checked_plan(controller: Controller, slots: Slots, heap_chunks: ChunkCount) -> Plan {
-  proved require controller.is_whole_blocks(heap_chunks)
+fn fit_smallest_heap(controller: Controller, lengths: [Nanos]) -> Fit {
+  smallest = smallest_fit(controller, lengths)
+  Fit {
+    ..smallest,
+    slots: sparsest_slots(controller, lengths, smallest.heap_chunks) else smallest.slots,
+  }
+}
 
-  found = Plan(controller, slots, heap_chunks) catch _ { panic("the search found its cycle") }
-  if not found.refusals().is_empty() { panic("the search keeps to every limit") }
-  found
+// If no slots suit this size, the refusal offers the smallest heap, and the next that's larger.
+fn fit_chosen_heap(controller: Controller, lengths: [Nanos], size: ChunkCount) -> Fit {
+  if sparsest_slots(controller, lengths, size) is some(slots) {
+    return Fit { slots, heap_chunks: size }
+  }
+
+  smallest = smallest_fit(controller, lengths)
+  next = if size > smallest.heap_chunks { next_fit(controller, lengths, size) } else { none }
+  denser_fit(size, smallest, next) else fail NoPlan.unsuitable_heap(
+    smallest.heap_chunks,
+    confirmed_heap(controller, lengths, next),
+  )
+}
+
+// The fewest whole blocks that any slots allow, and some slots that do.
+fn smallest_fit(controller: Controller, lengths: [Nanos]) -> Fit {
+  claim if succeeds { controller.is_whole_blocks(result.heap_chunks) }
+
+  sizing.fewest_blocks(
+    controller,
+    least: 0,  // Given slots are accepted with `--heap 0` if they need none, so this has to try it.
+    tightest_of: sizes => tightest_fit(controller, lengths, sizes),
+    slots_for: size => sparsest_slots(controller, lengths, size),
+  ) else fail NoPlan.cannot_keep_up
+}
+
+// The fewest whole blocks, from `size` on, that any slots allow, and some slots that do.
+fn next_fit(controller: Controller, lengths: [Nanos], size: ChunkCount) -> Fit? {
+  tightest_fit(controller, lengths, blocks_from(controller, size))
 }
 
 // The smallest of these sizes that any slots allow, and some slots that do.
@@ -85,6 +113,7 @@ fn tightest_fit(controller: Controller, lengths: [Nanos], sizes: HeapSizes) -> F
   )
 }
 
+// Of the slots that suit this heap, those that take the least of the processor.
 fn sparsest_slots(controller: Controller, lengths: [Nanos], heap_chunks: ChunkCount) -> Slots? {
   cheapest.find(
     lengths,
@@ -93,43 +122,7 @@ fn sparsest_slots(controller: Controller, lengths: [Nanos], heap_chunks: ChunkCo
   )
 }
 
-// Rounds the tightest heap up to whole blocks. If no slots can sweep the extra chunks in time, it
-// takes the fewest further blocks that have a plan.
-fn fit_to_blocks(controller: Controller, lengths: [Nanos], tightest: Fit) -> Fit? {
-  claim if result is some(fit) { controller.is_whole_blocks(fit.heap_chunks) }
-
-  size = try sizing.round_up_to_blocks(controller, tightest.heap_chunks)
-  if size == tightest.heap_chunks { return tightest }
-  if sparsest_slots(controller, lengths, size) is some(slots) {
-    return Fit { slots, heap_chunks: size }
-  }
-
-  tightest_fit(controller, lengths, blocks_from(controller, size))
-}
-
-// The fewest whole blocks, from `size` on, that have a plan. With estimates, a search that begins
-// at another's answer might not agree with it, so this returns only a heap for which it does.
-fn next_fit(controller: Controller, lengths: [Nanos], size: ChunkCount) -> Fit? {
-  claim if result is some(fit) {
-    fit.heap_chunks >= size
-      and tightest_fit(controller, lengths, blocks_from(controller, fit.heap_chunks)) == fit
-  }
-
-  claim if tightest_fit(controller, lengths, blocks_from(controller, size)) is some(fit) {
-    if fit.heap_chunks == size { result == fit }
-  }
-
-  var least = size
-  loop {
-    fit = try tightest_fit(controller, lengths, blocks_from(controller, least))
-    if fit.heap_chunks == least { return fit }
-    least = fit.heap_chunks
-  }
-}
-
 fn share(slots: Slots) -> F64 { F64(slots.length) / F64(slots.period) }
-
-data Fit { slots: Slots, heap_chunks: ChunkCount }
 
 // The densest slots of the shortest length, and the heap that they'd need if they had the longest.
 fn best_case_heap(
@@ -138,10 +131,7 @@ fn best_case_heap(
   longest: Nanos,
   sizes: HeapSizes,
 ) -> Fit? {
-  slots = try spacing.densest_slots(controller, shortest)
-
-  // An estimated response time can fail after a later task has moved the slots further apart.
-  if shortest == longest and not spacing.suits_every_task(controller, slots) { return none }
+  slots = try confirmed_densest_slots(controller, shortest, longest)
   Fit { slots, heap_chunks: try sizing.smallest_heap(controller, longest, slots.period, sizes) }
 }
 

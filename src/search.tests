@@ -29,7 +29,7 @@ test "no other slots allow a smaller heap, or the same heap with less of the pro
 ) {
   controller = samples.small_controller(seed)
   workable = all_slots(controller).filter_map(slots => {
-    size = try sizing.smallest_heap(controller, slots.length, slots.period, chunks_from(0))
+    size = try sizing.smallest_heap(controller, slots.length, slots.period, sizing.chunks_from(0))
     if is_accepted(controller, slots, size) { size } else { none }
   })
 

@@ -2,12 +2,11 @@
 import ./controller { BlockChunks, Controller, Nanos }
 import ./fixed_point
 import ./plan
+import ./schedule { Slots }
 import ./tags { ChunkCount, max_chunks }
 
-// Returns none if that would be too many chunks.
-pub fn round_up_to_blocks(controller: Controller, chunks: ChunkCount) -> ChunkCount? {
-  ChunkCount.of(chunks.round_up(controller.block_chunks))
-}
+// A heap, and slots that go with it.
+pub data Fit { slots: Slots, heap_chunks: ChunkCount }
 
 // The multiples of `step` chunks, from `least` on.
 pub data HeapSizes { least: ChunkCount, step: BlockChunks }
@@ -16,6 +15,22 @@ pub fn chunks_from(least: ChunkCount) -> HeapSizes { HeapSizes { least, step: 1 
 
 pub fn blocks_from(controller: Controller, least: ChunkCount) -> HeapSizes {
   HeapSizes { least, step: controller.block_chunks }
+}
+
+// Rounds the tightest heap, of `least` chunks or more, up to whole blocks. The extra chunks take
+// time to sweep, so that size may not do, and it then takes the fewest further blocks that will.
+// `tightest_of` finds the smallest of some sizes that will do, and `slots_for` tries just one.
+pub fn fewest_blocks(
+  controller: Controller,
+  least: ChunkCount,
+  tightest_of: fn(HeapSizes) -> Fit?,
+  slots_for: fn(ChunkCount) -> Slots?,
+) -> Fit? {
+  tightest = try tightest_of(chunks_from(least))
+  size = try ChunkCount.of(tightest.heap_chunks.round_up(controller.block_chunks))
+  if size == tightest.heap_chunks { return tightest }
+  if slots_for(size) is some(slots) { return Fit { slots, heap_chunks: size } }
+  tightest_of(blocks_from(controller, size))
 }
 
 // A larger heap takes longer to sweep, and so has to hold more allocation. If that never settles,
