@@ -3,6 +3,7 @@ import ./heap { ChunkHeap, Exhausted }
 import ./layout { Budget, Layout }
 import ./pacing
 import ./plan { Plan }
+import ./run_length
 import ./samples
 import ./search
 import ./simulation { Settings }
@@ -13,7 +14,7 @@ test "a heavy run can fill an accepted heap to its last chunk, and fails with on
   var controller = samples.tight()
   controller.tasks[0].live.bytes = each(120_000, 180_000, 225_000, 300_000)
   accepted = search.find_plan(controller, none)
-  settings = Settings { duration: simulation.default_duration(accepted), style: :heavy, seed: 0 }
+  settings = Settings { duration: run_length.default_duration(accepted), style: :heavy, seed: 0 }
   outcome = simulation.run(accepted, settings)
   expect outcome.failure is none and outcome.fewest_free == 0
 

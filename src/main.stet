@@ -10,6 +10,7 @@ import ./controller_file
 import ./given_slots
 import ./plan { NoPlan, Plan, Unworkable }
 import ./report
+import ./run_length
 import ./schedule { Slots }
 import ./search
 import ./simulation { Settings }
@@ -87,7 +88,7 @@ fn make_plan(controller: Controller, options: Options) -> Plan {
 
 fn settings_for(chosen: Plan, options: RunOptions) -> Settings {
   Settings {
-    duration: options.duration.map(span => to_nanos(span)) else simulation.default_duration(chosen),
+    duration: options.duration.map(span => to_nanos(span)) else run_length.default_duration(chosen),
     style: options.workload,
     seed: options.seed,
   }

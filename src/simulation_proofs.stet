@@ -144,9 +144,3 @@ proof fn slot_is_in_cycle(plan: Plan, start: Int, next_cycle: Int) {
     <= if start == next_cycle { start + plan.cycle } else { next_cycle }
   claim (next_cycle + plan.cycle) % plan.cycle == 0
 }
-
-proof fn periods_only_grow(plan: Plan, early: NanosOrZero, late: NanosOrZero) {
-  require early <= late
-
-  claim periods_passed(plan, early) <= periods_passed(plan, late)
-}
