@@ -220,7 +220,34 @@ fn Machine.run_task(edit self) {
   }
 }
 
+// Runs the slot that's due, and returns its pause if the collector had any work.
 fn Machine.run_slot(edit self) -> Pause? {
+  proved require @has_room_for_two_cycles() and @is_up_to_date() and @now == @next_slot
+  claim @has_room_for_two_cycles()
+
+  start = @now
+  finish = start + try @collect()
+  @now = @pause_end(finish)
+  if @now == finish and not @heap.is_collecting() { @cycles += 1 }
+  Pause { start, end: @now }
+}
+
+// A pause is cut short if the run ends. No job runs during it, so the first deadline in it is
+// missed, which ends the run too.
+fn Machine.pause_end(self, finish: Int) -> Int {
+  var until = min(finish, @end)
+
+  // There can't be a deadline before the next event.
+  if @next_event < until {
+    for task in @tasks { until = min(until, task.next_deadline()) }
+  }
+
+  until
+}
+
+// Does a slot's work without moving the clock, and returns how long it takes. The rest of this is
+// for the proof, which follows when each cycle begins and how much is live then.
+fn Machine.collect(edit self) -> Size? {
   proved require @has_room_for_two_cycles() and @is_up_to_date() and @now == @next_slot
   claim @has_room_for_two_cycles()
   claim @most_live
@@ -238,17 +265,5 @@ fn Machine.run_slot(edit self) -> Pause? {
   spec live = @heap.snapshot.reachable_count() - working(@tasks, @heap.layout)
   @most_live = proof_only(if start == @next_cycle { max(@most_live, live) } else { @most_live })
   @next_cycle = proof_only(if start == @next_cycle { start + @plan.cycle } else { @next_cycle })
-
-  finish = start + try length
-  var until = min(finish, @end)
-
-  // No job runs during a pause, so the first deadline in it is missed, and ends the run. There
-  // can't be one before the next event.
-  if @next_event < until {
-    for task in @tasks { until = min(until, task.next_deadline()) }
-  }
-
-  if until == finish and not @heap.is_collecting() { @cycles += 1 }
-  @now = until
-  Pause { start, end: @now }
+  length
 }
