@@ -46,6 +46,7 @@ pub type Workload {
   receipts: Deque<Receipt> = Deque(),
   live_bytes: Size = 0,
   last_stamp: u8 = 0,
+  jobs_begun: Size = 0,
   job: Job = Job {},
 }
   claim @job.elapsed <= @job.running_time
@@ -82,7 +83,7 @@ pub fn Workload.new(task: Task, priority: Size, style: Style, seed: Int) -> Work
   }
 }
 
-// Builds the task's greatest live data, and returns the time of its first release.
+// Builds the task's greatest live data, and returns when its first period starts.
 pub fn Workload.start(edit self, edit heap: ChunkHeap) -> NanosOrZero {
   claim @time_owed() == (old self).time_owed()
   claim heap.fresh_chunks <= old heap.fresh_chunks + heap.layout.budget_chunks(@task.live)
@@ -122,24 +123,18 @@ pub fn Workload.begin_job(edit self) {
     budget = Budget { bytes: @rng.below(budget.bytes + 1), arrays: @rng.below(budget.arrays + 1) }
   }
 
-  timing: Timing = match @style {
-    // This brings two jobs' allocations as close together as they can be.
-    :heavy => if @job.timing == :at_end { :at_start } else { :at_end }
-    :steady => :evenly
-    :varied => Timing.all[@rng.below(Timing.all.size)]
-  }
-
-  delay = match @style {
-    // That's the first, third and so on.
-    :heavy => if timing == :at_end { @task.jitter } else { 0 }
-    :steady => 0
-    :varied => draw_up_to(@task.jitter, edit @rng)
-  }
-
-  lock = match @style {
-    :heavy => @task.lock
-    :steady => 0
-    :varied => draw_up_to(@task.lock, edit @rng)
+  @jobs_begun += 1
+  (timing, delay, lock): (Timing, NanosOrZero, NanosOrZero) = match @style {
+    // The first, third and so on allocate as late as they can, and the rest as early. That brings
+    // two jobs' allocations as close together as they can be.
+    :heavy if @jobs_begun % 2 == 1 => (:at_end, @task.jitter, @task.lock)
+    :heavy => (:at_start, 0, @task.lock)
+    :steady => (:evenly, 0, 0)
+    :varied => (
+      Timing.all[@rng.below(Timing.all.size)],
+      draw_up_to(@task.jitter, edit @rng),
+      draw_up_to(@task.lock, edit @rng),
+    )
   }
 
   @job = Job { delay, running_time, lock, timing, arrays: budget.arrays, unspent: budget }
@@ -233,21 +228,36 @@ fn spend(edit unspent: Budget, style: Style, edit rng: random.Rng, layout: Layou
   size
 }
 
-// A new array pushes out the oldest ones, unless the task could never keep it. But a heavy workload
-// holds it until the job ends, beside live data that stays at the limit.
 fn Workload.put_to_use(edit self, edit heap: ChunkHeap, array: Chunk) {
   proved require heap.may_refer_to(array)
 
   size = split_array.size(heap, array)
-  if @style == :heavy { push(edit heap, @job_root, array) }
-  if @task.live.arrays == 0 { return }
-  if @style == :heavy or size > @task.live.bytes { return @requeue_oldest(edit heap) }
+  if @style == :heavy {
+    // The job holds it until it ends, beside live data that stays at the limit.
+    push(edit heap, @job_root, array)
+    @stir_live_data(edit heap)
+  } else if @could_keep(size) {
+    @make_room_for(edit heap, size)
+    @keep(edit heap, array)
+  } else {
+    @stir_live_data(edit heap)
+  }
+}
 
+fn Workload.could_keep(self, size: ArrayBytes) -> Bool {
+  @task.live.arrays > 0 and size <= @task.live.bytes
+}
+
+// Drops the oldest live arrays, until one of this size would be within the task's limits.
+fn Workload.make_room_for(edit self, edit heap: ChunkHeap, size: ArrayBytes) {
   while @receipts.size == @task.live.arrays or @live_bytes + size > @task.live.bytes {
     _ = @dequeue(edit heap)
   }
+}
 
-  @keep(edit heap, array)
+// Changes references behind the collector's back, even though no new array is kept.
+fn Workload.stir_live_data(edit self, edit heap: ChunkHeap) {
+  if @task.live.arrays > 0 { @requeue_oldest(edit heap) }
 }
 
 fn stamped_bytes(size: ArrayBytes) -> [Int; 3] { [0, size / 2, size - 1] }
