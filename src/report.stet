@@ -78,16 +78,16 @@ fn explain(shown: Plan, refusal: Refusal) -> Text {
 fn plan_summary(shown: Plan) -> Text {
   slots = shown.slots
   share = percent_taken(slots.length, slots.period)
+  needed = plan.needed_chunks(shown.controller, shown.cycle)
   live = plan.live_chunks(shown.controller)
-  allocated = plan.most_allocated(shown.controller, 2 * shown.cycle)
   labeled([
     ("Slots", "{micros(slots.length)} in every {micros(slots.period)} ({share} of the processor)"),
     ("Cycle", "{micros(shown.cycle)} ({count(shown.cycle / slots.period, "slot")})"),
     ("Heap", heap_size(shown.controller, shown.heap_chunks)),
     (
       "Needed",
-      "{commas(live + allocated)} chunks "
-        + "({commas(live)} live, and {commas(allocated)} allocated in two cycles)",
+      "{commas(needed)} chunks "
+        + "({commas(live)} live, and {commas(needed - live)} allocated in two cycles)",
     ),
     ("Tags", "{commas(shown.heap_chunks * tag_bytes)} bytes, which the collector keeps beside it"),
   ])
