@@ -1,4 +1,4 @@
-// Solves the question behind both a job's response time and a cycle's length: how much is enough,
+// Solves the question behind both a job's response time and a heap's size: how much is enough,
 // when having more also makes you need more?
 
 // If need grows almost exactly as fast as the amount does, an exact search could take billions of

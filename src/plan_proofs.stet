@@ -2,12 +2,12 @@
 // of the actual jobs and arrays of any workload, and not of the formulas that sized them.
 part of plan
 
-pub spec data Job { period_start: Int, arrays: List<ArrayBytes> }
+pub spec data AllocatingJob { period_start: Int, arrays: List<ArrayBytes> }
 
 // What one task has live when a cycle begins, and its jobs that run in that cycle or the next. A
 // job that was already running has all its arrays here, including those that it held as the cycle
 // began.
-pub spec data Usage { live: List<ArrayBytes>, jobs: List<Job> }
+pub spec data Usage { live: List<ArrayBytes>, jobs: List<AllocatingJob> }
 
 pub spec fn chunks_of(layout: Layout, arrays: [ArrayBytes]) -> Int {
   arrays.sum(size => layout.array_chunks(size))
@@ -105,7 +105,7 @@ pub proof fn job_ends_within_its_response_time(
   plan: Plan,
   history: schedule.History,
   priority: Size,
-  job: schedule.Job,
+  job: schedule.ReleasedJob,
   time: Nanos,
 ) {
   require history.is_allowed(plan.slots, plan.controller.tasks)
@@ -167,7 +167,7 @@ proof fn task_is_covered(layout: Layout, task: Task, usage: Usage, from: Int, sp
   prove usage.jobs.size <= most_jobs(task, span)
 }
 
-proof fn periods_are_spread(jobs: [Job], period: Int, last: Int) {
+proof fn periods_are_spread(jobs: [AllocatingJob], period: Int, last: Int) {
   require 0 <= last < jobs.size
   require every at in 1..jobs.size { jobs[at].period_start >= jobs[at - 1].period_start + period }
 

@@ -6,7 +6,7 @@
 // waiting work runs out at least once in every span.
 part of schedule
 
-pub spec data Job { period_start: Int, release: Int, running_time: Int }
+pub spec data ReleasedJob { period_start: Int, release: Int, running_time: Int }
 
 // One nanosecond of the processor.
 pub spec data Tick {
@@ -16,10 +16,10 @@ pub spec data Tick {
 }
 
 // Each task's jobs, by priority, and what the processor did.
-pub spec data History { jobs: List<List<Job>>, ticks: List<Tick> }
+pub spec data History { jobs: List<List<ReleasedJob>>, ticks: List<Tick> }
 
 // The running time of the jobs that were released before this time.
-pub spec fn released(jobs: [Job], time: Int) -> Int {
+pub spec fn released(jobs: [ReleasedJob], time: Int) -> Int {
   jobs.sum(job => if job.release < time { job.running_time } else { 0 })
 }
 
@@ -35,12 +35,12 @@ pub spec fn History.owed(self, priority: Int, time: Int) -> Int {
 }
 
 // A task does its jobs in order, so one has ended when it has run for all that came no later.
-pub spec fn History.has_ended(self, priority: Int, job: Job, time: Int) -> Bool {
+pub spec fn History.has_ended(self, priority: Int, job: ReleasedJob, time: Int) -> Bool {
   @ran(priority, time) >= released(@jobs.get(priority) else [], job.release + 1)
 }
 
 // The jobs can have any phase, and any releases and running times within the task's limits.
-pub spec fn are_allowed(jobs: [Job], task: Task) -> Bool {
+pub spec fn are_allowed(jobs: [ReleasedJob], task: Task) -> Bool {
   (every job in jobs {
     0 <= job.period_start <= job.release <= job.period_start + task.jitter
       and 0 <= job.running_time <= task.running_time
@@ -92,7 +92,7 @@ pub proof fn job_ends_in_time(
   history: History,
   priority: Int,
   time: Int,
-  job: Job,
+  job: ReleasedJob,
 ) {
   require history.is_allowed(slots, tasks), ends_within(slots, tasks, priority, time)
   require history.jobs[priority].has(job), job.period_start + time <= history.ticks.size
@@ -114,8 +114,8 @@ pub proof fn a_blocked_job_is_allowed(urgent: Task, logger: Task) {
 
   spec history = History {
     jobs: [
-      [Job { period_start: 0, release: 2, running_time: 1 }],
-      [Job { period_start: 0, release: 0, running_time: 3 }],
+      [ReleasedJob { period_start: 0, release: 2, running_time: 1 }],
+      [ReleasedJob { period_start: 0, release: 0, running_time: 3 }],
     ],
     ticks: [
       Tick { task: 2, is_paused: true, lock_left: 0 },
@@ -262,7 +262,7 @@ proof fn releases_fit(
 }
 
 // Each job that's released from `start` until `end` has a period that begins before `limit`.
-proof fn task_releases_fit(jobs: [Job], task: Task, start: Int, end: Int, limit: Int) {
+proof fn task_releases_fit(jobs: [ReleasedJob], task: Task, start: Int, end: Int, limit: Int) {
   require are_allowed(jobs, task), start <= end, limit + task.jitter + task.period > start
   require if jobs.last() is some(last) { limit >= end or last.period_start < limit }
 
