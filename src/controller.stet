@@ -41,7 +41,9 @@ pub data Controller {
   layout: Layout,
   block_chunks: BlockChunks = 1,  // The heap is a whole number of blocks of this many chunks.
   collector: Collector,
-  tasks: List<Task>,  // The highest priority comes first.
+  // The highest priority comes first. A task's `position` is its index here, and the number that
+  // the file gave as its priority isn't kept.
+  tasks: List<Task>,
   windows: List<Window>,
 }
 

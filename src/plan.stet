@@ -119,10 +119,9 @@ pub fn Plan.new(controller: Controller, slots: Slots, heap_chunks: ChunkCount) -
   Plan { controller, slots, heap_chunks, cycle }
 }
 
-// The longest that a job of the task with this priority can take, if it's sure to meet its
-// deadline.
-pub fn Plan.response_time(self, priority: Size) -> Nanos? {
-  schedule.response_time(@slots, @controller.tasks, priority)
+// The longest that a job of the task at this position can take, if it's sure to meet its deadline.
+pub fn Plan.response_time(self, position: Size) -> Nanos? {
+  schedule.response_time(@slots, @controller.tasks, position)
 }
 
 // Every reason to refuse the plan. It's accepted if there are none.

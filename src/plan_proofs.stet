@@ -104,18 +104,18 @@ pub proof fn cycle_has_time_for_all_that_is_held(plan: Plan, holdings: [Holding]
 pub proof fn job_ends_within_its_response_time(
   plan: Plan,
   history: schedule.History,
-  priority: Size,
+  position: Size,
   job: schedule.ReleasedJob,
   time: Nanos,
 ) {
   require history.is_allowed(plan.slots, plan.controller.tasks)
-  require priority < history.jobs.size and history.jobs[priority].has(job)
-  require plan.response_time(priority) == time and job.period_start + time <= history.ticks.size
+  require position < history.jobs.size and history.jobs[position].has(job)
+  require plan.response_time(position) == time and job.period_start + time <= history.ticks.size
 
-  claim history.has_ended(priority, job, job.period_start + time)
-  claim time <= plan.controller.tasks[priority].deadline
+  claim history.has_ended(position, job, job.period_start + time)
+  claim time <= plan.controller.tasks[position].deadline
 
-  schedule.job_ends_in_time(plan.slots, plan.controller.tasks, history, priority, time, job)
+  schedule.job_ends_in_time(plan.slots, plan.controller.tasks, history, position, time, job)
 }
 
 proof fn holdings_are_covered(layout: Layout, tasks: [Task], holdings: [Holding]) {

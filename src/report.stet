@@ -98,14 +98,14 @@ fn task_bounds(shown: Plan) -> Text {
   var rows: List<List<Text>> = [
     ["Task", "Period", "Deadline", "Live chunks", "Chunks per job", "Ends within"],
   ]
-  for priority, task in shown.controller.tasks {
+  for position, task in shown.controller.tasks {
     rows.push([
       task.name,
       micros(task.period),
       micros(task.deadline),
       commas(layout.budget_chunks(task.live)),
       commas(layout.budget_chunks(task.allocation)),
-      shown.response_time(priority).map(time => micros(time)) else "may be late",
+      shown.response_time(position).map(time => micros(time)) else "may be late",
     ])
   }
 
@@ -148,9 +148,9 @@ fn run_summary(shown: Plan, settings: Settings, outcome: Outcome) -> Text {
 
 fn task_records(shown: Plan, outcome: Outcome) -> Text {
   var rows: List<List<Text>> = [["Task", "Jobs done", "Slowest job"]]
-  for priority, record in outcome.tasks {
+  for position, record in outcome.tasks {
     slowest = if record.jobs > 0 { micros(record.longest_response) } else { "-" }
-    rows.push([shown.controller.tasks[priority].name, commas(record.jobs), slowest])
+    rows.push([shown.controller.tasks[position].name, commas(record.jobs), slowest])
   }
 
   unicode.format_table(rows, [:left, :right, :right])

@@ -41,18 +41,18 @@ proof fn first_window_is_worst(slots: Slots, start: Int, window: Int) {
   prove (start + window) / period == start / period + window / period + carry
 }
 
-// The longest that a job of the task with this priority can take from its period's start to its
+// The longest that a job of the task at this position can take from its period's start to its
 // end, or none if it may miss its deadline. The worst case is its latest release, just after a
 // lower task has locked, together with a slot and the latest release of every higher task, whose
 // next jobs then come on time.
-pub fn response_time(slots: Slots?, tasks: [Task], priority: Size) -> Nanos? {
-  require priority < tasks.size
-  claim if result is some(time) { ends_within(slots, tasks, priority, time) }
+pub fn response_time(slots: Slots?, tasks: [Task], position: Size) -> Nanos? {
+  require position < tasks.size
+  claim if result is some(time) { ends_within(slots, tasks, position, time) }
 
-  task = tasks[priority]
-  blocking = longest_lock(tasks[priority + 1..])
+  task = tasks[position]
+  blocking = longest_lock(tasks[position + 1..])
   span = try fixed_point.find(task.deadline - task.jitter, span => {
-    i128(task.running_time) + blocking + preemption(slots, tasks[..priority], span)
+    i128(task.running_time) + blocking + preemption(slots, tasks[..position], span)
   })
 
   task.jitter + span
@@ -61,18 +61,18 @@ pub fn response_time(slots: Slots?, tasks: [Task], priority: Size) -> Nanos? {
 // The tasks that may miss their deadlines, with these slots or with none, by priority.
 pub fn late_tasks(slots: Slots?, tasks: [Task]) -> List<Task> {
   claim result.is_empty()
-    == every priority in 0..tasks.size { response_time(slots, tasks, priority) is not none }
+    == every position in 0..tasks.size { response_time(slots, tasks, position) is not none }
 
   // If none is late, each task has a time within its deadline that's enough for its job.
   claim if result.is_empty() {
-    every priority, task in tasks {
-      any time in 1..=task.deadline { ends_within(slots, tasks, priority, time) }
+    every position, task in tasks {
+      any time in 1..=task.deadline { ends_within(slots, tasks, position, time) }
     }
   }
 
   var late = List<Task>()
-  for priority, task in tasks {
-    if response_time(slots, tasks, priority) is none { late.push(task) }
+  for position, task in tasks {
+    if response_time(slots, tasks, position) is none { late.push(task) }
   }
 
   late
@@ -80,13 +80,13 @@ pub fn late_tasks(slots: Slots?, tasks: [Task]) -> List<Task> {
 
 // Whether `time` is within the deadline, and the span that it leaves after the latest release has
 // time for a job, for any lower task's lock, and for all that can preempt it.
-pub spec fn ends_within(slots: Slots?, tasks: [Task], priority: Int, time: Int) -> Bool {
-  task = tasks.get(priority) else return false
+pub spec fn ends_within(slots: Slots?, tasks: [Task], position: Int, time: Int) -> Bool {
+  task = tasks.get(position) else return false
   span = time - task.jitter
-  spare = span - task.running_time - slot_time(slots, span) - job_time(tasks[..priority], span)
+  spare = span - task.running_time - slot_time(slots, span) - job_time(tasks[..position], span)
   task.jitter < time <= task.deadline
     and spare >= 0
-    and every lower in tasks[priority + 1..] { lower.lock <= spare }
+    and every lower in tasks[position + 1..] { lower.lock <= spare }
 }
 
 spec fn slot_time(slots: Slots?, span: Int) -> Int {

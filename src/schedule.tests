@@ -22,10 +22,10 @@ test "a job may end exactly at its deadline" {
 // Runs everything from a common release, a tick at a time, until one task's first job ends.
 // Each task's first job is as late as it may be, and the rest are on time. The longest lock below
 // that task has just begun.
-fn first_response(slots: Slots?, tasks: [Task], priority: Size) -> Int? {
+fn first_response(slots: Slots?, tasks: [Task], position: Size) -> Int? {
   var owed = List.filled(tasks.size, 0)
-  var lock_left = tasks[priority + 1..].map(task => task.lock).max() else 0
-  for tick in 0..tasks[priority].deadline - tasks[priority].jitter {
+  var lock_left = tasks[position + 1..].map(task => task.lock).max() else 0
+  for tick in 0..tasks[position].deadline - tasks[position].jitter {
     for at, task in tasks {
       if tick == 0 or (tick + task.jitter) % task.period == 0 { owed[at] += task.running_time }
     }
@@ -37,7 +37,7 @@ fn first_response(slots: Slots?, tasks: [Task], priority: Size) -> Int? {
       owed[at] -= 1
     }
 
-    if owed[priority] == 0 { return tasks[priority].jitter + tick + 1 }
+    if owed[position] == 0 { return tasks[position].jitter + tick + 1 }
   }
 
   none
@@ -56,7 +56,7 @@ test "a response time is what a tick-by-tick schedule gives" (
 ) {
   slots: Slots? = each(some(Slots { length, period: length + gap - 1 }), none)
   tasks = timings.map(timing => timing.to_task())
-  for priority in 0..tasks.size {
-    expect response_time(slots, tasks, priority) == first_response(slots, tasks, priority)
+  for position in 0..tasks.size {
+    expect response_time(slots, tasks, position) == first_response(slots, tasks, position)
   }
 }

@@ -10,12 +10,13 @@ pub spec data ReleasedJob { period_start: Int, release: Int, running_time: Int }
 
 // One nanosecond of the processor.
 pub spec data Tick {
-  task: Int,  // This priority runs, unless it's paused. One past the lowest means that none does.
+  // The task at this position runs, unless it's paused. One past the last means that none does.
+  task: Int,
   is_paused: Bool,  // The collector has the processor.
-  lock_left: Int,  // This much remains of a locked stretch that began in an earlier tick.
+  lock_left: Int,   // This much remains of a locked stretch that began in an earlier tick.
 }
 
-// Each task's jobs, by priority, and what the processor did.
+// Each task's jobs, by its position, and what the processor did.
 pub spec data History { jobs: List<List<ReleasedJob>>, ticks: List<Tick> }
 
 // The running time of the jobs that were released before this time.
@@ -23,20 +24,20 @@ pub spec fn released(jobs: [ReleasedJob], time: Int) -> Int {
   jobs.sum(job => if job.release < time { job.running_time } else { 0 })
 }
 
-// How long the task with this priority had run by this time.
-pub spec fn History.ran(self, priority: Int, time: Int) -> Int {
+// How long the task at this position had run by this time.
+pub spec fn History.ran(self, position: Int, time: Int) -> Int {
   tick = @ticks.get(time - 1) else return 0
-  @ran(priority, time - 1) + if tick.task == priority and not tick.is_paused { 1 } else { 0 }
+  @ran(position, time - 1) + if tick.task == position and not tick.is_paused { 1 } else { 0 }
 }
 
 // The work that a task had been given before this time, and had yet to do.
-pub spec fn History.owed(self, priority: Int, time: Int) -> Int {
-  released(@jobs.get(priority) else [], time) - @ran(priority, time)
+pub spec fn History.owed(self, position: Int, time: Int) -> Int {
+  released(@jobs.get(position) else [], time) - @ran(position, time)
 }
 
 // A task does its jobs in order, so one has ended when it has run for all that came no later.
-pub spec fn History.has_ended(self, priority: Int, job: ReleasedJob, time: Int) -> Bool {
-  @ran(priority, time) >= released(@jobs.get(priority) else [], job.release + 1)
+pub spec fn History.has_ended(self, position: Int, job: ReleasedJob, time: Int) -> Bool {
+  @ran(position, time) >= released(@jobs.get(position) else [], job.release + 1)
 }
 
 // The jobs can have any phase, and any releases and running times within the task's limits.
@@ -78,10 +79,10 @@ pub spec fn Tick.leads_to(self, next: Tick) -> Bool {
 
 pub spec fn History.is_allowed(self, slots: Slots, tasks: [Task]) -> Bool {
   @jobs.size == tasks.size
-    and (every priority, task in tasks { are_allowed(@jobs[priority], task) })
+    and (every position, task in tasks { are_allowed(@jobs[position], task) })
     and (every time in 0..@ticks.size { @is_allowed_at(slots, tasks, time) })
-    and every priority in 0..tasks.size {
-      every time in 0..=@ticks.size { @owed(priority, time) >= 0 }
+    and every position in 0..tasks.size {
+      every time in 0..=@ticks.size { @owed(position, time) >= 0 }
     }
 }
 
@@ -90,20 +91,20 @@ pub proof fn job_ends_in_time(
   slots: Slots,
   tasks: [Task],
   history: History,
-  priority: Int,
+  position: Int,
   time: Int,
   job: ReleasedJob,
 ) {
-  require history.is_allowed(slots, tasks), ends_within(slots, tasks, priority, time)
-  require history.jobs[priority].has(job), job.period_start + time <= history.ticks.size
+  require history.is_allowed(slots, tasks), ends_within(slots, tasks, position, time)
+  require history.jobs[position].has(job), job.period_start + time <= history.ticks.size
 
-  claim history.has_ended(priority, job, job.period_start + time)
+  claim history.has_ended(position, job, job.period_start + time)
 
   end = job.period_start + time
-  caught_up = history.last_caught_up(priority + 1, end)
-  work_runs_out(slots, tasks, history, priority, time, end)
+  caught_up = history.last_caught_up(position + 1, end)
+  work_runs_out(slots, tasks, history, position, time, end)
   prove job.release < caught_up  // So this job was among the work that ran out.
-  none_is_owed(slots, tasks, history, priority, caught_up)
+  none_is_owed(slots, tasks, history, position, caught_up)
 }
 
 // The rules above aren't so strict that they rule out the cases that matter. Here a lower task
@@ -159,19 +160,19 @@ proof fn work_runs_out(
   slots: Slots,
   tasks: [Task],
   history: History,
-  priority: Int,
+  position: Int,
   time: Int,
   now: Int,
 ) {
-  require history.is_allowed(slots, tasks), ends_within(slots, tasks, priority, time)
+  require history.is_allowed(slots, tasks), ends_within(slots, tasks, position, time)
   require 0 <= now <= history.ticks.size
 
-  claim now - history.last_caught_up(priority + 1, now) < time - tasks[priority].jitter
+  claim now - history.last_caught_up(position + 1, now) < time - tasks[position].jitter
 
   if now == 0 { return }
-  work_runs_out(slots, tasks, history, priority, time, now - 1)
-  count = priority + 1
-  span = time - tasks[priority].jitter
+  work_runs_out(slots, tasks, history, position, time, now - 1)
+  count = position + 1
+  span = time - tasks[position].jitter
   start = history.last_caught_up(count, now)
   if now - start != span { return }
 
@@ -182,7 +183,7 @@ proof fn work_runs_out(
   releases_fit(slots, tasks, history, count, start, span)
 
   // The span ends by the deadline, so it has only one of the task's own jobs.
-  prove (span + tasks[priority].jitter).ceil_div(tasks[priority].period) == 1
+  prove (span + tasks[position].jitter).ceil_div(tasks[position].period) == 1
 }
 
 // Since the tasks were last caught up, every nanosecond has gone to them, a slot or that one lock.
@@ -215,8 +216,8 @@ proof fn one_tick_passes(history: History, count: Int, time: Int) {
     == history.all_ran(count, time)
       + if 0 <= tick.task < count and not tick.is_paused { 1 } else { 0 }
   claim if history.all_owed(count, time + 1) > 0 {
-    any priority in 0..count {
-      released(history.jobs.get(priority) else [], time + 1) > history.ran(priority, time)
+    any position in 0..count {
+      released(history.jobs.get(position) else [], time + 1) > history.ran(position, time)
     }
   }
 

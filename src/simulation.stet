@@ -38,7 +38,7 @@ type Machine {
   now: NanosOrZero = 0,
   next_slot: Int = 0,
   next_event: Int = 0,    // No task has an event before this.
-  last_to_run: Size = 0,  // Only the task with this priority can be in a locked stretch.
+  last_to_run: Size = 0,  // Only the task at this position can be in a locked stretch.
   cycles: Size = 0,
   next_cycle: ProofOnly<Int> = proof_only(0),
   most_live: ProofOnly<Int> = proof_only(0),
@@ -108,8 +108,8 @@ fn Machine.new(plan: Plan, settings: Settings) -> Machine {
   Machine {
     plan,
     heap: ChunkHeap(controller.layout, plan.heap_chunks, controller.root_count()),
-    tasks: List.filled_by(controller.tasks.size, priority => RunningTask {
-      workload: Workload(controller.tasks[priority], priority, settings.style, settings.seed),
+    tasks: List.filled_by(controller.tasks.size, position => RunningTask {
+      workload: Workload(controller.tasks[position], position, settings.style, settings.seed),
     }),
     end: settings.duration,
   }

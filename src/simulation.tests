@@ -159,9 +159,9 @@ test "an accepted plan keeps every promise, and its worst windows are exact" (
   outcome = run_watching(chosen, Settings { duration, style, seed }, pause => pauses.push(pause))
   expect outcome.failure is none and outcome.duration == duration
   expect outcome.cycles >= duration / chosen.cycle
-  for priority, record in outcome.tasks {
-    expect record.jobs >= duration / controller.tasks[priority].period - 1
-    expect chosen.response_time(priority) is some(bound) and record.longest_response <= bound
+  for position, record in outcome.tasks {
+    expect record.jobs >= duration / controller.tasks[position].period - 1
+    expect chosen.response_time(position) is some(bound) and record.longest_response <= bound
   }
 
   for pause in pauses {
@@ -190,8 +190,8 @@ fn check_against_model(chosen: Plan, settings: Settings) -> Outcome {
   expect outcome.fewest_free == model.fewest_free
   expect model.most_live <= plan.live_chunks(chosen.controller)
   expect model.failure is none or not chosen.refusals().is_empty()
-  for priority, record in model.records {
-    if chosen.response_time(priority) is some(bound) { expect record.longest_response <= bound }
+  for position, record in model.records {
+    if chosen.response_time(position) is some(bound) { expect record.longest_response <= bound }
   }
 
   lengths = chosen.controller.windows.map(window => window.length)

@@ -37,9 +37,9 @@ pub fn densest_slots(controller: Controller, length: Nanos) -> Slots? {
   })
 
   // The lowest priority usually decides, and then each of the others takes one test.
-  for priority in reverse 0..controller.tasks.size {
+  for position in reverse 0..controller.tasks.size {
     period = try first_time_where(period, limit, longer => {
-      suits_deadline(controller, Slots { length, period: longer }, priority)
+      suits_deadline(controller, Slots { length, period: longer }, position)
     })
   }
 
@@ -51,15 +51,15 @@ pub fn suits_windows(controller: Controller, slots: Slots) -> Bool {
 }
 
 pub fn suits_every_task(controller: Controller, slots: Slots) -> Bool {
-  for priority in reverse 0..controller.tasks.size {
-    if not suits_deadline(controller, slots, priority) { return false }
+  for position in reverse 0..controller.tasks.size {
+    if not suits_deadline(controller, slots, position) { return false }
   }
 
   true
 }
 
-fn suits_deadline(controller: Controller, slots: Slots, priority: Size) -> Bool {
-  schedule.response_time(slots, controller.tasks, priority) is not none
+fn suits_deadline(controller: Controller, slots: Slots, position: Size) -> Bool {
+  schedule.response_time(slots, controller.tasks, position) is not none
 }
 
 // The first time from `low` to `high`, in steps of a microsecond, that passes a test. Every later

@@ -37,8 +37,8 @@ pub fn TickRun.new(chosen: Plan, settings: Settings) -> TickRun {
     end: settings.duration,
     style: settings.style,
     heap: ChunkHeap(controller.layout, chosen.heap_chunks, controller.root_count()),
-    tasks: List.filled_by(controller.tasks.size, priority => TickTask {
-      workload: Workload(controller.tasks[priority], priority, settings.style, settings.seed),
+    tasks: List.filled_by(controller.tasks.size, position => TickTask {
+      workload: Workload(controller.tasks[position], position, settings.style, settings.seed),
     }),
   }
 
@@ -126,21 +126,21 @@ fn TickRun.tick(edit self) {
   @is_paused.push(false)
   locked = @tasks.find_where(task => task.is_locked(@style))
   ready = @tasks.find_where(task => task.workload.time_owed() > 0 and task.release(@style) <= now)
-  priority = (locked else ready) else return
+  position = (locked else ready) else return
   free_before = @heap.free_chunks()
-  @tasks[priority].workload.run_for(edit @heap, 1) catch _ {
+  @tasks[position].workload.run_for(edit @heap, 1) catch _ {
     // An array at a job's start is due as this nanosecond begins, and any other as it ends.
-    if workload.allocates_at_start(@tasks[priority].workload) { _ = @is_paused.pop() }
-    fail Failure.exhausted(@plan.controller.tasks[priority].name)
+    if workload.allocates_at_start(@tasks[position].workload) { _ = @is_paused.pop() }
+    fail Failure.exhausted(@plan.controller.tasks[position].name)
   }
 
-  @tasks[priority].job_chunks += free_before - @heap.free_chunks()
-  @tasks[priority].ticks += 1
-  if @tasks[priority].workload.time_owed() > 0 { return }
-  @tasks[priority].ticks = 0
-  @tasks[priority].job_chunks = 0
-  response = @now() - @tasks[priority].period_start(@tasks[priority].begun)
-  edit record = @records[priority]
+  @tasks[position].job_chunks += free_before - @heap.free_chunks()
+  @tasks[position].ticks += 1
+  if @tasks[position].workload.time_owed() > 0 { return }
+  @tasks[position].ticks = 0
+  @tasks[position].job_chunks = 0
+  response = @now() - @tasks[position].period_start(@tasks[position].begun)
+  edit record = @records[position]
   record.jobs += 1
   record.longest_response = max(record.longest_response, response)
 }

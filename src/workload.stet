@@ -70,16 +70,16 @@ pub proof fn allowance_is_within_limit(workload: Workload, layout: Layout) {
   smaller_budget_takes_no_more(layout, workload.job.unspent, workload.task.allocation)
 }
 
-pub fn Workload.new(task: Task, priority: Size, style: Style, seed: Int) -> Workload {
+pub fn Workload.new(task: Task, position: Size, style: Style, seed: Int) -> Workload {
   claim result.task == task and result.time_owed() == 0
 
   Workload {
     task,
     style,
-    rng: random.stream(seed, priority),
-    newest_root: priority * roots_per_task,
-    oldest_root: priority * roots_per_task + 1,
-    job_root: priority * roots_per_task + 2,
+    rng: random.stream(seed, position),
+    newest_root: position * roots_per_task,
+    oldest_root: position * roots_per_task + 1,
+    job_root: position * roots_per_task + 2,
   }
 }
 
