@@ -224,6 +224,12 @@ fn Machine.run_task(edit self) {
 fn Machine.run_slot(edit self) -> Pause? {
   proved require @has_room_for_two_cycles() and @is_up_to_date() and @now == @next_slot
   claim @has_room_for_two_cycles()
+  claim @most_live
+    == if old @next_slot % @plan.cycle == 0 {
+      max(old @most_live, (old @heap).graph().reachable_count() - working(@tasks, @heap.layout))
+    } else {
+      old @most_live
+    }
 
   start = @now
   finish = start + try @collect()
@@ -250,12 +256,6 @@ fn Machine.pause_end(self, finish: Int) -> Int {
 fn Machine.collect(edit self) -> Size? {
   proved require @has_room_for_two_cycles() and @is_up_to_date() and @now == @next_slot
   claim @has_room_for_two_cycles()
-  claim @most_live
-    == if old @next_slot % @plan.cycle == 0 {
-      max(old @most_live, (old @heap).graph().reachable_count() - working(@tasks, @heap.layout))
-    } else {
-      old @most_live
-    }
 
   start = @next_slot
   proof slot_is_in_cycle(@plan, start, @next_cycle)
