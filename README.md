@@ -45,7 +45,7 @@ So the collector gets 494 us in every 2,500, and finishes a cycle of marking and
 The heap is made of equal chunks, and holds the live data and two cycles of allocation. Each job ends
 within the time that's shown, and each window of time leaves the tasks at least the time that's shown.
 
-If there's no safe plan, the output begins with "Plan refused" and says why.
+If it finds no safe plan, the output begins with "Plan refused" and says why.
 
 ## Running the plan
 

@@ -61,12 +61,11 @@ fn usable_lengths(controller: Controller) -> List<Nanos> {
   lengths
 }
 
+// An estimate can refuse the sparsest slots, and the heap then keeps those that it was found with.
 fn fit_smallest_heap(controller: Controller, lengths: [Nanos]) -> Fit {
   smallest = smallest_fit(controller, lengths)
-  Fit {
-    ..smallest,
-    slots: sparsest_slots(controller, lengths, smallest.heap_chunks) else smallest.slots,
-  }
+  slots = sparsest_slots(controller, lengths, smallest.heap_chunks) else smallest.slots
+  Fit { ..smallest, slots }
 }
 
 // If no slots suit this size, the refusal offers the smallest heap, and the next that's larger.
@@ -89,7 +88,7 @@ fn smallest_fit(controller: Controller, lengths: [Nanos]) -> Fit {
 
   sizing.fewest_blocks(
     controller,
-    least: 0,  // Given slots are accepted with `--heap 0` if they need none, so this has to try it.
+    least: 0,  // `--heap 0` is accepted for tasks that need no heap, so that's their smallest.
     tightest_of: sizes => tightest_fit(controller, lengths, sizes),
     slots_for: size => sparsest_slots(controller, lengths, size),
   ) else fail NoPlan.cannot_keep_up
